@@ -1,0 +1,91 @@
+// Reads a pattern such as /users/{id:int}/posts/{slug}.
+
+import ./path { BadPath }
+import ./shape { Kind, Range, Step, is_open, number_in }
+
+// Why a pattern is refused.
+pub type BadPattern =
+  // No request could have this path.
+  | bad_path(BadPath)
+  // A brace, a bracket, ? or # is in a fixed segment, or a parameter isn't a whole segment.
+  | stray_mark
+  | bad_name
+  | repeated_name
+  | unknown_type
+  | bad_range
+  | rest_not_last
+
+BadPattern is Shown {
+  fn text(self) -> Text {
+    match self {
+      :bad_path(problem) => problem.reason
+      :stray_mark => "a parameter has to be a whole segment, and a fixed \{ } [ ] ? or # is escaped"
+      :bad_name => "a parameter needs a name of letters, digits and underscores"
+      :repeated_name => "two parameters have the same name"
+      :unknown_type => "a parameter's type has to be text, int, uuid, rest or a range such as 1..12"
+      :bad_range => "a range goes from a lower 64-bit number to a higher one"
+      :rest_not_last => "nothing can come after a rest parameter"
+    }
+  }
+}
+
+const marks = ascii_set(`{}[]?#`)
+
+pub fn parse(pattern: Str) -> List<Step> fails BadPattern {
+  var shape = List<Step>()
+  if pattern != "/" { add_steps(edit shape, pattern) }
+  shape
+}
+
+// Adds a step for each segment of `written`, which begins with a slash.
+fn add_steps(edit shape: List<Step>, written: Str) fails BadPattern {
+  parts = written.strip_prefix("/") else fail BadPattern.bad_path(:no_leading_slash)
+  for part in parts.split('/') {
+    if is_open(shape) { fail BadPattern.rest_not_last }
+    if shape.last() is some(:fixed([])) { fail BadPattern.bad_path(:doubled_slash) }
+    step = parse_step(part)
+    if step is :param(name, _) and has_param(shape, name) { fail BadPattern.repeated_name }
+    shape.push(step)
+  }
+}
+
+pub fn has_param(shape: [Step], name: Str) -> Bool {
+  shape.any(step => step is :param(other, _) and other == name)
+}
+
+fn parse_step(written: Str) -> Step fails BadPattern {
+  inside_braces = written.strip_prefix("\{")?.strip_suffix("}")
+  if (inside_braces else written).bytes.find_in(marks) is not none { fail BadPattern.stray_mark }
+  if inside_braces is some(param) { return parse_param(param) }
+  :fixed(path.decode_segment(written) catch problem { fail BadPattern.bad_path(problem) })
+}
+
+fn parse_param(written: Str) -> Step fails BadPattern {
+  (name, kind) = written.cut(':')
+  is_name = name.bytes.all(byte => byte.is_letter() or byte.is_digit() or byte == '_')
+  if name.is_empty() or not is_name { fail BadPattern.bad_name }
+  :param(name, parse_kind(kind else "text"))
+}
+
+fn parse_kind(written: Str) -> Kind fails BadPattern {
+  match written {
+    "text" => :text
+    "uuid" => :uuid
+    "rest" => :rest
+    "int" => :int(Range { low: Int.min_value(), high: Int.max_value() })
+    else => :int(parse_range(written))
+  }
+}
+
+// Reads a range such as 1..12, from which either end may be left out.
+fn parse_range(written: Str) -> Range fails BadPattern {
+  (first, some(last)) = written.cut_text("..") else fail BadPattern.unknown_type
+  low = if first.is_empty() { Int.min_value() } else { parse_bound(first) }
+  high = if last.is_empty() { Int.max_value() } else { parse_bound(last) }
+  if low >= high { fail BadPattern.bad_range }
+  Range { low, high }
+}
+
+fn parse_bound(written: Str) -> Int fails BadPattern {
+  number_in(written) else fail BadPattern.bad_range
+}

@@ -1,0 +1,59 @@
+import ./shape { fits }
+
+fn matches(pattern: Str, target: Str) -> Bool { fits(parse(pattern), path.decode(target)) }
+
+test "fixed segments match exactly, once both sides are decoded" {
+  expect matches("/", "/") and not matches("/", "/a")
+  expect matches("/a/b", each("/a/b", "/%61/b"))
+  expect not matches("/a/b", each("/", "/a", "/a/b/", "/a/b/c", "/A/b", "/a%2Fb"))
+  expect matches("/a/", "/a/") and not matches("/a/", "/a")
+  expect matches("/a%2Fb", "/a%2fb") and not matches("/a%2Fb", "/a/b")
+  expect matches("/%7Bcafé%7D", "/%7Bcaf%C3%A9%7D")
+}
+
+test "text is one segment that isn't empty" {
+  pattern = each(`/a/{x}`, `/a/{x:text}`)
+  expect matches(pattern, each("/a/b", "/a/7", "/a/b%2Fc"))
+  expect not matches(pattern, each("/a", "/a/", "/a/b/c"))
+}
+
+test "an int has 64 bits and one spelling" {
+  expect matches(`/{n:int}`, each("/0", "/-7", "/%37", "/9223372036854775807"))
+  expect matches(`/{n:int}`, "/-9223372036854775808")
+  expect not matches(`/{n:int}`, each("/9223372036854775808", "/-9223372036854775809"))
+  expect not matches(`/{n:int}`, each("/07", "/+7", "/-0", "/-", "/7x", "/1.0", "/1_0", "/%207"))
+}
+
+test "a range includes both of its ends" {
+  number = each(-3..15)
+  expect matches(`/{n:1..12}`, "/{number}") == (1 <= number <= 12)
+  expect matches(`/{n:0..}`, "/{number}") == (number >= 0)
+  expect matches(`/{n:..-2}`, "/{number}") == (number <= -2)
+}
+
+test "a uuid has hex digits of either case, in groups of 8, 4, 4, 4 and 12" {
+  expect matches(`/{id:uuid}`, "/123e4567-e89b-12d3-A456-426614174000")
+  expect not matches(`/{id:uuid}`, "/123e4567-e89b-12d3-a456-42661417400")
+  expect not matches(`/{id:uuid}`, "/123e4567-e89b-12d3-a456-4266141740000")
+  expect not matches(`/{id:uuid}`, "/123e4567-e89b-12d3-a456-42661417400g")
+  expect not matches(`/{id:uuid}`, "/123e4567-e89b-12d3-a4560426614174000")
+}
+
+test "a rest is one or more segments" {
+  expect matches(`/a/{file:rest}`, each("/a/", "/a/b", "/a/b/c/"))
+  expect not matches(`/a/{file:rest}`, each("/a", "/b/c"))
+}
+
+test "a malformed pattern is refused" {
+  expect parse(each("", "a")) fails :bad_path(:no_leading_slash)
+  expect parse(each("//", "/a//b")) fails :bad_path(:doubled_slash)
+  expect parse("/a/..") fails :bad_path(:dot_segment)
+  expect parse("/100%") fails :bad_path(:bad_escape)
+  expect parse(each(`/{a`, `/a}`, `/{a}.json`, `/{a}{b}`, "/a?b", "/a#b")) fails :stray_mark
+  expect parse(each(`/{}`, `/{:int}`, `/{a b}`)) fails :bad_name
+  expect parse(`/{a}/{a:int}`) fails :repeated_name
+  expect parse(each(`/{a:}`, `/{a:float}`)) fails :unknown_type
+  expect parse(each(`/{a:2..1}`, `/{a:1..1}`, `/{a:x..y}`)) fails :bad_range
+  expect parse(`/{a:0..9223372036854775808}`) fails :bad_range
+  expect parse(each(`/{a:rest}/b`, `/{a:rest}/`)) fails :rest_not_last
+}

@@ -1,0 +1,57 @@
+// A shape is a list of steps, which says what each segment of a path has to be.
+
+import ./path { Segment }
+
+// Both ends are included. There are at least two numbers, since one would be a fixed segment.
+pub data Range { low: Int, high: Int } where low < high
+
+pub type Kind = int(Range) | uuid | text | rest
+pub type Step = fixed(Segment) | param(Text, Kind)
+
+// Reads a number only as a link would write it. If 07 or +7 were 7 too, they would get past a
+// fixed /7 and reach the route for other numbers.
+pub fn number_in(segment: [u8]) -> Int? {
+  match segment {
+    ['0'] | ['1'..='9', ..] | ['-', '1'..='9', ..] => segment.to_int()
+    else => none
+  }
+}
+
+fn is_uuid(segment: [u8]) -> Bool {
+  if segment.size != 36 { return false }
+  for at, byte in segment {
+    is_right = if at is 8 | 13 | 18 | 23 { byte == '-' } else { byte.to_digit(16) is not none }
+    if not is_right { return false }
+  }
+
+  true
+}
+
+pub fn Kind.accepts(self, segment: [u8]) -> Bool {
+  match self {
+    :int(range) => number_in(segment) is some(number) and range.low <= number <= range.high
+    :uuid => is_uuid(segment)
+    :text => not segment.is_empty()
+    :rest => true
+  }
+}
+
+pub fn Step.accepts(self, segment: [u8]) -> Bool {
+  match self {
+    :fixed(wanted) => segment == wanted
+    :param(_, kind) => kind.accepts(segment)
+  }
+}
+
+// Whether the last step also takes any segments after its own.
+pub fn is_open(shape: [Step]) -> Bool { shape.last() is some(:param(_, :rest)) }
+
+pub fn fits(shape: [Step], segments: [Segment]) -> Bool {
+  if segments.size < shape.size { return false }
+  if segments.size > shape.size and not is_open(shape) { return false }
+  for at, step in shape {
+    if not step.accepts(segments[at]) { return false }
+  }
+
+  true
+}
