@@ -1,0 +1,94 @@
+// Compares shapes by the paths that fit them. One is more specific than another if it fits only
+// some of the other's paths, and no others.
+
+import ./path { Segment }
+import ./shape { Kind, Range, Step, is_open }
+
+// Whether every path that fits `narrow` also fits `wide`.
+pub fn covers(wide: [Step], narrow: [Step]) -> Bool {
+  if narrow.size < wide.size { return false }
+  if not is_open(wide) and (narrow.size > wide.size or is_open(narrow)) { return false }
+  for at, step in wide {
+    if not step_covers(step, narrow[at]) { return false }
+  }
+
+  true
+}
+
+fn step_covers(wide: Step, narrow: Step) -> Bool {
+  match (wide, narrow) {
+    (_, :fixed(segment)) => wide.accepts(segment)
+    (:fixed(_), :param(_, _)) => false
+    (:param(_, wide_kind), :param(_, narrow_kind)) => kind_covers(wide_kind, narrow_kind)
+  }
+}
+
+fn kind_covers(wide: Kind, narrow: Kind) -> Bool {
+  match wide {
+    :rest => true
+    :text => narrow is not :rest
+    :uuid => narrow is :uuid
+    :int(outer) => narrow is :int(inner) and outer.low <= inner.low and inner.high <= outer.high
+  }
+}
+
+// Whether some path fits both shapes.
+fn overlaps(a: [Step], b: [Step]) -> Bool {
+  if a.size < b.size and not is_open(a) { return false }
+  if b.size < a.size and not is_open(b) { return false }
+  for at in 0..min(a.size, b.size) {
+    if not steps_overlap(a[at], b[at]) { return false }
+  }
+
+  true
+}
+
+fn steps_overlap(a: Step, b: Step) -> Bool {
+  if (a, b) is (:param(_, :int(first)), :param(_, :int(second))) {
+    return first.low <= second.high and second.low <= first.high
+  }
+
+  // Only ranges can overlap in part.
+  step_covers(a, b) or step_covers(b, a)
+}
+
+// Whether some path fits both shapes, and neither is more specific than the other.
+pub fn ties(a: [Step], b: [Step]) -> Bool { overlaps(a, b) and covers(a, b) == covers(b, a) }
+
+// Returns a path that fits both shapes, which have to overlap.
+pub fn shared_path(a: [Step], b: [Step]) -> List<Segment> {
+  var segments = List<Segment>()
+  for at in 0..max(a.size, b.size) {
+    segments.push(
+      if at >= a.size {
+        example(b[at])
+      } else if at >= b.size {
+        example(a[at])
+      } else {
+        shared_segment(a[at], b[at])
+      }
+    )
+  }
+
+  segments
+}
+
+fn shared_segment(a: Step, b: Step) -> Segment {
+  if (a, b) is (:param(_, :int(first)), :param(_, :int(second))) {
+    return example_number(max(first.low, second.low), min(first.high, second.high))
+  }
+
+  example(if step_covers(a, b) { b } else { a })
+}
+
+fn example(step: Step) -> Segment {
+  match step {
+    :fixed(segment) => segment
+    :param(_, :int(range)) => example_number(range.low, range.high)
+    :param(_, :uuid) => copy "00000000-0000-0000-0000-000000000000".bytes
+    :param(_, :text | :rest) => ['x']
+  }
+}
+
+// The number nearest to 1 is the easiest to read in a message.
+fn example_number(low: Int, high: Int) -> Segment { "{min(max(1, low), high)}".into_bytes() }
