@@ -1,0 +1,75 @@
+// Calls each export from C. It's built with sanitizers, so a leak fails it too.
+#undef NDEBUG
+#include <assert.h>
+#include <stdio.h>
+#include "literals.h"
+
+#define EQUALS(s, expected) ((s).size == strlen(expected) && !memcmp((s).data, expected, (s).size))
+
+enum { ME = 10, POST, DELETE_POST, FILES };
+
+static const routes_Route site[] = {
+  ROUTE("GET", "/users/me", ME),
+  ROUTE("GET", "/users/{who}/posts/{id:int}", POST),
+  ROUTE("DELETE", "/users/{who}/posts/{id:int}", DELETE_POST),
+  ROUTE("GET", "/files/{file:rest}", FILES),
+};
+
+static void test_values(const routes_Router *router) {
+  routes_Outcome got = routes_Router_find(router, BYTES("GET"), BYTES("/users/a%2Fb/posts/-7?x"));
+  assert(got.kind == routes_Outcome_found && got.found.handler == POST);
+  assert(got.found.params.size == 2);
+  const routes_Param *who = &got.found.params.data[0], *id = who + 1;
+  assert(EQUALS(who->name, "who") && who->value.kind == routes_Value_text);
+  assert(EQUALS(who->value.text, "a/b"));
+  assert(EQUALS(id->name, "id") && id->value.kind == routes_Value_int && id->value.int_ == -7);
+  routes_drop_Outcome(&got);
+
+  got = routes_Router_find(router, BYTES("GET"), BYTES("/files/a%2fb/c"));
+  assert(got.kind == routes_Outcome_found && got.found.handler == FILES);
+  const routes_Value *file = &got.found.params.data[0].value;
+  assert(file->kind == routes_Value_segments && file->segments.size == 2);
+  assert(EQUALS(file->segments.data[0], "a/b") && EQUALS(file->segments.data[1], "c"));
+  routes_drop_Outcome(&got);
+}
+
+static void test_misses(const routes_Router *router) {
+  routes_Outcome got = routes_Router_find(router, BYTES("\xff"), BYTES("/users/ann/posts/1"));
+  assert(got.kind == routes_Outcome_wrong_method && got.wrong_method.size == 2);
+  assert(EQUALS(got.wrong_method.data[0], "DELETE") && EQUALS(got.wrong_method.data[1], "GET"));
+  routes_drop_Outcome(&got);
+
+  got = routes_Router_find(router, BYTES("GET"), BYTES("/users/ann/posts/one"));
+  assert(got.kind == routes_Outcome_not_found);
+  got = routes_Router_find(router, BYTES("GET"), BYTES("/files/\xc0\xaf"));
+  assert(got.kind == routes_Outcome_bad_path && got.bad_path == routes_BadPath_not_utf8);
+  got = routes_Router_find(router, (routes_Bytes){0}, (routes_Bytes){0});
+  assert(got.kind == routes_Outcome_bad_path && got.bad_path == routes_BadPath_no_leading_slash);
+}
+
+static void test_tie(routes_Router *router) {
+  static const routes_Route tying[] = {ROUTE("GET", "/{section}/me/{more:rest}", 0)};
+  routes_NothingOrRefusal added = routes_Router_add(router, ROUTES(tying));
+  assert(added.kind == routes_NothingOrRefusal_failed && added.failed.kind == routes_Refusal_tie);
+  assert(added.failed.tie.earlier.handler == POST);
+  assert(EQUALS(added.failed.tie.path, "/users/me/posts/1"));
+
+  routes_Text message = routes_Refusal_message(&added.failed);
+  assert(EQUALS(message, "GET /{section}/me/{more:rest} ties with /users/{who}/posts/{id:int}: "
+                         "both fit /users/me/posts/1"));
+  routes_drop_Text(&message);
+  routes_drop_Refusal(&added.failed);
+}
+
+int main(void) {
+  routes_Router router;
+  routes_Router_new(&router);
+  assert(routes_Router_add(&router, ROUTES(site)).kind == routes_NothingOrRefusal_ok);
+
+  test_tie(&router);
+  test_values(&router);
+  test_misses(&router);
+
+  routes_drop_Router(&router);
+  puts("The C tests passed.");
+}

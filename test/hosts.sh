@@ -1,0 +1,13 @@
+#!/bin/sh
+# Builds the library for C, and runs its C callers. It runs in the package's folder.
+set -eu
+
+stet build --lib c routes.stet -o dist/c
+
+compile() {
+  cc -g -O1 -Wall -Wextra -Werror -fsanitize=address,undefined -fno-sanitize-recover=all \
+    -iquote dist/c "hosts/c/$1.c" dist/c/routes_rt.c dist/c/libroutes.a -pthread -o "dist/$1"
+}
+
+compile test_routes
+dist/test_routes
