@@ -26,17 +26,17 @@ export fn Refusal.message(self) -> Text {
 // Adds all of the routes, or none of them if one is refused. The router keeps its own copy.
 export fn Router.add(edit self, routes: [Route]) fails Refusal {
   var added = List<Form>()
-  for route in routes { added.push(compile(route)) }
+  for route in routes { added.append(compile(route)) }
   @forms.add(added) catch tie { fail Refusal.tie(tie) }
 }
 
-fn compile(route: Route) -> Form fails Refusal {
+fn compile(route: Route) -> List<Form> fails Refusal {
   if not is_token(route.method) { fail Refusal.bad_method(route.method) }
-  shape = pattern.parse(route.pattern) catch problem {
+  shapes = pattern.parse(route.pattern) catch problem {
     fail Refusal.bad_pattern(PatternProblem { pattern: route.pattern, problem })
   }
 
-  Form { route, shape }
+  shapes.map(shape => Form { route, shape })
 }
 
 // No request could have a method that isn't one of HTTP's tokens, and it would spoil an Allow
@@ -48,7 +48,7 @@ fn is_token(method: Str) -> Bool {
 
 pub data Match {
   handler: Int,
-  // In the pattern's order.
+  // In the pattern's order. Those of an optional ending that the path doesn't have are left out.
   params: List<Param>,
 }
 

@@ -57,6 +57,21 @@ test "a route that begins well but doesn't fit hides no other" {
   expect router.handler("GET", "/users/me/posts") == 1
 }
 
+test "an ending that's left out has no parameters" {
+  router = router_of([`GET /archive/{year:int}[/{month:1..12}[/{day:1..31}]]`])
+  expect router.params("/archive/2027") == [int("year", 2027)]
+  expect router.params("/archive/2027/1/6") == [int("year", 2027), int("month", 1), int("day", 6)]
+  expect router.params("/archive/2027/13") is none
+}
+
+test "each form of a route competes by itself" {
+  router = router_of([`GET /posts[/{page:int}]`, `GET /posts/{slug}`, `GET /{section}`])
+  expect router.handler("GET", each("/posts", "/posts/2")) == 0
+  expect router.handler("GET", "/posts/two") == 1
+  expect refusal_of([`GET /posts[/{page:int}]`, "GET /posts"])
+    == `GET /posts ties with /posts[/{page:int}]: both fit /posts`
+}
+
 test "a wrong method gets the methods of every route that fits" {
   router = router_of(["PUT /a/me", "GET /a/me", `GET /a/{x}`, `DELETE /a/{x}`, `POST /a/{n:int}`])
   expect router.find(each("POST", "HEAD", "get", ""), "/a/me")

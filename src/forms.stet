@@ -13,7 +13,7 @@ pub data Route {
   handler: Int,
 }
 
-// A route, with the shape of the paths that it takes.
+// A route has a form for each place where its pattern may end. Each competes by itself.
 pub data Form { route: Route, shape: List<Step> }
 
 // Two routes that both fit `path`, where neither is more specific than the other.

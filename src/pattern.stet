@@ -1,4 +1,4 @@
-// Reads a pattern such as /users/{id:int}/posts/{slug}.
+// Reads a pattern such as /users/{id:int}/posts[/{slug}].
 
 import ./path { BadPath }
 import ./shape { Kind, Range, Step, is_open, number_in }
@@ -14,6 +14,7 @@ pub type BadPattern =
   | unknown_type
   | bad_range
   | rest_not_last
+  | bad_ending
 
 BadPattern is Shown {
   fn text(self) -> Text {
@@ -25,21 +26,41 @@ BadPattern is Shown {
       :unknown_type => "a parameter's type has to be text, int, uuid, rest or a range such as 1..12"
       :bad_range => "a range goes from a lower 64-bit number to a higher one"
       :rest_not_last => "nothing can come after a rest parameter"
+      :bad_ending => "an optional ending begins with [/, and its ] is at the end of the pattern"
     }
   }
 }
 
 const marks = ascii_set(`{}[]?#`)
 
-pub fn parse(pattern: Str) -> List<Step> fails BadPattern {
+// Returns the shape with no optional ending, and then a longer one for each ending.
+pub fn parse(pattern: Str) -> List<List<Step>> fails BadPattern {
+  unclosed = pattern.trim_end_chars("]")
+  (required, endings) = unclosed.cut('[')
+  if unclosed.count("[") != pattern.size - unclosed.size { fail BadPattern.bad_ending }
+
+  // The root has no steps. It's written as / when it's alone, and as nothing before an ending.
   var shape = List<Step>()
-  if pattern != "/" { add_steps(edit shape, pattern) }
-  shape
+  is_root = required == if endings is none { "/" } else { "" }
+  if not is_root { add_steps(edit shape, required) }
+
+  var shapes: List<List<Step>> = [shape]
+  for ending in (endings else return shapes).split('[') {
+    if not ending.starts_with("/") { fail BadPattern.bad_ending }
+    add_steps(edit shape, ending)
+    shapes.push(shape)
+  }
+
+  shapes
 }
 
 // Adds a step for each segment of `written`, which begins with a slash.
 fn add_steps(edit shape: List<Step>, written: Str) fails BadPattern {
   parts = written.strip_prefix("/") else fail BadPattern.bad_path(:no_leading_slash)
+
+  // A trailing slash after the root's own slash would make //.
+  if shape.is_empty() and parts.is_empty() { fail BadPattern.bad_path(:doubled_slash) }
+
   for part in parts.split('/') {
     if is_open(shape) { fail BadPattern.rest_not_last }
     if shape.last() is some(:fixed([])) { fail BadPattern.bad_path(:doubled_slash) }

@@ -1,6 +1,9 @@
 import ./shape { fits }
 
-fn matches(pattern: Str, target: Str) -> Bool { fits(parse(pattern), path.decode(target)) }
+fn matches(pattern: Str, target: Str) -> Bool {
+  segments = path.decode(target)
+  parse(pattern).any(shape => fits(shape, segments))
+}
 
 test "fixed segments match exactly, once both sides are decoded" {
   expect matches("/", "/") and not matches("/", "/a")
@@ -42,6 +45,21 @@ test "a uuid has hex digits of either case, in groups of 8, 4, 4, 4 and 12" {
 test "a rest is one or more segments" {
   expect matches(`/a/{file:rest}`, each("/a/", "/a/b", "/a/b/c/"))
   expect not matches(`/a/{file:rest}`, each("/a", "/b/c"))
+}
+
+test "each optional ending adds a shape" {
+  expect parse(`/a[/{b}/c[/{d:int}]]`)
+    == parse("/a") + parse(`/a/{b}/c`) + parse(`/a/{b}/c/{d:int}`)
+  expect parse("/a[/]") == parse("/a") + parse("/a/")
+  expect parse(`[/{all:rest}]`) == parse("/") + parse(`/{all:rest}`)
+}
+
+test "a malformed ending is refused" {
+  expect parse(each("/a[/b", "/a/b]", "/a[/b]/c", "/a[/b][/c]", "/a[/b]]")) fails :bad_ending
+  expect parse(each("/a[]", "/a[.json]", "/a[[/b]]")) fails :bad_ending
+  expect parse(each("[/]", "/[/a]", "/a/[/b]", "/a[/[/b]]")) fails :bad_path(:doubled_slash)
+  expect parse(`/{a}[/{a}]`) fails :repeated_name
+  expect parse(`/{a:rest}[/b]`) fails :rest_not_last
 }
 
 test "a malformed pattern is refused" {

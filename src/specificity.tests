@@ -1,5 +1,8 @@
 import ./path
-import ./pattern { parse }
+import ./pattern
+import ./shape { Step }
+
+fn parse(written: Str) -> List<Step> { pattern.parse(written)[0] }
 
 fn tie(a: Str, b: Str) -> Text? {
   if not ties(parse(a), parse(b)) { return none }
