@@ -1,23 +1,28 @@
 // Matches request paths to typed route patterns, and builds links from the same patterns.
 
 import ./src/forms { Form, Forms, Route, Tie }
-import ./src/params { Param, read_params }
+import ./src/params { BadLink, Param, are_same, read_params, write_params }
 import ./src/path { BadPath }
 import ./src/pattern { BadPattern }
+import ./src/shape { Step }
 
-pub type Router { forms: Forms }
+// Any number of threads may find routes and build links at once, while none is adding routes.
+pub type Router { forms: Forms, named: Map<Text, Compiled> }
 
-export fn Router.new() -> Router { Router { forms: Forms.new() } }
+type Compiled { route: Route, shapes: List<List<Step>> }
+
+export fn Router.new() -> Router { Router { forms: Forms.new(), named: Map() } }
 
 pub data PatternProblem { pattern: Text, problem: BadPattern }
 
 // Why routes weren't added.
-pub type Refusal = bad_method(Text) | bad_pattern(PatternProblem) | tie(Tie)
+pub type Refusal = bad_method(Text) | bad_pattern(PatternProblem) | name_taken(Text) | tie(Tie)
 
-export fn Refusal.message(self) -> Text {
-  match self {
+export fn refusal_message(refusal: Refusal) -> Text {
+  match refusal {
     :bad_method(method) => "\"{method}\" can't be the name of a method"
     :bad_pattern(bad) => "\"{bad.pattern}\" isn't a pattern: {bad.problem}"
+    :name_taken(name) => "two routes are called {name}"
     :tie(tie) =>
       "{tie.later.method} {tie.later.pattern} ties with {tie.earlier.pattern}: both fit {tie.path}"
   }
@@ -25,18 +30,24 @@ export fn Refusal.message(self) -> Text {
 
 // Adds all of the routes, or none of them if one is refused. The router keeps its own copy.
 export fn Router.add(edit self, routes: [Route]) fails Refusal {
-  var added = List<Form>()
-  for route in routes { added.append(compile(route)) }
-  @forms.add(added) catch tie { fail Refusal.tie(tie) }
-}
-
-fn compile(route: Route) -> List<Form> fails Refusal {
-  if not is_token(route.method) { fail Refusal.bad_method(route.method) }
-  shapes = pattern.parse(route.pattern) catch problem {
-    fail Refusal.bad_pattern(PatternProblem { pattern: route.pattern, problem })
+  var added = List<Form>(), named = Map<Text, Compiled>()
+  for route in routes {
+    shapes = shapes_of(route)
+    for shape in shapes { added.push(Form { route, shape }) }
+    if route.name.is_empty() { continue }
+    if @named.has(route.name) or named.has(route.name) { fail Refusal.name_taken(route.name) }
+    named[route.name] = Compiled { route, shapes }
   }
 
-  shapes.map(shape => Form { route, shape })
+  @forms.add(added) catch tie { fail Refusal.tie(tie) }
+  for name, compiled in named { @named[name] = compiled }
+}
+
+fn shapes_of(route: Route) -> List<List<Step>> fails Refusal {
+  if not is_token(route.method) { fail Refusal.bad_method(route.method) }
+  pattern.parse(route.pattern) catch problem {
+    fail Refusal.bad_pattern(PatternProblem { pattern: route.pattern, problem })
+  }
 }
 
 // No request could have a method that isn't one of HTTP's tokens, and it would spoil an Allow
@@ -48,6 +59,9 @@ fn is_token(method: Str) -> Bool {
 
 pub data Match {
   handler: Int,
+  name: Str,
+  // The whole pattern, as for a log.
+  pattern: Str,
   // In the pattern's order. Those of an optional ending that the path doesn't have are left out.
   params: List<Param>,
 }
@@ -61,16 +75,41 @@ pub type Outcome =
   | bad_path(BadPath)
 
 // Finds the most specific route for a request. Pass the path as it arrived, with its escapes. Any
-// query is ignored. The outcome borrows names from the router, so finish with it before you change
-// or free the router.
+// query is ignored. The outcome borrows strings from the router, so finish with it before you
+// change or free the router.
 export fn Router.find(self, method: [u8], target: [u8]) -> Outcome {
   from self
 
   segments = path.decode(target) catch problem { return :bad_path(problem) }
   if @forms.best(method, segments) is some(form) {
-    return :found(Match { handler: form.route.handler, params: read_params(form.shape, segments) })
+    return :found(Match {
+      handler: form.route.handler,
+      name: form.route.name,
+      pattern: form.route.pattern,
+      params: read_params(form.shape, segments),
+    })
   }
 
   methods = @forms.methods(segments)
   if methods.is_empty() { :not_found } else { :wrong_method(methods) }
 }
+
+// Builds a path that `find` takes back to the named route and these values, under the route's own
+// method. The parameters may be in any order, and the path has only the optional endings that they
+// need. A route that's added later may take the path over.
+export fn Router.link(self, name: Str, params: [Param]) -> Text fails BadLink {
+  compiled = @named.get(name) else fail BadLink.unknown_route
+  link = path.encode(write_params(compiled.shapes, params))
+
+  // Only the whole router knows where a path goes, so ask it as a request would.
+  match @find(compiled.route.method, link) {
+    :found(found) if found.name != name => fail BadLink.shadowed(found.pattern)
+    :found(found) if are_same(found.params, params) => {}
+    :bad_path(problem) => fail BadLink.bad_path(problem)
+    :found(_) | :wrong_method(_) | :not_found => fail BadLink.values_lost
+  }
+
+  link
+}
+
+export fn link_message(problem: BadLink) -> Text { "{problem}" }

@@ -1,11 +1,11 @@
 import ./src/params { Value }
 
-// Each line is a method and a pattern. Its handler is its position.
+// Each line is a method, a pattern and perhaps a name. Its handler is its position.
 fn routes_of(lines: [Str]) -> List<Route> {
   var routes = List<Route>()
   for handler, line in lines {
     words = line.words().list()
-    routes.push(Route { method: words[0], pattern: words[1], handler })
+    routes.push(Route { method: words[0], pattern: words[1], handler, name: words.get(2) else "" })
   }
 
   routes
@@ -26,7 +26,7 @@ fn Router.params(self, target: Str) -> List<Param>? {
 }
 
 fn refusal_of(lines: [Str]) -> Text? {
-  _ = router_of(lines) catch refusal { return refusal.message() }
+  _ = router_of(lines) catch refusal { return refusal_message(refusal) }
   none
 }
 
@@ -88,13 +88,73 @@ test "a refusal says what's wrong" {
   expect refusal_of([`GET /users/me/{tab}`, `GET /users/{name}/posts`])
     == `GET /users/{name}/posts ties with /users/me/{tab}: both fit /users/me/posts`
   expect refusal_of(["GET,PUT /"]) == `"GET,PUT" can't be the name of a method`
+  expect refusal_of(["GET /a page", "PUT /b page"]) == "two routes are called page"
   expect refusal_of(["GET a"]) == `"a" isn't a pattern: it doesn't begin with a slash`
 }
 
 test "a refusal leaves the router as it was" {
-  var router = router_of([`GET /a/{x}`])
+  var router = router_of([`GET /a/{x} a`])
   before = router
-  refused = each(`GET /{x}/b`, "GET /c", "GET c", "(GET) /d")
-  expect router.add(routes_of(["GET /c", refused])) fails _
+  refused = each(`GET /{x}/b`, "GET /c", "GET c", "(GET) /d", "GET /d a")
+  expect router.add(routes_of(["GET /c c", refused])) fails _
   expect router == before
+}
+
+test "a link escapes its values, and takes them in any order" {
+  router = router_of([`GET /café/{id:int}/{tag}/{file:rest} file`])
+  params = [rest("file", ["d/e", "f", ""]), int("id", Int.min_value()), text("tag", "a/b?%")]
+  expect router.link("file", params) == "/caf%C3%A9/-9223372036854775808/a%2Fb%3F%25/d%2Fe/f/"
+}
+
+test "a link has only the endings that its parameters need" {
+  router = router_of([`GET /log[/{year:int}/all[/{page:1..}[/]]] log`, `GET [/{page:int}] home`])
+  expect router.link("log", []) == "/log"
+  expect router.link("log", [int("year", 2027)]) == "/log/2027/all"
+  expect router.link("log", [int("page", 2), int("year", 2027)]) == "/log/2027/all/2"
+  expect router.link("log", [int("page", 2)]) fails :missing_param("year")
+  expect router.link("home", []) == "/"
+}
+
+test "a link that another route would take is refused" {
+  router = router_of([`GET /u/{who} user`, "GET /u/me", `GET /u/{id:int} id`, "PUT /u/all"])
+  expect router.link("user", [text("who", "me")]) fails :shadowed("/u/me")
+  expect router.link("user", [text("who", "7")]) fails :shadowed(`/u/{id:int}`)
+  expect router.link("user", [text("who", "07")]) == "/u/07"
+  expect router.link("user", [text("who", "all")]) == "/u/all"
+}
+
+test "a link needs its own parameters, once each and of the right types" {
+  router =
+    router_of([`GET /{month:1..12} month`, `GET /u/{who} user`, `GET /k/{id:uuid} key`, "GET /"])
+  expect router.link(each("", "year"), []) fails :unknown_route
+  expect router.link("month", []) fails :missing_param("month")
+  expect router.link("month", [int("month", 1), int("day", 1)]) fails :unknown_param("day")
+  expect router.link("month", [int("month", 1), int("month", 1)]) fails :repeated_param("month")
+  expect router.link("month", [each(int("month", 13), text("month", "1"))]) fails :bad_value(
+    "month"
+  )
+  expect router.link("user", [each(int("who", 1), text("who", ""))]) fails :bad_value("who")
+  expect router.link("key", [text("id", "x")]) fails :bad_value("id")
+}
+
+test "a link can't climb out of its route, or name another host" {
+  router = router_of([each(`GET /{all:rest} all`, `GET [/{all:rest}] all`)])
+  expect router.link("all", [rest("all", ["a", ".."])]) fails :bad_path(:dot_segment)
+  expect router.link("all", [rest("all", ["", "example.com"])]) fails :bad_path(:doubled_slash)
+  expect router.link("all", [rest("all", ["/example.com"])]) == "/%2Fexample.com"
+  expect router.link("all", [rest("all", ["\\example.com"])]) == "/%5Cexample.com"
+  expect router.link("all", [rest("all", [])]) fails :bad_value("all")
+  expect router.link("all", [rest("all", [""])]) fails :values_lost
+}
+
+test "any bytes make a link that matches back, unless no request could carry them" (
+  value: List<u8>,
+) {
+  router = router_of([`GET /a/{x}/b page`])
+  params = [Param { name: "x", value: :text(value) }]
+  if value.utf8() is none | some("" | "." | "..") or value.has(0) {
+    expect router.link("page", params) fails _
+  } else {
+    expect router.params(router.link("page", params)) == params
+  }
 }

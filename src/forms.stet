@@ -11,6 +11,8 @@ pub data Route {
   pattern: Text,
   // Any number that means something to the caller. Routes may share one.
   handler: Int,
+  // What links call the route. It's unique, or empty for a route that needs no links.
+  name: Text = "",
 }
 
 // A route has a form for each place where its pattern may end. Each competes by itself.

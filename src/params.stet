@@ -1,7 +1,7 @@
-// The values of a route's parameters.
+// Reads a route's parameters from a path's segments, and writes segments from them.
 
-import ./path { Segment }
-import ./shape { Step, number_in }
+import ./path { BadPath, Segment }
+import ./shape { Kind, Step, has_param, number_in }
 
 // Text is decoded, and has no zero byte in it or after it.
 pub type Value =
@@ -12,12 +12,10 @@ pub type Value =
   // For a rest. They aren't joined, since an escaped slash would then look like a real one.
   | segments(List<Segment>)
 
-pub data Param { name: Str, value: Value }
+pub data Param { name: Text, value: Value }
 
 // Returns the parameters of a path that fits the shape, from left to right.
 pub fn read_params(shape: [Step], segments: [Segment]) -> List<Param> {
-  from shape
-
   var params = List<Param>()
   for at, step in shape {
     :param(name, kind) = step else continue
@@ -31,4 +29,79 @@ pub fn read_params(shape: [Step], segments: [Segment]) -> List<Param> {
   }
 
   params
+}
+
+// Why a link is refused. A case about a parameter holds its name.
+pub type BadLink =
+  | unknown_route
+  | unknown_param(Text)
+  | repeated_param(Text)
+  | missing_param(Text)
+  // It has the wrong type, is out of range or is empty.
+  | bad_value(Text)
+  // A request for the link would be refused, as it would if a value were "..".
+  | bad_path(BadPath)
+  // A more specific route would get the request. This holds its pattern.
+  | shadowed(Text)
+  // The path wouldn't give the values back. A rest of one empty segment at the root is just /.
+  | values_lost
+
+BadLink is Shown {
+  fn text(self) -> Text {
+    match self {
+      :unknown_route => "no route has that name"
+      :unknown_param(name) => "the route has no parameter called {name}"
+      :repeated_param(name) => "{name} is given twice"
+      :missing_param(name) => "{name} is missing"
+      :bad_value(name) => "the value of {name} doesn't fit its type"
+      :bad_path(problem) => "the path would be refused: {problem.reason}"
+      :shadowed(pattern) => "the path would go to {pattern}"
+      :values_lost => "the path wouldn't give the same values back"
+    }
+  }
+}
+
+// Returns the segments for the first of a route's shapes that has all of these parameters.
+pub fn write_params(shapes: [List<Step>], params: [Param]) -> List<Segment> fails BadLink {
+  var chosen = 0
+  for at, param in params {
+    chosen = max(
+      chosen,
+      shapes.find_where(shape => has_param(shape, param.name))
+        else fail BadLink.unknown_param(param.name),
+    )
+    if params[..at].any(other => other.name == param.name) {
+      fail BadLink.repeated_param(param.name)
+    }
+  }
+
+  var segments = List<Segment>()
+  for step in shapes[chosen] {
+    match step {
+      :fixed(segment) => segments.push(segment)
+      :param(name, kind) => {
+        param =
+          params.first_where(param => param.name == name) else fail BadLink.missing_param(name)
+        segments.append(write_value(kind, param.value) else fail BadLink.bad_value(name))
+      }
+    }
+  }
+
+  segments
+}
+
+fn write_value(kind: Kind, value: Value) -> List<Segment>? {
+  written: List<Segment> = match (kind, value) {
+    (:int(_), :int(number)) => ["{number}".into_bytes()]
+    (:text | :uuid, :text(segment)) => [segment]
+    (:rest, :segments(segments)) => segments
+    else => return none
+  }
+
+  if kind.accepts(try written.first()) { written } else { none }
+}
+
+// Whether the two have the same names and values, in any order.
+pub fn are_same(a: [Param], b: [Param]) -> Bool {
+  a.size == b.size and a.all(param => b.has(param)) and b.all(param => a.has(param))
 }

@@ -1,7 +1,7 @@
 // Reads a pattern such as /users/{id:int}/posts[/{slug}].
 
 import ./path { BadPath }
-import ./shape { Kind, Range, Step, is_open, number_in }
+import ./shape { Kind, Range, Step, has_param, is_open, number_in }
 
 // Why a pattern is refused.
 pub type BadPattern =
@@ -68,10 +68,6 @@ fn add_steps(edit shape: List<Step>, written: Str) fails BadPattern {
     if step is :param(name, _) and has_param(shape, name) { fail BadPattern.repeated_name }
     shape.push(step)
   }
-}
-
-pub fn has_param(shape: [Step], name: Str) -> Bool {
-  shape.any(step => step is :param(other, _) and other == name)
 }
 
 fn parse_step(written: Str) -> Step fails BadPattern {

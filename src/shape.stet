@@ -43,6 +43,10 @@ pub fn Step.accepts(self, segment: [u8]) -> Bool {
   }
 }
 
+pub fn has_param(shape: [Step], name: Str) -> Bool {
+  shape.any(step => step is :param(other, _) and other == name)
+}
+
 // Whether the last step also takes any segments after its own.
 pub fn is_open(shape: [Step]) -> Bool { shape.last() is some(:param(_, :rest)) }
 

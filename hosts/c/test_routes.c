@@ -6,13 +6,14 @@
 
 #define EQUALS(s, expected) ((s).size == strlen(expected) && !memcmp((s).data, expected, (s).size))
 
-enum { ME = 10, POST, DELETE_POST, FILES };
+enum { ME = 10, USER, POST, DELETE_POST, FILES };
 
 static const routes_Route site[] = {
-  ROUTE("GET", "/users/me", ME),
-  ROUTE("GET", "/users/{who}/posts/{id:int}", POST),
-  ROUTE("DELETE", "/users/{who}/posts/{id:int}", DELETE_POST),
-  ROUTE("GET", "/files/{file:rest}", FILES),
+  ROUTE("GET", "/users/{who}", USER, "user"),
+  ROUTE("GET", "/users/me", ME, "me"),
+  ROUTE("GET", "/users/{who}/posts/{id:int}", POST, "post"),
+  ROUTE("DELETE", "/users/{who}/posts/{id:int}", DELETE_POST, ""),
+  ROUTE("GET", "/files/{file:rest}", FILES, "file"),
 };
 
 static void test_values(const routes_Router *router) {
@@ -48,17 +49,44 @@ static void test_misses(const routes_Router *router) {
 }
 
 static void test_tie(routes_Router *router) {
-  static const routes_Route tying[] = {ROUTE("GET", "/{section}/me/{more:rest}", 0)};
+  static const routes_Route tying[] = {ROUTE("GET", "/{section}/me/posts/{more:rest}", 0, "")};
   routes_NothingOrRefusal added = routes_Router_add(router, ROUTES(tying));
   assert(added.kind == routes_NothingOrRefusal_failed && added.failed.kind == routes_Refusal_tie);
   assert(added.failed.tie.earlier.handler == POST);
   assert(EQUALS(added.failed.tie.path, "/users/me/posts/1"));
 
-  routes_Text message = routes_Refusal_message(&added.failed);
-  assert(EQUALS(message, "GET /{section}/me/{more:rest} ties with /users/{who}/posts/{id:int}: "
-                         "both fit /users/me/posts/1"));
+  routes_Text message = routes_refusal_message(&added.failed);
+  assert(EQUALS(message, "GET /{section}/me/posts/{more:rest} ties with "
+                         "/users/{who}/posts/{id:int}: both fit /users/me/posts/1"));
   routes_drop_Text(&message);
   routes_drop_Refusal(&added.failed);
+}
+
+static void test_links(const routes_Router *router) {
+  routes_Param post[] = {INT_PARAM("id", 7), TEXT_PARAM("who", "a/b")};
+  routes_TextOrBadLink link = routes_Router_link(router, STR("post"), PARAMS(post));
+  assert(link.kind == routes_TextOrBadLink_ok && EQUALS(link.ok, "/users/a%2Fb/posts/7"));
+  routes_drop_Text(&link.ok);
+
+  // A match can be passed straight back, which gives the path's usual spelling.
+  routes_Outcome got = routes_Router_find(router, BYTES("GET"), BYTES("/files/%61%2fb/c"));
+  routes_ParamSlice params = {got.found.params.data, got.found.params.size};
+  link = routes_Router_link(router, got.found.name, params);
+  assert(link.kind == routes_TextOrBadLink_ok && EQUALS(link.ok, "/files/a%2Fb/c"));
+  routes_drop_Text(&link.ok);
+  routes_drop_Outcome(&got);
+
+  routes_Param me[] = {TEXT_PARAM("who", "me")};
+  link = routes_Router_link(router, STR("user"), PARAMS(me));
+  assert(link.kind == routes_TextOrBadLink_failed && link.failed.kind == routes_BadLink_shadowed);
+  routes_Text message = routes_link_message(&link.failed);
+  assert(EQUALS(message, "the path would go to /users/me"));
+  routes_drop_Text(&message);
+  routes_drop_BadLink(&link.failed);
+
+  routes_Param garbled[] = {TEXT_PARAM("who", "\xff")};
+  link = routes_Router_link(router, STR("user"), PARAMS(garbled));
+  assert(link.kind == routes_TextOrBadLink_failed && link.failed.kind == routes_BadLink_bad_path);
 }
 
 int main(void) {
@@ -69,6 +97,7 @@ int main(void) {
   test_tie(&router);
   test_values(&router);
   test_misses(&router);
+  test_links(&router);
 
   routes_drop_Router(&router);
   puts("The C tests passed.");
