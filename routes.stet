@@ -7,11 +7,16 @@ import ./src/pattern { BadPattern }
 import ./src/shape { Step }
 
 // Any number of threads may find routes and build links at once, while none is adding routes.
-pub type Router { forms: Forms, named: Map<Text, Compiled> }
+pub type Router {
+  // As they were added, for when this router is mounted as a group.
+  routes: List<Route>,
+  forms: Forms,
+  named: Map<Text, Compiled>,
+}
 
 type Compiled { route: Route, shapes: List<List<Step>> }
 
-export fn Router.new() -> Router { Router { forms: Forms.new(), named: Map() } }
+export fn Router.new() -> Router { Router { routes: [], forms: Forms.new(), named: Map() } }
 
 pub data PatternProblem { pattern: Text, problem: BadPattern }
 
@@ -21,7 +26,7 @@ pub type Refusal = bad_method(Text) | bad_pattern(PatternProblem) | name_taken(T
 export fn refusal_message(refusal: Refusal) -> Text {
   match refusal {
     :bad_method(method) => "\"{method}\" can't be the name of a method"
-    :bad_pattern(bad) => "\"{bad.pattern}\" isn't a pattern: {bad.problem}"
+    :bad_pattern(bad) => "\"{bad.pattern}\" is malformed: {bad.problem}"
     :name_taken(name) => "two routes are called {name}"
     :tie(tie) =>
       "{tie.later.method} {tie.later.pattern} ties with {tie.earlier.pattern}: both fit {tie.path}"
@@ -41,6 +46,22 @@ export fn Router.add(edit self, routes: [Route]) fails Refusal {
 
   @forms.add(added) catch tie { fail Refusal.tie(tie) }
   for name, compiled in named { @named[name] = compiled }
+  @routes.extend(routes)
+}
+
+// Adds a copy of each of the group's routes under a prefix such as /teams/{team}, or adds none if
+// one is refused. The group's / becomes the prefix itself, and `name_prefix` goes before each name.
+// The group has to be another router, which can then be mounted again, or freed.
+export fn Router.mount(edit self, prefix: Str, name_prefix: Str, group: Router) fails Refusal {
+  pattern.check_prefix(prefix) catch problem {
+    fail Refusal.bad_pattern(PatternProblem { pattern: prefix, problem })
+  }
+
+  @add(group.routes.map(route => Route {
+    ..route,
+    pattern: pattern.join(prefix, route.pattern),
+    name: if route.name.is_empty() { "" } else { name_prefix + route.name },
+  }))
 }
 
 fn shapes_of(route: Route) -> List<List<Step>> fails Refusal {

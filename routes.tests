@@ -89,7 +89,7 @@ test "a refusal says what's wrong" {
     == `GET /users/{name}/posts ties with /users/me/{tab}: both fit /users/me/posts`
   expect refusal_of(["GET,PUT /"]) == `"GET,PUT" can't be the name of a method`
   expect refusal_of(["GET /a page", "PUT /b page"]) == "two routes are called page"
-  expect refusal_of(["GET a"]) == `"a" isn't a pattern: it doesn't begin with a slash`
+  expect refusal_of(["GET a"]) == `"a" is malformed: it doesn't begin with a slash`
 }
 
 test "a refusal leaves the router as it was" {
@@ -157,4 +157,52 @@ test "any bytes make a link that matches back, unless no request could carry the
   } else {
     expect router.params(router.link("page", params)) == params
   }
+}
+
+test "a group can be mounted twice, and inside another" {
+  posts = router_of(["GET / list", "POST /", `GET /{id:int}[/{slug}] show`])
+  var team = Router.new(), site = Router.new()
+  team.mount("/posts", "posts.", posts)
+  site.mount(`/teams/{team}`, "team.", team)
+  site.mount("/news", "news.", posts)
+  site.mount("/", "", posts)
+
+  expect site.find("GET", "/teams/a%2Fb/posts/7") == :found(Match {
+    handler: 2,
+    name: "team.posts.show",
+    pattern: `/teams/{team}/posts/{id:int}[/{slug}]`,
+    params: [text("team", "a/b"), int("id", 7)],
+  })
+
+  expect site.handler("POST", each("/", "/news", "/teams/red/posts")) == 1
+  expect site.find("GET", "/news/") == :not_found
+  expect site.link("team.posts.list", [text("team", "red")]) == "/teams/red/posts"
+  expect site.link("news.show", [int("id", 7)]) == "/news/7"
+  expect site.link("show", [int("id", 7)]) == "/7"
+  expect site.link("news.", []) fails :unknown_route
+}
+
+test "a mounted route competes like any other" {
+  var site = router_of(["GET /api/me", `GET /{all:rest}`])
+  site.mount("/api", "", router_of(["PUT /", "POST /", `GET [/{who}] user`]))
+  expect site.handler("GET", "/api/me") == 0 and site.handler("GET", "/api/ann") == 2
+  expect site.link("user", [text("who", "me")]) fails :shadowed("/api/me")
+  expect site.find("PATCH", "/api") == :wrong_method(["GET", "POST", "PUT"])
+}
+
+test "a group is mounted whole or not at all" {
+  var site = router_of([`GET /a/{x} taken`])
+  before = site
+  group = router_of(["PUT / taken", `GET /{id:int}`])
+  expect site.mount(`/{x}`, "new.", group) fails :tie(Tie { path: "/a/1", .. })
+  expect site.mount("/b", "", group) fails :name_taken("taken")
+  expect site.mount(`/b/{id}`, "new.", group) fails :bad_pattern(PatternProblem {
+    problem: :repeated_name,
+    ..,
+  })
+
+  expect site.mount(each("/b/", "/b[/c]", `/{r:rest}`), "new.", group) fails :bad_pattern(
+    PatternProblem { problem: :bad_prefix, .. }
+  )
+  expect site == before
 }

@@ -15,6 +15,7 @@ pub type BadPattern =
   | bad_range
   | rest_not_last
   | bad_ending
+  | bad_prefix
 
 BadPattern is Shown {
   fn text(self) -> Text {
@@ -27,6 +28,7 @@ BadPattern is Shown {
       :bad_range => "a range goes from a lower 64-bit number to a higher one"
       :rest_not_last => "nothing can come after a rest parameter"
       :bad_ending => "an optional ending begins with [/, and its ] is at the end of the pattern"
+      :bad_prefix => "a prefix can't have a trailing slash, a rest or an optional ending"
     }
   }
 }
@@ -54,6 +56,19 @@ pub fn parse(pattern: Str) -> List<List<Step>> fails BadPattern {
   shapes
 }
 
+// Fails unless more segments could follow the pattern.
+pub fn check_prefix(prefix: Str) fails BadPattern {
+  [shape] = parse(prefix) else fail BadPattern.bad_prefix
+  if is_open(shape) or has_trailing_slash(shape) { fail BadPattern.bad_prefix }
+}
+
+// Puts a pattern under a prefix. The root adds no segment, on either side.
+pub fn join(prefix: Str, pattern: Str) -> Text {
+  if prefix == "/" { pattern } else if pattern == "/" { prefix } else { prefix + pattern }
+}
+
+fn has_trailing_slash(shape: [Step]) -> Bool { shape.last() is some(:fixed([])) }
+
 // Adds a step for each segment of `written`, which begins with a slash.
 fn add_steps(edit shape: List<Step>, written: Str) fails BadPattern {
   parts = written.strip_prefix("/") else fail BadPattern.bad_path(:no_leading_slash)
@@ -63,7 +78,7 @@ fn add_steps(edit shape: List<Step>, written: Str) fails BadPattern {
 
   for part in parts.split('/') {
     if is_open(shape) { fail BadPattern.rest_not_last }
-    if shape.last() is some(:fixed([])) { fail BadPattern.bad_path(:doubled_slash) }
+    if has_trailing_slash(shape) { fail BadPattern.bad_path(:doubled_slash) }
     step = parse_step(part)
     if step is :param(name, _) and has_param(shape, name) { fail BadPattern.repeated_name }
     shape.push(step)

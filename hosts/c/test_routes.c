@@ -89,6 +89,23 @@ static void test_links(const routes_Router *router) {
   assert(link.kind == routes_TextOrBadLink_failed && link.failed.kind == routes_BadLink_bad_path);
 }
 
+static void test_group_outlives_its_source(const routes_Router *group) {
+  routes_Router inner, outer;
+  routes_Router_new(&inner);
+  routes_Router_new(&outer);
+  assert(routes_Router_mount(&inner, STR("/v1"), STR("v1."), group).kind ==
+         routes_NothingOrRefusal_ok);
+  assert(routes_Router_mount(&outer, STR("/{site}"), STR("site."), &inner).kind ==
+         routes_NothingOrRefusal_ok);
+  routes_drop_Router(&inner);
+
+  routes_Outcome got = routes_Router_find(&outer, BYTES("GET"), BYTES("/blog/v1/users/me"));
+  assert(got.kind == routes_Outcome_found && got.found.handler == ME);
+  assert(EQUALS(got.found.name, "site.v1.me") && EQUALS(got.found.pattern, "/{site}/v1/users/me"));
+  routes_drop_Outcome(&got);
+  routes_drop_Router(&outer);
+}
+
 int main(void) {
   routes_Router router;
   routes_Router_new(&router);
@@ -98,6 +115,7 @@ int main(void) {
   test_values(&router);
   test_misses(&router);
   test_links(&router);
+  test_group_outlives_its_source(&router);
 
   routes_drop_Router(&router);
   puts("The C tests passed.");
