@@ -3,6 +3,7 @@
 import ./path { Segment }
 import ./shape { Step, fits }
 import ./specificity { covers, shared_path, ties }
+import ./tree { Tree }
 
 pub data Route {
   // Such as GET. It's compared exactly.
@@ -21,9 +22,10 @@ pub data Form { route: Route, shape: List<Step> }
 // Two routes that both fit `path`, where neither is more specific than the other.
 pub data Tie { earlier: Route, later: Route, path: Text }
 
-pub type Forms { all: List<Form> }
+// The tree knows each form by its position in `all`.
+pub type Forms { all: List<Form>, tree: Tree }
 
-pub fn Forms.new() -> Forms { Forms { all: [] } }
+pub fn Forms.new() -> Forms { Forms { all: [], tree: Tree.new() } }
 
 // Adds all of the forms, or none of them if one would tie.
 pub fn Forms.add(edit self, take added: List<Form>) fails Tie {
@@ -32,7 +34,10 @@ pub fn Forms.add(edit self, take added: List<Form>) fails Tie {
     refuse_tie(added[..at], form)
   }
 
-  @all.append(added)
+  for form in take added {
+    @tree.insert(form.shape, @all.size)
+    @all.push(form)
+  }
 }
 
 fn refuse_tie(earlier: [Form], form: Form) fails Tie {
@@ -50,7 +55,8 @@ pub fn Forms.best(self, method: [u8], segments: [Segment]) -> read Form? {
 
   // Since none tie, of any two that fit, one covers the other. So their order doesn't matter.
   var best: Size? = none
-  for id, form in @all {
+  for id in @tree.candidates(segments) {
+    form = @all[id]
     if form.route.method != method or not fits(form.shape, segments) { continue }
     if best is some(rival) and not covers(@all[rival].shape, form.shape) { continue }
     best = id
@@ -64,7 +70,8 @@ pub fn Forms.methods(self, segments: [Segment]) -> List<Str> {
   from self
 
   var methods = List<Str>()
-  for form in @all {
+  for id in @tree.candidates(segments) {
+    form = @all[id]
     if fits(form.shape, segments) { methods.push_unique(form.route.method) }
   }
 
