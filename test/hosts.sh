@@ -11,3 +11,6 @@ compile() {
 
 compile test_routes
 dist/test_routes
+
+compile bench
+dist/bench 10000
