@@ -14,3 +14,7 @@ dist/test_routes
 
 compile bench
 dist/bench 10000
+
+compile demo
+sed 's/ *=> .*//' hosts/c/demo_session.txt | dist/demo > dist/responses.txt
+sed 's/.* => //' hosts/c/demo_session.txt | diff - dist/responses.txt

@@ -1,0 +1,14 @@
+GET /                            => 200 handler 0
+GET /users/me                    => 200 handler 1
+GET /users/ann                   => 200 handler 2 who=<ann>
+GET /users/ann%2Fposts           => 200 handler 2 who=<ann/posts>
+GET /users/ann/posts/7?draft=1   => 200 handler 8 who=<ann> id=7
+GET /users/ann/posts/0           => 404
+PUT /users/ann/posts             => 405 Allow: GET, POST
+GET /archive/2027                => 200 handler 4 year=2027
+GET /archive/2027/1              => 200 handler 4 year=2027 month=1
+GET /files/a%2Fb/c.txt           => 200 handler 5 file=<a/b><c.txt>
+GET /files/%2e%2e/secret         => 400
+GET /find/zoë                    => 303 Location: /users/zo%C3%AB
+GET /find/me                     => 404 no link: the path would go to /users/me
+GET                              => 400
