@@ -1,6 +1,7 @@
 // Calls each export from C. It's built with sanitizers, so a leak fails it too.
 #undef NDEBUG
 #include <assert.h>
+#include <pthread.h>
 #include <stdio.h>
 #include "literals.h"
 
@@ -106,6 +107,23 @@ static void test_group_outlives_its_source(const routes_Router *group) {
   routes_drop_Router(&outer);
 }
 
+static void *use_router(void *router) {
+  for (int round = 0; round < 2000; round++) {
+    test_values(router);
+    test_misses(router);
+    test_links(router);
+  }
+  return NULL;
+}
+
+static void test_threads_share_a_router(routes_Router *router) {
+  pthread_t threads[4];
+  for (size_t i = 0; i < COUNT(threads); i++) {
+    assert(pthread_create(&threads[i], NULL, use_router, router) == 0);
+  }
+  for (size_t i = 0; i < COUNT(threads); i++) assert(pthread_join(threads[i], NULL) == 0);
+}
+
 int main(void) {
   routes_Router router;
   routes_Router_new(&router);
@@ -116,6 +134,7 @@ int main(void) {
   test_misses(&router);
   test_links(&router);
   test_group_outlives_its_source(&router);
+  test_threads_share_a_router(&router);
 
   routes_drop_Router(&router);
   puts("The C tests passed.");
