@@ -18,6 +18,8 @@ pub fn number_in(segment: [u8]) -> Int? {
 }
 
 fn is_uuid(segment: [u8]) -> Bool {
+  claim if result { segment.size == 36 and segment[8] == '-' }
+
   if segment.size != 36 { return false }
   for at, byte in segment {
     is_right = if at is 8 | 13 | 18 | 23 { byte == '-' } else { byte.to_digit(16) is not none }
@@ -50,7 +52,15 @@ pub fn has_param(shape: [Step], name: Str) -> Bool {
 // Whether the last step also takes any segments after its own.
 pub fn is_open(shape: [Step]) -> Bool { shape.last() is some(:param(_, :rest)) }
 
+// What it means for a path to fit a shape. The claims about routing are all in these terms.
+pub spec fn takes(shape: [Step], segments: [Segment]) -> Bool {
+  (segments.size == shape.size or segments.size > shape.size and is_open(shape))
+    and every at in 0..shape.size { shape[at].accepts(segments[at]) }
+}
+
 pub fn fits(shape: [Step], segments: [Segment]) -> Bool {
+  claim result == takes(shape, segments)
+
   if segments.size < shape.size { return false }
   if segments.size > shape.size and not is_open(shape) { return false }
   for at, step in shape {

@@ -2,10 +2,14 @@
 // some of the other's paths, and no others.
 
 import ./path { Segment }
-import ./shape { Kind, Range, Step, is_open }
+import ./shape { Kind, Range, Step, is_open, number_in, takes }
 
 // Whether every path that fits `narrow` also fits `wide`.
 pub fn covers(wide: [Step], narrow: [Step]) -> Bool {
+  claim every segments: [Segment] {
+    if result and takes(narrow, segments) { takes(wide, segments) }
+  }
+
   if narrow.size < wide.size { return false }
   if not is_open(wide) and (narrow.size > wide.size or is_open(narrow)) { return false }
   for at, step in wide {
@@ -16,6 +20,10 @@ pub fn covers(wide: [Step], narrow: [Step]) -> Bool {
 }
 
 fn step_covers(wide: Step, narrow: Step) -> Bool {
+  claim every segment: Segment {
+    if result and narrow.accepts(segment) { wide.accepts(segment) }
+  }
+
   match (wide, narrow) {
     (_, :fixed(segment)) => wide.accepts(segment)
     (:fixed(_), :param(_, _)) => false
@@ -34,6 +42,18 @@ fn kind_covers(wide: Kind, narrow: Kind) -> Bool {
 
 // Whether some path fits both shapes.
 fn overlaps(a: [Step], b: [Step]) -> Bool {
+  claim if result {
+    (a.size >= b.size or is_open(a)) and (b.size >= a.size or is_open(b))
+  }
+
+  claim if result {
+    every at in 0..min(a.size, b.size) { steps_overlap(a[at], b[at]) }
+  }
+
+  claim every segments: [Segment] {
+    if takes(a, segments) and takes(b, segments) { result }
+  }
+
   if a.size < b.size and not is_open(a) { return false }
   if b.size < a.size and not is_open(b) { return false }
   for at in 0..min(a.size, b.size) {
@@ -44,6 +64,10 @@ fn overlaps(a: [Step], b: [Step]) -> Bool {
 }
 
 fn steps_overlap(a: Step, b: Step) -> Bool {
+  claim every segment: Segment {
+    if a.accepts(segment) and b.accepts(segment) { result }
+  }
+
   if (a, b) is (:param(_, :int(first)), :param(_, :int(second))) {
     return first.low <= second.high and second.low <= first.high
   }
@@ -57,8 +81,19 @@ pub fn ties(a: [Step], b: [Step]) -> Bool { overlaps(a, b) and covers(a, b) == c
 
 // Returns a path that fits both shapes, which have to overlap.
 pub fn shared_path(a: [Step], b: [Step]) -> List<Segment> {
+  claim if overlaps(a, b) { takes(a, result) and takes(b, result) }
+
   var segments = List<Segment>()
   for at in 0..max(a.size, b.size) {
+    invariant segments.size == at
+    invariant if overlaps(a, b) {
+      every done in 0..min(at, a.size) { a[done].accepts(segments[done]) }
+    }
+
+    invariant if overlaps(a, b) {
+      every done in 0..min(at, b.size) { b[done].accepts(segments[done]) }
+    }
+
     segments.push(
       if at >= a.size {
         example(b[at])
@@ -74,6 +109,8 @@ pub fn shared_path(a: [Step], b: [Step]) -> List<Segment> {
 }
 
 fn shared_segment(a: Step, b: Step) -> Segment {
+  claim if steps_overlap(a, b) { a.accepts(result) and b.accepts(result) }
+
   if (a, b) is (:param(_, :int(first)), :param(_, :int(second))) {
     return example_number(max(first.low, second.low), min(first.high, second.high))
   }
@@ -82,6 +119,8 @@ fn shared_segment(a: Step, b: Step) -> Segment {
 }
 
 fn example(step: Step) -> Segment {
+  claim step.accepts(result)
+
   match step {
     :fixed(segment) => segment
     :param(_, :int(range)) => example_number(range.low, range.high)
@@ -91,4 +130,8 @@ fn example(step: Step) -> Segment {
 }
 
 // The number nearest to 1 is the easiest to read in a message.
-fn example_number(low: Int, high: Int) -> Segment { "{min(max(1, low), high)}".into_bytes() }
+fn example_number(low: Int, high: Int) -> Segment {
+  claim if low <= high { number_in(result) is some(number) and low <= number <= high }
+
+  "{min(max(1, low), high)}".into_bytes()
+}

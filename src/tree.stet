@@ -1,15 +1,35 @@
 // An index of shapes by their fixed segments, so that a request only looks at a few of them.
 
+part proofs/tree
+
 import ./path { Segment }
 import ./shape { Step }
 
 // The root is the first node, and a child is a position in `nodes`.
 pub type Tree { nodes: List<Node> }
+  claim is_linked(@nodes)
 
 // Parameters of every type share one child, and `ids` has the shapes that end here.
 type Node { fixed: Map<Segment, Size> = Map(), param: Size? = none, ids: List<Size> = [] }
 
-pub fn Tree.new() -> Tree { Tree { nodes: [Node {}] } }
+// Whether the id is at the node that the shape leads to.
+pub spec fn Tree.lists(self, shape: [Step], id: Int) -> Bool {
+  end_of(@nodes, shape) is some(at)
+    and at < @nodes.size
+    and any listed in @nodes[at].ids { listed == id }
+}
+
+pub spec fn Tree.has_ids_below(self, limit: Int) -> Bool {
+  every node in @nodes {
+    every id in node.ids { id < limit }
+  }
+}
+
+pub fn Tree.new() -> Tree {
+  claim result.has_ids_below(0)
+
+  Tree { nodes: [Node {}] }
+}
 
 fn Node.child(self, step: Step) -> Size? {
   match step {
@@ -19,13 +39,42 @@ fn Node.child(self, step: Step) -> Size? {
 }
 
 pub fn Tree.insert(edit self, shape: [Step], id: Size) {
+  claim @lists(shape, id)
+  claim every other: [Step], listed: Size {
+    if (old self).lists(other, listed) { @lists(other, listed) }
+  }
+
+  claim if (old self).has_ids_below(id) { @has_ids_below(id + 1) }
+
   var at: Size = 0
-  for step in shape { at = @make_child(at, step) }
+  for depth, step in shape {
+    invariant is_linked(@nodes) and at < @nodes.size
+    invariant end_of(@nodes, shape[..depth]) == some(at)
+    invariant extends(@nodes, old @nodes) and has_same_ids(@nodes, old @nodes)
+
+    spec before = @nodes
+    at = @make_child(at, step)
+    proof ends_stay(@nodes, before, shape[..depth])
+    prove shape[..depth + 1][..depth] == shape[..depth]
+  }
+
+  spec linked = @nodes
   @nodes[at].ids.push(id)
+  proof ends_stay(@nodes, linked, shape)
+  prove every other: [Step] {
+    if end_of(old @nodes, other) is some(end) { end_of(@nodes, other) == some(end) }
+  } by {
+    ends_stay(@nodes, old @nodes, other)
+  }
 }
 
 // Returns the parent's child for a step, and adds it if it's new.
 fn Tree.make_child(edit self, parent: Size, step: Step) -> Size {
+  proved require parent < @nodes.size
+  claim result < @nodes.size and @nodes[parent].child(step) == some(result)
+  claim extends(@nodes, old @nodes)
+  claim has_same_ids(@nodes, old @nodes)
+
   if @nodes[parent].child(step) is some(child) { return child }
 
   child = @nodes.size
@@ -38,21 +87,104 @@ fn Tree.make_child(edit self, parent: Size, step: Step) -> Size {
   child
 }
 
+// Whether the path begins with the shape, going only by its fixed segments.
+pub spec fn begins_like(segments: [Segment], shape: [Step]) -> Bool {
+  shape.size <= segments.size and every at in 0..shape.size {
+    if shape[at] is :fixed(wanted) { segments[at] == wanted }
+  }
+}
+
 // Returns the ids of the shapes that the path could begin with, going by their fixed segments. It
 // follows all branches side by side, so it never visits a node twice.
 pub fn Tree.candidates(self, segments: [Segment]) -> List<Size> {
+  claim every shape: [Step], id: Size {
+    if @lists(shape, id) and begins_like(segments, shape) { result.has(id) }
+  }
+
+  claim every limit: Size {
+    if @has_ids_below(limit) {
+      every id in result { id < limit }
+    }
+  }
+
   var ids = @nodes[0].ids, level: List<Size> = [0], next = List<Size>()
-  for segment in segments {
-    next.clear()
-    for at in level {
-      if @nodes[at].fixed.get(segment) is some(child) { next.push(child) }
-      if @nodes[at].param is some(child) { next.push(child) }
+  for depth, segment in segments {
+    invariant every at in level { at < @nodes.size }
+    invariant every limit: Size {
+      if @has_ids_below(limit) {
+        every id in ids { id < limit }
+      }
     }
 
-    if next.is_empty() { break }
-    for at in next { ids.extend(@nodes[at].ids) }
+    invariant every shape: [Step] {
+      if shape.size == depth
+          and begins_like(segments, shape)
+          and end_of(@nodes, shape) is some(at) {
+        level.has(at)
+      }
+    }
+
+    invariant every shape: [Step], id: Size {
+      if shape.size <= depth and @lists(shape, id) and begins_like(segments, shape) { ids.has(id) }
+    }
+
+    @list_children(level, segment, edit next)
+    prove every shape: [Step] {
+      if shape.size == depth + 1
+          and begins_like(segments, shape)
+          and end_of(@nodes, shape) is some(at) {
+        next.has(at)
+      }
+    } by {
+      prove begins_like(segments, shape[..depth])
+    }
+
+    if next.is_empty() {
+      prove every shape: [Step] {
+        if shape.size > depth and begins_like(segments, shape) { end_of(@nodes, shape) is none }
+      } by {
+        prove begins_like(segments, shape[..depth + 1])
+        prefixes_lead_somewhere(@nodes, shape, depth + 1)
+      }
+
+      break
+    }
+
+    @add_ids(next, edit ids)
     swap(edit level, edit next)
   }
 
   ids
+}
+
+fn Tree.list_children(self, level: [Size], segment: [u8], edit next: List<Size>) {
+  proved require every at in level { at < @nodes.size }
+  claim every child in next { child < @nodes.size }
+  claim every at in level {
+    if @nodes[at].fixed.get(segment) is some(child) { next.has(child) }
+  }
+
+  claim every at in level {
+    if @nodes[at].param is some(child) { next.has(child) }
+  }
+
+  next.clear()
+  for at in level {
+    if @nodes[at].fixed.get(segment) is some(child) { next.push(child) }
+    if @nodes[at].param is some(child) { next.push(child) }
+  }
+}
+
+fn Tree.add_ids(self, level: [Size], edit ids: List<Size>) {
+  proved require every at in level { at < @nodes.size }
+  claim every id in old ids { ids.has(id) }
+  claim every at in level {
+    every id in @nodes[at].ids { ids.has(id) }
+  }
+
+  claim every id in ids {
+    (old ids).has(id) or any at in level { @nodes[at].ids.has(id) }
+  }
+
+  for at in level { ids.extend(@nodes[at].ids) }
 }
