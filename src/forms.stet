@@ -1,9 +1,9 @@
 // Holds routes of which no two tie, and picks the most specific one for a request.
 
 import ./path { Segment }
-import ./shape { Step, fits }
+import ./shape { Step, fits, takes }
 import ./specificity { covers, shared_path, ties }
-import ./tree { Tree }
+import ./tree { Tree, begins_like }
 
 pub data Route {
   // Such as GET. It's compared exactly.
@@ -23,24 +23,63 @@ pub data Form { route: Route, shape: List<Step> }
 pub data Tie { earlier: Route, later: Route, path: Text }
 
 // The tree knows each form by its position in `all`.
-pub type Forms { all: List<Form>, tree: Tree }
+pub type Forms { pub readonly all: List<Form>, tree: Tree }
+  claim has_no_ties(@all)
+  claim is_index(@tree, @all)
+
+spec fn clash(a: Form, b: Form) -> Bool {
+  a.route.method == b.route.method and ties(a.shape, b.shape)
+}
+
+spec fn has_no_ties(forms: [Form]) -> Bool {
+  every later in 0..forms.size {
+    every earlier in 0..later { not clash(forms[earlier], forms[later]) }
+  }
+}
+
+spec fn is_index(tree: Tree, forms: [Form]) -> Bool {
+  tree.has_ids_below(forms.size) and every id in 0..forms.size { tree.lists(forms[id].shape, id) }
+}
+
+pub spec fn Form.serves(self, method: [u8], segments: [Segment]) -> Bool {
+  @route.method == method and takes(@shape, segments)
+}
+
+// Whether the form serves the request, and is more specific than each other one that does. This
+// says nothing about the order of the forms.
+pub spec fn Form.wins(self, forms: [Form], method: [u8], segments: [Segment]) -> Bool {
+  forms.has(self) and @serves(method, segments) and every other in forms {
+    if other != self and other.serves(method, segments) {
+      covers(other.shape, @shape) and not covers(@shape, other.shape)
+    }
+  }
+}
 
 pub fn Forms.new() -> Forms { Forms { all: [], tree: Tree.new() } }
 
 // Adds all of the forms, or none of them if one would tie.
-pub fn Forms.add(edit self, take added: List<Form>) fails Tie {
+pub fn Forms.add(edit self, added: [Form]) fails Tie {
+  claim succeeds == has_no_ties(old @all + added)
+  claim if succeeds { @all == old @all + added } else { identical(self, old self) }
+
   for at, form in added {
+    invariant has_no_ties(@all + added[..at])
+
     refuse_tie(@all, form)
     refuse_tie(added[..at], form)
   }
 
-  for form in take added {
+  for at, form in added {
+    invariant @all == old @all + added[..at] and is_index(@tree, @all)
+
     @tree.insert(form.shape, @all.size)
     @all.push(form)
   }
 }
 
 fn refuse_tie(earlier: [Form], form: Form) fails Tie {
+  claim fails == any other in earlier { clash(other, form) }
+
   for other in earlier {
     if other.route.method == form.route.method and ties(other.shape, form.shape) {
       both = shared_path(other.shape, form.shape)
@@ -49,16 +88,58 @@ fn refuse_tie(earlier: [Form], form: Form) fails Tie {
   }
 }
 
+// Returns the positions of the forms that the path fits, under any method.
+fn Forms.fitting(self, segments: [Segment]) -> List<Size> {
+  claim every id in result { id < @all.size and takes(@all[id].shape, segments) }
+  claim every id in 0..@all.size {
+    if takes(@all[id].shape, segments) { result.has(id) }
+  }
+
+  prove every form in @all {
+    if takes(form.shape, segments) { begins_like(segments, form.shape) }
+  }
+
+  var ids = @tree.candidates(segments)
+  ids.retain(id => fits(@all[id].shape, segments))
+  ids
+}
+
 // Returns the most specific form that fits the request.
 pub fn Forms.best(self, method: [u8], segments: [Segment]) -> read Form? {
   from self
+  claim (result is not none) == any form in @all { form.serves(method, segments) }
+  claim if result is some(form) { form.wins(@all, method, segments) }
 
   // Since none tie, of any two that fit, one covers the other. So their order doesn't matter.
+  ids = @fitting(segments)
+  prove every a in ids, b in ids {
+    if a != b and @all[a].route.method == @all[b].route.method {
+      covers(@all[a].shape, @all[b].shape) != covers(@all[b].shape, @all[a].shape)
+    }
+  }
+
   var best: Size? = none
-  for id in @tree.candidates(segments) {
-    form = @all[id]
-    if form.route.method != method or not fits(form.shape, segments) { continue }
-    if best is some(rival) and not covers(@all[rival].shape, form.shape) { continue }
+  for at, id in ids {
+    invariant if best is some(leader) {
+      leader < @all.size and @all[leader].serves(method, segments)
+    }
+
+    invariant every seen in ids[..at] {
+      if @all[seen].route.method == method {
+        best is some(leader) and (seen == leader or covers(@all[seen].shape, @all[leader].shape))
+      }
+    }
+
+    if @all[id].route.method != method { continue }
+    if best is some(rival) and not covers(@all[rival].shape, @all[id].shape) { continue }
+    if best is some(rival) {
+      prove every seen in ids[..at] {
+        if covers(@all[seen].shape, @all[rival].shape) { covers(@all[seen].shape, @all[id].shape) }
+      } by {
+        specificity.covers_is_transitive(@all[seen].shape, @all[rival].shape, @all[id].shape)
+      }
+    }
+
     best = id
   }
 
@@ -68,13 +149,16 @@ pub fn Forms.best(self, method: [u8], segments: [Segment]) -> read Form? {
 // Returns each method that has a route for the path, in ASCII order.
 pub fn Forms.methods(self, segments: [Segment]) -> List<Str> {
   from self
-
-  var methods = List<Str>()
-  for id in @tree.candidates(segments) {
-    form = @all[id]
-    if fits(form.shape, segments) { methods.push_unique(form.route.method) }
+  claim every method in result {
+    any form in @all { form.serves(method, segments) }
   }
 
+  claim every form in @all {
+    if takes(form.shape, segments) { result.has(form.route.method) }
+  }
+
+  var methods = List<Str>()
+  for id in @fitting(segments) { methods.push_unique(@all[id].route.method) }
   methods.sort()
   methods
 }

@@ -6,6 +6,7 @@ import ./shape { Kind, Range, Step, is_open, number_in, takes }
 
 // Whether every path that fits `narrow` also fits `wide`.
 pub fn covers(wide: [Step], narrow: [Step]) -> Bool {
+  claim result == covers_step_by_step(wide, narrow)
   claim every segments: [Segment] {
     if result and takes(narrow, segments) { takes(wide, segments) }
   }
@@ -17,6 +18,18 @@ pub fn covers(wide: [Step], narrow: [Step]) -> Bool {
   }
 
   true
+}
+
+spec fn covers_step_by_step(wide: [Step], narrow: [Step]) -> Bool {
+  (if is_open(wide) {
+    narrow.size >= wide.size
+  } else {
+    narrow.size == wide.size and not is_open(narrow)
+  }) and every at in 0..wide.size { step_covers(wide[at], narrow[at]) }
+}
+
+pub proof fn covers_is_transitive(a: [Step], b: [Step], c: [Step]) {
+  claim if covers(a, b) and covers(b, c) { covers(a, c) }
 }
 
 fn step_covers(wide: Step, narrow: Step) -> Bool {
