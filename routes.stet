@@ -2,9 +2,9 @@
 
 import ./src/forms { Form, Forms, Route, Tie }
 import ./src/params { BadLink, Param, are_same, read_params, write_params }
-import ./src/path { BadPath }
+import ./src/path { BadPath, Segment }
 import ./src/pattern { BadPattern }
-import ./src/shape { Step }
+import ./src/shape { Step, takes }
 
 // Any number of threads may find routes and build links at once, while none is adding routes.
 pub type Router {
@@ -35,6 +35,8 @@ export fn refusal_message(refusal: Refusal) -> Text {
 
 // Adds all of the routes, or none of them if one is refused. The router keeps its own copy.
 export fn Router.add(edit self, routes: [Route]) fails Refusal {
+  claim if fails { identical(self, old self) }
+
   var added = List<Form>(), named = Map<Text, Compiled>()
   for route in routes {
     shapes = shapes_of(route)
@@ -53,6 +55,8 @@ export fn Router.add(edit self, routes: [Route]) fails Refusal {
 // one is refused. The group's / becomes the prefix itself, and `name_prefix` goes before each name.
 // The group has to be another router, which can then be mounted again, or freed.
 export fn Router.mount(edit self, prefix: Str, name_prefix: Str, group: Router) fails Refusal {
+  claim if fails { identical(self, old self) }
+
   pattern.check_prefix(prefix) catch problem {
     fail Refusal.bad_pattern(PatternProblem { pattern: prefix, problem })
   }
@@ -95,11 +99,32 @@ pub type Outcome =
   // For a 400.
   | bad_path(BadPath)
 
+spec fn is_right(outcome: Outcome, forms: [Form], method: [u8], segments: [Segment]) -> Bool {
+  match outcome {
+    :found(found) => any form in forms {
+      form.wins(forms, method, segments)
+        and found.handler == form.route.handler
+        and found.name == form.route.name
+    }
+    :wrong_method(methods) => methods.size > 0
+      and (every form in forms { not form.serves(method, segments) })
+      and (every form in forms {
+        if takes(form.shape, segments) { methods.has(form.route.method) }
+      })
+      and (every other in methods {
+        any form in forms { form.serves(other, segments) }
+      })
+    :not_found => every form in forms { not takes(form.shape, segments) }
+    :bad_path(_) => false
+  }
+}
+
 // Finds the most specific route for a request. Pass the path as it arrived, with its escapes. Any
 // query is ignored. The outcome borrows strings from the router, so finish with it before you
 // change or free the router.
 export fn Router.find(self, method: [u8], target: [u8]) -> Outcome {
   from self
+  claim if path.decode(target) returns segments { is_right(result, @forms.all, method, segments) }
 
   segments = path.decode(target) catch problem { return :bad_path(problem) }
   if @forms.best(method, segments) is some(form) {
@@ -119,6 +144,15 @@ export fn Router.find(self, method: [u8], target: [u8]) -> Outcome {
 // method. The parameters may be in any order, and the path has only the optional endings that they
 // need. A route that's added later may take the path over.
 export fn Router.link(self, name: Str, params: [Param]) -> Text fails BadLink {
+  claim if succeeds {
+    @named.get(name) is some(compiled)
+      and @find(compiled.route.method, result) is :found(found)
+      and found.name == name
+      and found.params.size == params.size
+      and (every param in params { found.params.has(param) })
+      and (every param in found.params { params.has(param) })
+  }
+
   compiled = @named.get(name) else fail BadLink.unknown_route
   link = path.encode(write_params(compiled.shapes, params))
 

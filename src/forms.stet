@@ -55,6 +55,34 @@ pub spec fn Form.wins(self, forms: [Form], method: [u8], segments: [Segment]) ->
   }
 }
 
+// The same forms have the same winner, in whatever order they were added.
+pub proof fn order_is_ignored(
+  forms: [Form],
+  shuffled: [Form],
+  a: Form,
+  b: Form,
+  method: [u8],
+  segments: [Segment],
+) {
+  require every form in forms { shuffled.has(form) }, every form in shuffled { forms.has(form) }
+  claim if a.wins(forms, method, segments) and b.wins(shuffled, method, segments) { a == b }
+}
+
+// A winner takes no path that a route it beats wouldn't, so a catch-all never hides a narrower
+// route.
+pub proof fn winner_is_narrowest(
+  forms: [Form],
+  winner: Form,
+  loser: Form,
+  method: [u8],
+  segments: [Segment],
+) {
+  require winner.wins(forms, method, segments), forms.has(loser), loser.serves(method, segments)
+  claim every other: [Segment] {
+    if takes(winner.shape, other) { takes(loser.shape, other) }
+  }
+}
+
 pub fn Forms.new() -> Forms { Forms { all: [], tree: Tree.new() } }
 
 // Adds all of the forms, or none of them if one would tie.

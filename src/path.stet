@@ -20,9 +20,28 @@ pub table BadPath  | reason: Str {
 
 const query_or_fragment = ascii_set("?#")
 
+spec fn are_decoded(segments: [Segment], parts: [List<u8>]) -> Bool {
+  segments.size == parts.size
+    and every at in 0..parts.size { parts[at].percent_decoded(false) == some(segments[at]) }
+}
+
+spec fn is_harmless(segment: [u8]) -> Bool {
+  segment != "." and segment != ".." and not segment.has(0) and is_utf8(segment)
+}
+
 // Returns the segments of a request's path, and ignores any query or fragment. The root has no
 // segments, and a trailing slash gives an empty one.
 pub fn decode(target: [u8]) -> List<Segment> fails BadPath {
+  // Each segment is what's written between two real slashes, decoded.
+  spec end = target.find_in_or_end(query_or_fragment)
+  claim if succeeds {
+    if end <= 1 { result.is_empty() } else { are_decoded(result, target[1..end].parts('/')) }
+  }
+
+  claim if succeeds {
+    every segment in result { is_harmless(segment) }
+  }
+
   path = target[..target.find_in_or_end(query_or_fragment)]
   written = path.strip_prefix("/") else fail BadPath.no_leading_slash
   var segments = List<Segment>()
@@ -30,6 +49,11 @@ pub fn decode(target: [u8]) -> List<Segment> fails BadPath {
 
   // The split comes before the decoding, so that an escaped slash stays inside its segment.
   for part in written.split('/') {
+    invariant segments.size <= written.parts('/').size
+    invariant _rest.remaining() == written.parts('/')[segments.size..]
+    invariant are_decoded(segments, written.parts('/')[..segments.size])
+    invariant every segment in segments { is_harmless(segment) }
+
     if segments.last() is some(previous) and previous.is_empty() { fail BadPath.doubled_slash }
     segments.push(decode_segment(part))
   }
@@ -38,6 +62,10 @@ pub fn decode(target: [u8]) -> List<Segment> fails BadPath {
 }
 
 pub fn decode_segment(written: [u8]) -> Segment fails BadPath {
+  claim if succeeds {
+    written.percent_decoded(false) == some(result) and is_harmless(result)
+  }
+
   segment = written.percent_decode() else fail BadPath.bad_escape
   if segment == "." or segment == ".." { fail BadPath.dot_segment }
   if segment.has(0) { fail BadPath.zero_byte }
