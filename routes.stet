@@ -1,5 +1,8 @@
 // Matches request paths to typed route patterns, and builds links from the same patterns.
 
+// A panic would end the daemon that calls this.
+must not panic
+
 import ./src/forms { Form, Forms, Route, Tie }
 import ./src/params { BadLink, Param, are_same, read_params, write_params }
 import ./src/path { BadPath, Segment }
@@ -14,7 +17,7 @@ pub type Router {
   named: Map<Text, Compiled>,
 }
 
-type Compiled { route: Route, shapes: List<List<Step>> }
+type Compiled { route: Route, shapes: List<List<Step>> } where not shapes.is_empty()
 
 export fn Router.new() -> Router { Router { routes: [], forms: Forms.new(), named: Map() } }
 
@@ -124,6 +127,7 @@ spec fn is_right(outcome: Outcome, forms: [Form], method: [u8], segments: [Segme
 // change or free the router.
 export fn Router.find(self, method: [u8], target: [u8]) -> Outcome {
   from self
+  claim terminates
   claim if path.decode(target) returns segments { is_right(result, @forms.all, method, segments) }
 
   segments = path.decode(target) catch problem { return :bad_path(problem) }

@@ -1,7 +1,7 @@
 // Reads a route's parameters from a path's segments, and writes segments from them.
 
 import ./path { BadPath, Segment }
-import ./shape { Kind, Step, has_param, number_in }
+import ./shape { Kind, Step, has_param, number_in, takes }
 
 // Text is decoded, and has no zero byte in it or after it.
 pub type Value =
@@ -16,6 +16,8 @@ pub data Param { name: Text, value: Value }
 
 // Returns the parameters of a path that fits the shape, from left to right.
 pub fn read_params(shape: [Step], segments: [Segment]) -> List<Param> {
+  proved require takes(shape, segments)
+
   var params = List<Param>()
   for at, step in shape {
     :param(name, kind) = step else continue
@@ -63,6 +65,8 @@ BadLink is Shown {
 
 // Returns the segments for the first of a route's shapes that has all of these parameters.
 pub fn write_params(shapes: [List<Step>], params: [Param]) -> List<Segment> fails BadLink {
+  proved require not shapes.is_empty()
+
   var chosen = 0
   for at, param in params {
     chosen = max(

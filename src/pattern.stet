@@ -37,6 +37,8 @@ const marks = ascii_set(`{}[]?#`)
 
 // Returns the shape with no optional ending, and then a longer one for each ending.
 pub fn parse(pattern: Str) -> List<List<Step>> fails BadPattern {
+  claim if succeeds { not result.is_empty() }
+
   unclosed = pattern.trim_end_chars("]")
   (required, endings) = unclosed.cut('[')
   if unclosed.count("[") != pattern.size - unclosed.size { fail BadPattern.bad_ending }
