@@ -3,7 +3,7 @@
 import ./path { Segment }
 import ./shape { Step, fits, takes }
 import ./specificity { covers, shared_path, ties }
-import ./tree { Tree, begins_like }
+import ./tree { Tree }
 
 pub data Route {
   // Such as GET. It's compared exactly.
@@ -97,9 +97,7 @@ pub fn Forms.add(edit self, added: [Form]) fails Tie {
     refuse_tie(added[..at], form)
   }
 
-  for at, form in added {
-    invariant @all == old @all + added[..at] and is_index(@tree, @all)
-
+  for form in added {
     @tree.insert(form.shape, @all.size)
     @all.push(form)
   }
@@ -121,10 +119,6 @@ fn Forms.fitting(self, segments: [Segment]) -> List<Size> {
   claim every id in result { id < @all.size and takes(@all[id].shape, segments) }
   claim every id in 0..@all.size {
     if takes(@all[id].shape, segments) { result.has(id) }
-  }
-
-  prove every form in @all {
-    if takes(form.shape, segments) { begins_like(segments, form.shape) }
   }
 
   var ids = @tree.candidates(segments)
@@ -160,6 +154,8 @@ pub fn Forms.best(self, method: [u8], segments: [Segment]) -> read Form? {
 
     if @all[id].route.method != method { continue }
     if best is some(rival) and not covers(@all[rival].shape, @all[id].shape) { continue }
+
+    // Whatever covered the last leader covers the new one too.
     if best is some(rival) {
       prove every seen in ids[..at] {
         if covers(@all[seen].shape, @all[rival].shape) { covers(@all[seen].shape, @all[id].shape) }

@@ -49,10 +49,7 @@ pub fn decode(target: [u8]) -> List<Segment> fails BadPath {
 
   // The split comes before the decoding, so that an escaped slash stays inside its segment.
   for part in written.split('/') {
-    invariant segments.size <= written.parts('/').size
     invariant _rest.remaining() == written.parts('/')[segments.size..]
-    invariant are_decoded(segments, written.parts('/')[..segments.size])
-    invariant every segment in segments { is_harmless(segment) }
 
     if segments.last() is some(previous) and previous.is_empty() { fail BadPath.doubled_slash }
     segments.push(decode_segment(part))

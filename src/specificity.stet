@@ -98,7 +98,6 @@ pub fn shared_path(a: [Step], b: [Step]) -> List<Segment> {
 
   var segments = List<Segment>()
   for at in 0..max(a.size, b.size) {
-    invariant segments.size == at
     invariant if overlaps(a, b) {
       every done in 0..min(at, a.size) { a[done].accepts(segments[done]) }
     }

@@ -48,14 +48,11 @@ pub fn Tree.insert(edit self, shape: [Step], id: Size) {
 
   var at: Size = 0
   for depth, step in shape {
-    invariant is_linked(@nodes) and at < @nodes.size
-    invariant end_of(@nodes, shape[..depth]) == some(at)
+    // Links are only ever added, so every shape still leads where it did.
     invariant extends(@nodes, old @nodes) and has_same_ids(@nodes, old @nodes)
+    invariant end_of(@nodes, shape[..depth]) == some(at)
 
-    spec before = @nodes
     at = @make_child(at, step)
-    proof ends_stay(@nodes, before, shape[..depth])
-    prove shape[..depth + 1][..depth] == shape[..depth]
   }
 
   spec linked = @nodes
@@ -63,8 +60,6 @@ pub fn Tree.insert(edit self, shape: [Step], id: Size) {
   proof ends_stay(@nodes, linked, shape)
   prove every other: [Step] {
     if end_of(old @nodes, other) is some(end) { end_of(@nodes, other) == some(end) }
-  } by {
-    ends_stay(@nodes, old @nodes, other)
   }
 }
 

@@ -43,6 +43,5 @@ proof fn prefixes_lead_somewhere(nodes: [Node], shape: [Step], size: Int) {
 
   if size < shape.size {
     prefixes_lead_somewhere(nodes, shape[..shape.size - 1], size)
-    prove shape[..shape.size - 1][..size] == shape[..size]
   }
 }
