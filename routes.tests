@@ -92,6 +92,26 @@ test "a refusal says what's wrong" {
   expect refusal_of(["GET a"]) == `"a" is malformed: it doesn't begin with a slash`
 }
 
+test "a method is any HTTP token, and nothing else" {
+  // RFC 9110 has these as the visible ASCII characters that aren't delimiters.
+  byte = u8(each(0..256))
+  is_allowed = 0x21 <= byte <= 0x7e and not `"(),/:;<=>?@[\]{}`.has(byte)
+  method = each("{Char(byte)}", "{Char(byte)}A", "M{Char(byte)}SEARCH", "A{Char(byte)}")
+  routes = [Route { method, pattern: "/", handler: 7 }]
+  var router = Router.new()
+  if is_allowed {
+    router.add(routes)
+    expect router.handler(method, "/") == 7
+  } else {
+    expect router.add(routes) fails :bad_method(named) and named == method
+  }
+}
+
+test "a method can't be empty" {
+  var router = Router.new()
+  expect router.add([Route { method: "", pattern: "/", handler: 0 }]) fails :bad_method("")
+}
+
 test "a refusal leaves the router as it was" {
   var router = router_of([`GET /a/{x} a`])
   before = router

@@ -42,6 +42,30 @@ test "a uuid has hex digits of either case, in groups of 8, 4, 4, 4 and 12" {
   expect not matches(`/{id:uuid}`, "/123e4567-e89b-12d3-a4560426614174000")
 }
 
+test "each byte of a uuid is checked" {
+  layout = "hhhhhhhh-hhhh-hhhh-hhhh-hhhhhhhhhhhh"
+  shape = parse(`/{id:uuid}`)[0]
+  for at, mark in layout.bytes {
+    allowed = if mark == '-' { "-" } else { "0123456789abcdefABCDEF" }
+    for byte in 0..256 {
+      var segment = copy "123e4567-e89b-12d3-a456-426614174000".bytes
+      segment[at] = u8(byte)
+      expect fits(shape, [segment]) == allowed.bytes.has(u8(byte))
+    }
+  }
+}
+
+test "a parameter's name has ASCII letters, digits and underscores, in any order" {
+  allowed = "abcdefghijklmnopqrstuvwxyzABCDEFGHIJKLMNOPQRSTUVWXYZ0123456789_"
+  byte = u8(each(0..256))
+  name = each("{Char(byte)}", "{Char(byte)}d", "user{Char(byte)}id", "i{Char(byte)}")
+  if allowed.bytes.has(byte) {
+    expect parse("/\{{name}:uuid}") == [[:param(name, :uuid)]]
+  } else {
+    expect parse("/\{{name}:uuid}") fails _
+  }
+}
+
 test "a rest is one or more segments" {
   expect matches(`/a/{file:rest}`, each("/a/", "/a/b", "/a/b/c/"))
   expect not matches(`/a/{file:rest}`, each("/a", "/b/c"))
