@@ -8,9 +8,59 @@ pub data Range { low: Int, high: Int } where low < high
 pub type Kind = int(Range) | uuid | text | rest
 pub type Step = fixed(Segment) | param(Text, Kind)
 
+// What it means for a path to fit a shape. The claims about routing are all in these terms, which
+// call none of the code that they judge.
+pub spec fn takes(shape: [Step], segments: [Segment]) -> Bool {
+  (segments.size == shape.size or segments.size > shape.size and ends_in_rest(shape))
+    and every at in 0..shape.size { shape[at].admits(segments[at]) }
+}
+
+pub spec fn ends_in_rest(shape: [Step]) -> Bool {
+  shape.size > 0 and shape[shape.size - 1] is :param(_, :rest)
+}
+
+pub spec fn Step.admits(self, segment: [u8]) -> Bool {
+  match self {
+    :fixed(wanted) => segment == wanted
+    :param(_, kind) => kind.admits(segment)
+  }
+}
+
+pub spec fn Kind.admits(self, segment: [u8]) -> Bool {
+  match self {
+    :int(range) => spelled_number(segment) is some(number) and range.low <= number <= range.high
+    :uuid => spells_uuid(segment)
+    :text => segment.size > 0
+    :rest => true
+  }
+}
+
+// The 64-bit number that prints as exactly these bytes.
+pub spec fn spelled_number(segment: [u8]) -> Int? {
+  number = try parsed_int(segment)
+  is_plain = segment == signed_decimal(number)
+  if is_plain and Int.min_value() <= number <= Int.max_value() { number } else { none }
+}
+
+const uuid_layout: [u8] = "hhhhhhhh-hhhh-hhhh-hhhh-hhhhhhhhhhhh"
+
+spec fn spells_uuid(segment: [u8]) -> Bool {
+  segment.size == uuid_layout.size and every at in 0..segment.size {
+    if uuid_layout[at] == 'h' {
+      segment[at] is '0'..='9' | 'a'..='f' | 'A'..='F'
+    } else {
+      segment[at] == uuid_layout[at]
+    }
+  }
+}
+
 // Reads a number only as a link would write it. If 07 or +7 were 7 too, they would get past a
 // fixed /7 and reach the route for other numbers.
 pub fn number_in(segment: [u8]) -> Int? {
+  claim result == spelled_number(segment)
+
+  proof one_decimal(segment)
+  proof if segment.size > 0 { one_decimal(segment[1..]) }
   match segment {
     ['0'] | ['1'..='9', ..] | ['-', '1'..='9', ..] => segment.to_int()
     else => none
@@ -18,7 +68,7 @@ pub fn number_in(segment: [u8]) -> Int? {
 }
 
 fn is_uuid(segment: [u8]) -> Bool {
-  claim if result { segment.size == 36 and segment[8] == '-' }
+  claim result == spells_uuid(segment)
 
   if segment.size != 36 { return false }
   for at, byte in segment {
@@ -30,6 +80,8 @@ fn is_uuid(segment: [u8]) -> Bool {
 }
 
 pub fn Kind.accepts(self, segment: [u8]) -> Bool {
+  claim result == @admits(segment)
+
   match self {
     :int(range) => number_in(segment) is some(number) and range.low <= number <= range.high
     :uuid => is_uuid(segment)
@@ -39,6 +91,8 @@ pub fn Kind.accepts(self, segment: [u8]) -> Bool {
 }
 
 pub fn Step.accepts(self, segment: [u8]) -> Bool {
+  claim result == @admits(segment)
+
   match self {
     :fixed(wanted) => segment == wanted
     :param(_, kind) => kind.accepts(segment)
@@ -50,12 +104,10 @@ pub fn has_param(shape: [Step], name: Str) -> Bool {
 }
 
 // Whether the last step also takes any segments after its own.
-pub fn is_open(shape: [Step]) -> Bool { shape.last() is some(:param(_, :rest)) }
+pub fn is_open(shape: [Step]) -> Bool {
+  claim result == ends_in_rest(shape)
 
-// What it means for a path to fit a shape. The claims about routing are all in these terms.
-pub spec fn takes(shape: [Step], segments: [Segment]) -> Bool {
-  (segments.size == shape.size or segments.size > shape.size and is_open(shape))
-    and every at in 0..shape.size { shape[at].accepts(segments[at]) }
+  shape.last() is some(:param(_, :rest))
 }
 
 pub fn fits(shape: [Step], segments: [Segment]) -> Bool {

@@ -2,7 +2,7 @@
 // some of the other's paths, and no others.
 
 import ./path { Segment }
-import ./shape { Kind, Range, Step, is_open, number_in, takes }
+import ./shape { Kind, Range, Step, is_open, spelled_number, takes }
 
 // Whether every path that fits `narrow` also fits `wide`.
 pub fn covers(wide: [Step], narrow: [Step]) -> Bool {
@@ -34,7 +34,7 @@ pub proof fn covers_is_transitive(a: [Step], b: [Step], c: [Step]) {
 
 fn step_covers(wide: Step, narrow: Step) -> Bool {
   claim every segment: Segment {
-    if result and narrow.accepts(segment) { wide.accepts(segment) }
+    if result and narrow.admits(segment) { wide.admits(segment) }
   }
 
   match (wide, narrow) {
@@ -78,7 +78,7 @@ fn overlaps(a: [Step], b: [Step]) -> Bool {
 
 fn steps_overlap(a: Step, b: Step) -> Bool {
   claim every segment: Segment {
-    if a.accepts(segment) and b.accepts(segment) { result }
+    if a.admits(segment) and b.admits(segment) { result }
   }
 
   if (a, b) is (:param(_, :int(first)), :param(_, :int(second))) {
@@ -99,11 +99,11 @@ pub fn shared_path(a: [Step], b: [Step]) -> List<Segment> {
   var segments = List<Segment>()
   for at in 0..max(a.size, b.size) {
     invariant if overlaps(a, b) {
-      every done in 0..min(at, a.size) { a[done].accepts(segments[done]) }
+      every done in 0..min(at, a.size) { a[done].admits(segments[done]) }
     }
 
     invariant if overlaps(a, b) {
-      every done in 0..min(at, b.size) { b[done].accepts(segments[done]) }
+      every done in 0..min(at, b.size) { b[done].admits(segments[done]) }
     }
 
     segments.push(
@@ -121,7 +121,7 @@ pub fn shared_path(a: [Step], b: [Step]) -> List<Segment> {
 }
 
 fn shared_segment(a: Step, b: Step) -> Segment {
-  claim if steps_overlap(a, b) { a.accepts(result) and b.accepts(result) }
+  claim if steps_overlap(a, b) { a.admits(result) and b.admits(result) }
 
   if (a, b) is (:param(_, :int(first)), :param(_, :int(second))) {
     return example_number(max(first.low, second.low), min(first.high, second.high))
@@ -131,7 +131,7 @@ fn shared_segment(a: Step, b: Step) -> Segment {
 }
 
 fn example(step: Step) -> Segment {
-  claim step.accepts(result)
+  claim step.admits(result)
 
   match step {
     :fixed(segment) => segment
@@ -143,7 +143,9 @@ fn example(step: Step) -> Segment {
 
 // The number nearest to 1 is the easiest to read in a message.
 fn example_number(low: Int, high: Int) -> Segment {
-  claim if low <= high { number_in(result) is some(number) and low <= number <= high }
+  claim if low <= high {
+    spelled_number(result) is some(number) and low <= number <= high
+  }
 
   "{min(max(1, low), high)}".into_bytes()
 }
