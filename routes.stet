@@ -138,6 +138,7 @@ export fn Router.find(self, method: [u8], target: [u8]) -> Outcome {
   from self
   claim terminates
   claim if path.decode(target) returns segments { is_right(result, @forms.all, method, segments) }
+  claim if path.decode(target) fails problem { result == :bad_path(problem) }
 
   segments = path.decode(target) catch problem { return :bad_path(problem) }
   if @forms.best(method, segments) is some(form) {

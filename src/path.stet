@@ -20,41 +20,87 @@ pub table BadPath  | reason: Str {
 
 const query_or_fragment = ascii_set("?#")
 
+// What's written between the real slashes of a request's path. The root has nothing there.
+spec fn parts_of(target: [u8]) -> List<List<u8>> {
+  end = target.find_in_or_end(query_or_fragment)
+  if end <= 1 { [] } else { target[1..end].parts('/') }
+}
+
 spec fn are_decoded(segments: [Segment], parts: [List<u8>]) -> Bool {
   segments.size == parts.size
     and every at in 0..parts.size { parts[at].percent_decoded(false) == some(segments[at]) }
 }
 
-spec fn is_harmless(segment: [u8]) -> Bool {
+pub spec fn is_harmless(segment: [u8]) -> Bool {
   segment != "." and segment != ".." and not segment.has(0) and is_utf8(segment)
+}
+
+// Whether a request can have these segments. Only a trailing slash gives an empty one, and the
+// root's own slash isn't a trailing one.
+pub spec fn is_request(segments: [Segment]) -> Bool {
+  every at in 0..segments.size {
+    is_harmless(segments[at]) and (segments[at].size > 0 or 0 < at and at == segments.size - 1)
+  }
+}
+
+// Whether the target is a good path with these segments. Each is decoded once, after the split.
+pub spec fn reads_as(target: [u8], segments: [Segment]) -> Bool {
+  target.starts_with("/") and are_decoded(segments, parts_of(target)) and is_request(segments)
+}
+
+// Whether the problem is a true reason to refuse the target, which may have several.
+pub spec fn has_problem(target: [u8], problem: BadPath) -> Bool {
+  parts = parts_of(target)
+  match problem {
+    :no_leading_slash => not target.starts_with("/")
+    :doubled_slash => any at in 0..parts.size - 1 { parts[at].size == 0 }
+    else => any part in parts { part_has_problem(part, problem) }
+  }
+}
+
+spec fn part_has_problem(part: [u8], problem: BadPath) -> Bool {
+  segment = part.percent_decoded(false) else return problem == :bad_escape
+  match problem {
+    :dot_segment => segment == "." or segment == ".."
+    :zero_byte => segment.has(0)
+    :not_utf8 => not is_utf8(segment)
+    :no_leading_slash | :bad_escape | :doubled_slash => false
+  }
+}
+
+// So exactly the paths that have a problem are refused.
+pub proof fn good_path_has_no_problem(target: [u8], segments: [Segment], problem: BadPath) {
+  claim not (reads_as(target, segments) and has_problem(target, problem))
 }
 
 // Returns the segments of a request's path, and ignores any query or fragment. The root has no
 // segments, and a trailing slash gives an empty one.
 pub fn decode(target: [u8]) -> List<Segment> fails BadPath {
-  // Each segment is what's written between two real slashes, decoded.
-  spec end = target.find_in_or_end(query_or_fragment)
-  claim if succeeds {
-    if end <= 1 { result.is_empty() } else { are_decoded(result, target[1..end].parts('/')) }
-  }
-
-  claim if succeeds {
-    every segment in result { is_harmless(segment) }
-  }
+  claim if succeeds { reads_as(target, result) }
+  claim if fails problem { has_problem(target, problem) }
 
   path = target[..target.find_in_or_end(query_or_fragment)]
   written = path.strip_prefix("/") else fail BadPath.no_leading_slash
   var segments = List<Segment>()
   if written.is_empty() { return segments }
 
+  prove parts_of(target) == written.parts('/')
+
   // The split comes before the decoding, so that an escaped slash stays inside its segment.
   for part in written.split('/') {
     invariant _rest.remaining() == written.parts('/')[segments.size..]
+    invariant are_decoded(segments, written.parts('/')[..segments.size])
+    invariant every at in 0..segments.size - 1 { segments[at].size > 0 }
+
+    prove if segments.size > 0 and segments[segments.size - 1].size == 0 {
+      parts_of(target)[segments.size - 1].size == 0
+    }
 
     if segments.last() is some(previous) and previous.is_empty() { fail BadPath.doubled_slash }
     segments.push(decode_segment(part))
   }
 
+  prove if segments.size == 1 { written.parts('/')[0] == written and segments[0].size > 0 }
   segments
 }
 
@@ -62,6 +108,8 @@ pub fn decode_segment(written: [u8]) -> Segment fails BadPath {
   claim if succeeds {
     written.percent_decoded(false) == some(result) and is_harmless(result)
   }
+
+  claim if fails problem { part_has_problem(written, problem) }
 
   segment = written.percent_decode() else fail BadPath.bad_escape
   if segment == "." or segment == ".." { fail BadPath.dot_segment }
