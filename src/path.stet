@@ -1,5 +1,7 @@
 // Turns a request's path into decoded segments, and segments back into a path.
 
+part proofs/path
+
 // One segment of a path, with its escapes decoded.
 pub type Segment = List<u8>
 
@@ -78,6 +80,9 @@ pub proof fn good_path_has_no_problem(target: [u8], segments: [Segment], problem
 pub fn decode(target: [u8]) -> List<Segment> fails BadPath {
   claim if succeeds { reads_as(target, result) }
   claim if fails problem { has_problem(target, problem) }
+  claim every segments: [Segment] {
+    if reads_as(target, segments) { succeeds and result == segments }
+  }
 
   path = target[..target.find_in_or_end(query_or_fragment)]
   written = path.strip_prefix("/") else fail BadPath.no_leading_slash
@@ -120,12 +125,17 @@ pub fn decode_segment(written: [u8]) -> Segment fails BadPath {
 
 // Writes segments as a path, in which all but letters, digits and `- . _ ~` is escaped.
 pub fn encode(segments: [Segment]) -> Text {
+  claim if is_request(segments) { reads_as(result, segments) }
+
   if segments.is_empty() { return "/" }
   var path = ""
-  for segment in segments {
+  for at, segment in segments {
+    invariant path == joined(segments[..at])
+
     path.push('/')
     path.add(segment.percent_encode())
   }
 
+  proof joined_reads_back(segments)
   path
 }
