@@ -4,7 +4,7 @@
 must not panic
 
 import ./src/forms { Form, Forms, Route, Tie }
-import ./src/params { BadLink, Param, are_same, read_params, write_params }
+import ./src/params { BadLink, Param, are_params_of, are_same, read_params, write_params }
 import ./src/path { BadPath, Segment }
 import ./src/pattern { BadPattern }
 import ./src/shape { Step, takes }
@@ -117,6 +117,8 @@ spec fn is_right(outcome: Outcome, forms: [Form], method: [u8], segments: [Segme
       form.wins(forms, method, segments)
         and found.handler == form.route.handler
         and found.name == form.route.name
+        and found.pattern == form.route.pattern
+        and are_params_of(found.params, form.shape, segments)
     }
     :wrong_method(methods) => methods.size > 0
       and (every form in forms { not form.serves(method, segments) })

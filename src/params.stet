@@ -14,12 +14,39 @@ pub type Value =
 
 pub data Param { name: Text, value: Value }
 
+// Whether `params` has each of the shape's parameters, in order, with the value that the path has
+// in its place, and has nothing else.
+pub spec fn are_params_of(params: [Param], shape: [Step], segments: [Segment]) -> Bool {
+  params.size == count_params(shape) and every at in 0..shape.size {
+    if shape[at] is :param(name, kind) {
+      at < segments.size
+        and params.get(count_params(shape[..at])) is some(param)
+        and param.name == name
+        and is_value_of(param.value, kind, segments[at..])
+    }
+  }
+}
+
+spec fn count_params(shape: [Step]) -> Int { shape.count(step => step is :param(_, _)) }
+
+// `remaining` is the path from the parameter's own segment on.
+spec fn is_value_of(value: Value, kind: Kind, remaining: [Segment]) -> Bool {
+  remaining.size > 0 and match value {
+    :int(number) => kind is :int(_) and remaining[0] == signed_decimal(number)
+    :text(segment) => kind is :text | :uuid and remaining[0] == segment
+    :segments(segments) => kind is :rest and remaining == segments
+  }
+}
+
 // Returns the parameters of a path that fits the shape, from left to right.
 pub fn read_params(shape: [Step], segments: [Segment]) -> List<Param> {
   proved require takes(shape, segments)
+  claim are_params_of(result, shape, segments)
 
   var params = List<Param>()
   for at, step in shape {
+    invariant are_params_of(params, shape[..at], segments)
+
     :param(name, kind) = step else continue
     value: Value = match kind {
       :int(_) => :int(number_in(segments[at]) else panic("the path fits the shape"))
