@@ -1,7 +1,7 @@
 // Reads a pattern such as /users/{id:int}/posts[/{slug}].
 
-import ./path { BadPath }
-import ./shape { Kind, Range, Step, has_param, is_open, number_in }
+import ./path { BadPath, is_harmless }
+import ./shape { Kind, Range, Step, has_param, is_open, is_well_formed, number_in, spells_name }
 
 // Why a pattern is refused.
 pub type BadPattern =
@@ -38,6 +38,9 @@ const marks = ascii_set(`{}[]?#`)
 // Returns the shape with no optional ending, and then a longer one for each ending.
 pub fn parse(pattern: Str) -> List<List<Step>> fails BadPattern {
   claim if succeeds { not result.is_empty() }
+  claim if succeeds {
+    every shape in result { is_well_formed(shape) }
+  }
 
   unclosed = pattern.trim_end_chars("]")
   (required, endings) = unclosed.cut('[')
@@ -50,6 +53,8 @@ pub fn parse(pattern: Str) -> List<List<Step>> fails BadPattern {
 
   var shapes: List<List<Step>> = [shape]
   for ending in (endings else return shapes).split('[') {
+    invariant is_well_formed(shape) and every done in shapes { is_well_formed(done) }
+
     if not ending.starts_with("/") { fail BadPattern.bad_ending }
     add_steps(edit shape, ending)
     shapes.push(shape)
@@ -73,12 +78,19 @@ fn has_trailing_slash(shape: [Step]) -> Bool { shape.last() is some(:fixed([])) 
 
 // Adds a step for each segment of `written`, which begins with a slash.
 fn add_steps(edit shape: List<Step>, written: Str) fails BadPattern {
+  proved require is_well_formed(shape)
+  claim if succeeds { is_well_formed(shape) }
+
   parts = written.strip_prefix("/") else fail BadPattern.bad_path(:no_leading_slash)
 
   // A trailing slash after the root's own slash would make //.
   if shape.is_empty() and parts.is_empty() { fail BadPattern.bad_path(:doubled_slash) }
 
   for part in parts.split('/') {
+    // An empty first segment always has another after it, which is refused.
+    invariant is_well_formed(shape) or shape is [:fixed([])] and _rest.remaining().size > 0
+    invariant if shape.is_empty() { _rest.remaining() == parts.parts('/') }
+
     if is_open(shape) { fail BadPattern.rest_not_last }
     if has_trailing_slash(shape) { fail BadPattern.bad_path(:doubled_slash) }
     step = parse_step(part)
@@ -88,6 +100,9 @@ fn add_steps(edit shape: List<Step>, written: Str) fails BadPattern {
 }
 
 fn parse_step(written: Str) -> Step fails BadPattern {
+  claim if succeeds and result is :fixed(segment) { is_harmless(segment) }
+  claim if succeeds and result is :param(name, _) { spells_name(name) }
+
   inside_braces = written.strip_prefix("\{")?.strip_suffix("}")
   if (inside_braces else written).bytes.find_in(marks) is not none { fail BadPattern.stray_mark }
   if inside_braces is some(param) { return parse_param(param) }
@@ -95,6 +110,9 @@ fn parse_step(written: Str) -> Step fails BadPattern {
 }
 
 fn parse_param(written: Str) -> Step fails BadPattern {
+  claim (fails :bad_name) == not spells_name(written.cut(':').0)
+  claim if succeeds { result is :param(name, _) and name == written.cut(':').0 }
+
   (name, kind) = written.cut(':')
   is_name = name.bytes.all(byte => byte.is_letter() or byte.is_digit() or byte == '_')
   if name.is_empty() or not is_name { fail BadPattern.bad_name }

@@ -1,6 +1,6 @@
 // A shape is a list of steps, which says what each segment of a path has to be.
 
-import ./path { Segment }
+import ./path { Segment, is_harmless }
 
 // Both ends are included. There are at least two numbers, since one would be a fixed segment.
 pub data Range { low: Int, high: Int } where low < high
@@ -54,6 +54,25 @@ spec fn spells_uuid(segment: [u8]) -> Bool {
   }
 }
 
+// Whether a request could fit the shape, and each of its parameters has a name of its own.
+pub spec fn is_well_formed(shape: [Step]) -> Bool {
+  every at in 0..shape.size {
+    is_last = at == shape.size - 1
+    match shape[at] {
+      :fixed(segment) => is_harmless(segment) and (segment.size > 0 or 0 < at and is_last)
+      :param(name, kind) => spells_name(name)
+        and (kind is not :rest or is_last)
+        and every before in 0..at { not shape[before].is_named(name) }
+    }
+  }
+}
+
+pub spec fn Step.is_named(self, name: [u8]) -> Bool { self is :param(own, _) and own == name }
+
+pub spec fn spells_name(name: [u8]) -> Bool {
+  name.size > 0 and every c in name { c is 'a'..='z' | 'A'..='Z' | '0'..='9' | '_' }
+}
+
 // Reads a number only as a link would write it. If 07 or +7 were 7 too, they would get past a
 // fixed /7 and reach the route for other numbers.
 pub fn number_in(segment: [u8]) -> Int? {
@@ -100,6 +119,8 @@ pub fn Step.accepts(self, segment: [u8]) -> Bool {
 }
 
 pub fn has_param(shape: [Step], name: Str) -> Bool {
+  claim result == any step in shape { step.is_named(name) }
+
   shape.any(step => step is :param(other, _) and other == name)
 }
 
