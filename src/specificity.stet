@@ -1,11 +1,28 @@
 // Compares shapes by the paths that fit them. One is more specific than another if it fits only
 // some of the other's paths, and no others.
 
-import ./path { Segment }
-import ./shape { Kind, Range, Step, is_open, spelled_number, takes }
+part proofs/specificity
+
+import ./path { Segment, is_harmless, is_request }
+import ./shape { Kind, Range, Step, ends_in_rest, is_open, is_well_formed, spelled_number, takes }
+
+// A path of any length, for a claim to range over.
+pub spec data AnyPath { segments: List<Segment> }
+
+// Whether every request that fits `narrow` also fits `wide`.
+pub spec fn includes(wide: [Step], narrow: [Step]) -> Bool {
+  opaque
+  every path: AnyPath {
+    if is_request(path.segments) and takes(narrow, path.segments) { takes(wide, path.segments) }
+  }
+}
 
 // Whether every path that fits `narrow` also fits `wide`.
 pub fn covers(wide: [Step], narrow: [Step]) -> Bool {
+  claim if is_well_formed(narrow) { result == includes(wide, narrow) } by {
+    covering_is_including(wide, narrow)
+  }
+
   claim result == covers_step_by_step(wide, narrow)
   claim every segments: [Segment] {
     if result and takes(narrow, segments) { takes(wide, segments) }
@@ -18,14 +35,6 @@ pub fn covers(wide: [Step], narrow: [Step]) -> Bool {
   }
 
   true
-}
-
-spec fn covers_step_by_step(wide: [Step], narrow: [Step]) -> Bool {
-  (if is_open(wide) {
-    narrow.size >= wide.size
-  } else {
-    narrow.size == wide.size and not is_open(narrow)
-  }) and every at in 0..wide.size { step_covers(wide[at], narrow[at]) }
 }
 
 pub proof fn covers_is_transitive(a: [Step], b: [Step], c: [Step]) {
