@@ -43,7 +43,7 @@ export fn Router.add(edit self, routes: [Route]) fails Refusal {
   var added = List<Form>(), named = Map<Text, Compiled>()
   for route in routes {
     shapes = shapes_of(route)
-    for shape in shapes { added.push(Form { route, shape }) }
+    for shape in shapes { added.push(Form(route, shape)) }
     if route.name.is_empty() { continue }
     if @named.has(route.name) or named.has(route.name) { fail Refusal.name_taken(route.name) }
     named[route.name] = Compiled { route, shapes }

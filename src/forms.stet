@@ -1,8 +1,8 @@
 // Holds routes of which no two tie, and picks the most specific one for a request.
 
 import ./path { Segment }
-import ./shape { Step, fits, takes }
-import ./specificity { covers, shared_path, ties }
+import ./shape { Step, fits, is_well_formed, takes }
+import ./specificity { are_tied, covers, is_more_specific, shared_path, ties }
 import ./tree { Tree }
 
 pub data Route {
@@ -17,7 +17,14 @@ pub data Route {
 }
 
 // A route has a form for each place where its pattern may end. Each competes by itself.
-pub data Form { route: Route, shape: List<Step> }
+pub type Form { pub readonly route: Route, pub readonly shape: List<Step> }
+  claim is_well_formed(@shape)
+
+pub fn Form.new(take route: Route, take shape: List<Step>) -> Form {
+  proved require is_well_formed(shape)
+
+  Form { route, shape }
+}
 
 // Two routes that both fit `path`, where neither is more specific than the other.
 pub data Tie { earlier: Route, later: Route, path: Text }
@@ -28,7 +35,7 @@ pub type Forms { pub readonly all: List<Form>, tree: Tree }
   claim is_index(@tree, @all)
 
 spec fn clash(a: Form, b: Form) -> Bool {
-  a.route.method == b.route.method and ties(a.shape, b.shape)
+  a.route.method == b.route.method and are_tied(a.shape, b.shape)
 }
 
 spec fn has_no_ties(forms: [Form]) -> Bool {
@@ -49,9 +56,7 @@ pub spec fn Form.serves(self, method: [u8], segments: [Segment]) -> Bool {
 // says nothing about the order of the forms.
 pub spec fn Form.wins(self, forms: [Form], method: [u8], segments: [Segment]) -> Bool {
   forms.has(self) and @serves(method, segments) and every other in forms {
-    if other != self and other.serves(method, segments) {
-      covers(other.shape, @shape) and not covers(@shape, other.shape)
-    }
+    if other != self and other.serves(method, segments) { is_more_specific(@shape, other.shape) }
   }
 }
 
@@ -81,6 +86,8 @@ pub proof fn winner_is_narrowest(
   claim every other: [Segment] {
     if takes(winner.shape, other) { takes(loser.shape, other) }
   }
+
+  prove covers(loser.shape, winner.shape)
 }
 
 pub fn Forms.new() -> Forms { Forms { all: [], tree: Tree.new() } }
@@ -138,6 +145,9 @@ pub fn Forms.best(self, method: [u8], segments: [Segment]) -> read Form? {
     if a != b and @all[a].route.method == @all[b].route.method {
       covers(@all[a].shape, @all[b].shape) != covers(@all[b].shape, @all[a].shape)
     }
+  } by {
+    prove not clash(@all[min(a, b)], @all[max(a, b)])
+    specificity.untied_shapes_nest(@all[min(a, b)].shape, @all[max(a, b)].shape, segments)
   }
 
   var best: Size? = none

@@ -17,6 +17,22 @@ pub spec fn includes(wide: [Step], narrow: [Step]) -> Bool {
   }
 }
 
+pub spec fn is_more_specific(narrow: [Step], wide: [Step]) -> Bool {
+  includes(wide, narrow) and not includes(narrow, wide)
+}
+
+pub spec fn both_take(a: [Step], b: [Step], segments: [Segment]) -> Bool {
+  is_request(segments) and takes(a, segments) and takes(b, segments)
+}
+
+// Whether some request fits both shapes, and neither is more specific than the other.
+pub spec fn are_tied(a: [Step], b: [Step]) -> Bool {
+  opaque
+  (any path: AnyPath { both_take(a, b, path.segments) })
+    and not is_more_specific(a, b)
+    and not is_more_specific(b, a)
+}
+
 // Whether every path that fits `narrow` also fits `wide`.
 pub fn covers(wide: [Step], narrow: [Step]) -> Bool {
   claim if is_well_formed(narrow) { result == includes(wide, narrow) } by {
@@ -72,8 +88,8 @@ fn overlaps(a: [Step], b: [Step]) -> Bool {
     every at in 0..min(a.size, b.size) { steps_overlap(a[at], b[at]) }
   }
 
-  claim every segments: [Segment] {
-    if takes(a, segments) and takes(b, segments) { result }
+  claim every path: AnyPath {
+    if takes(a, path.segments) and takes(b, path.segments) { result }
   }
 
   if a.size < b.size and not is_open(a) { return false }
@@ -98,12 +114,33 @@ fn steps_overlap(a: Step, b: Step) -> Bool {
   step_covers(a, b) or step_covers(b, a)
 }
 
-// Whether some path fits both shapes, and neither is more specific than the other.
-pub fn ties(a: [Step], b: [Step]) -> Bool { overlaps(a, b) and covers(a, b) == covers(b, a) }
+pub fn ties(a: [Step], b: [Step]) -> Bool {
+  claim if is_well_formed(a) and is_well_formed(b) { result == are_tied(a, b) } by {
+    unfold are_tied(a, b)
+    if overlaps(a, b) {
+      path = AnyPath { segments: shared_path(a, b) }
+      prove both_take(a, b, path.segments)
+    }
+  }
+
+  overlaps(a, b) and covers(a, b) == covers(b, a)
+}
+
+pub proof fn untied_shapes_nest(a: [Step], b: [Step], segments: [Segment]) {
+  require is_well_formed(a), is_well_formed(b)
+  claim if takes(a, segments) and takes(b, segments) and not are_tied(a, b) {
+    covers(a, b) != covers(b, a)
+  }
+
+  path = AnyPath { segments }
+  prove if takes(a, path.segments) and takes(b, path.segments) { overlaps(a, b) }
+  prove ties(a, b) == are_tied(a, b)
+}
 
 // Returns a path that fits both shapes, which have to overlap.
 pub fn shared_path(a: [Step], b: [Step]) -> List<Segment> {
   claim if overlaps(a, b) { takes(a, result) and takes(b, result) }
+  claim if overlaps(a, b) and is_well_formed(a) and is_well_formed(b) { is_request(result) }
 
   var segments = List<Segment>()
   for at in 0..max(a.size, b.size) {
@@ -113,6 +150,13 @@ pub fn shared_path(a: [Step], b: [Step]) -> List<Segment> {
 
     invariant if overlaps(a, b) {
       every done in 0..min(at, b.size) { b[done].admits(segments[done]) }
+    }
+
+    invariant if overlaps(a, b) and is_well_formed(a) and is_well_formed(b) {
+      every done in 0..at {
+        is_harmless(segments[done])
+          and (segments[done].size > 0 or 0 < done and done == max(a.size, b.size) - 1)
+      }
     }
 
     segments.push(
@@ -131,6 +175,7 @@ pub fn shared_path(a: [Step], b: [Step]) -> List<Segment> {
 
 fn shared_segment(a: Step, b: Step) -> Segment {
   claim if steps_overlap(a, b) { a.admits(result) and b.admits(result) }
+  claim a == :fixed(result) or b == :fixed(result) or is_harmless(result) and result.size > 0
 
   if (a, b) is (:param(_, :int(first)), :param(_, :int(second))) {
     return example_number(max(first.low, second.low), min(first.high, second.high))
@@ -141,6 +186,7 @@ fn shared_segment(a: Step, b: Step) -> Segment {
 
 fn example(step: Step) -> Segment {
   claim step.admits(result)
+  claim if step is :param(_, _) { is_harmless(result) and result.size > 0 }
 
   match step {
     :fixed(segment) => segment
@@ -156,5 +202,8 @@ fn example_number(low: Int, high: Int) -> Segment {
     spelled_number(result) is some(number) and low <= number <= high
   }
 
+  claim is_harmless(result) and result.size > 0
+
+  proof number_is_harmless(min(max(1, low), high))
   "{min(max(1, low), high)}".into_bytes()
 }
