@@ -21,7 +21,8 @@
 - The method is chosen before specificity, so `DELETE /users/me` goes to `DELETE /users/{who}` even
   if there's a `GET /users/me`.
 - A tie is refused even if a third route would take every path that the two share.
-- If a route ties with several, the refusal names the one that was added first.
+- If a route ties with several, the refusal names the one that was added first. If one call has
+  several ties, it shows the one whose earlier route was added first.
 - A route's method has to be an HTTP token. There's no route for "any method".
 - The methods that would have worked are in ASCII order, each once.
 - Names are unique in a router, and handler numbers needn't be.

@@ -92,6 +92,17 @@ test "a refusal says what's wrong" {
   expect refusal_of(["GET a"]) == `"a" is malformed: it doesn't begin with a slash`
 }
 
+test "a route that ties with several is shown with the one that was added first" {
+  // The later route's longer form is the one that ties with the first route.
+  lines = [`GET /a/{x}`, "GET /a", `GET /a[/{y}]`]
+  already_added = each(0..lines.size)
+  routes = routes_of(lines)
+  var router = Router.new()
+  router.add(routes[..already_added])
+  expect router.add(routes[already_added..]) fails :tie(tie)
+    and tie == Tie { earlier: routes[0], later: routes[2], path: "/a/x" }
+}
+
 test "a method is any HTTP token, and nothing else" {
   // RFC 9110 has these as the visible ASCII characters that aren't delimiters.
   byte = u8(each(0..256))

@@ -44,6 +44,13 @@ spec fn has_no_ties(forms: [Form]) -> Bool {
   }
 }
 
+// Whether the first `count` forms clash with none of those after them.
+spec fn have_no_later_ties(forms: [Form], count: Int) -> Bool {
+  every later in 0..forms.size {
+    every earlier in 0..min(later, count) { not clash(forms[earlier], forms[later]) }
+  }
+}
+
 spec fn is_index(tree: Tree, forms: [Form]) -> Bool {
   tree.has_ids_below(forms.size) and every id in 0..forms.size { tree.lists(forms[id].shape, id) }
 }
@@ -97,11 +104,18 @@ pub fn Forms.add(edit self, added: [Form]) fails Tie {
   claim succeeds == has_no_ties(old @all + added)
   claim if succeeds { @all == old @all + added } else { identical(self, old self) }
 
-  for at, form in added {
-    invariant has_no_ties(@all + added[..at])
+  // The earlier form is the outer loop, so that a tie is with the first route that it could be.
+  spec whole = @all + added
+  for at, earlier in @all {
+    invariant have_no_later_ties(whole, at)
 
-    refuse_tie(@all, form)
-    refuse_tie(added[..at], form)
+    refuse_tie(earlier, added)
+  }
+
+  for at, earlier in added {
+    invariant have_no_later_ties(whole, @all.size + at)
+
+    refuse_tie(earlier, added[at + 1..])
   }
 
   for form in added {
@@ -110,13 +124,13 @@ pub fn Forms.add(edit self, added: [Form]) fails Tie {
   }
 }
 
-fn refuse_tie(earlier: [Form], form: Form) fails Tie {
-  claim fails == any other in earlier { clash(other, form) }
+fn refuse_tie(earlier: Form, added: [Form]) fails Tie {
+  claim fails == any later in added { clash(earlier, later) }
 
-  for other in earlier {
-    if other.route.method == form.route.method and ties(other.shape, form.shape) {
-      both = shared_path(other.shape, form.shape)
-      fail Tie { earlier: other.route, later: form.route, path: path.encode(both) }
+  for later in added {
+    if earlier.route.method == later.route.method and ties(earlier.shape, later.shape) {
+      both = shared_path(earlier.shape, later.shape)
+      fail Tie { earlier: earlier.route, later: later.route, path: path.encode(both) }
     }
   }
 }
