@@ -1,8 +1,8 @@
 // Holds routes of which no two tie, and picks the most specific one for a request.
 
-import ./path { Segment }
+import ./path { Segment, reads_as }
 import ./shape { Step, fits, is_well_formed, takes }
-import ./specificity { are_tied, covers, is_more_specific, shared_path, ties }
+import ./specificity { AnyPath, are_tied, both_take, covers, is_more_specific, shared_path, ties }
 import ./tree { Tree }
 
 pub data Route {
@@ -48,6 +48,23 @@ spec fn has_no_ties(forms: [Form]) -> Bool {
 spec fn have_no_later_ties(forms: [Form], count: Int) -> Bool {
   every later in 0..forms.size {
     every earlier in 0..min(later, count) { not clash(forms[earlier], forms[later]) }
+  }
+}
+
+// Whether the tie is between these two forms, which clash, and its path is a request for both.
+spec fn Tie.shows(self, earlier: Form, later: Form) -> Bool {
+  @earlier == earlier.route
+    and @later == later.route
+    and clash(earlier, later)
+    and any request: AnyPath {
+      reads_as(@path, request.segments) and both_take(earlier.shape, later.shape, request.segments)
+    }
+}
+
+// Whether the tie shows the first of the forms that clashes with a later one.
+pub spec fn Tie.is_first_in(self, forms: [Form]) -> Bool {
+  any earlier in 0..forms.size, later in earlier + 1..forms.size {
+    @shows(forms[earlier], forms[later]) and have_no_later_ties(forms, earlier)
   }
 }
 
@@ -103,6 +120,7 @@ pub fn Forms.new() -> Forms { Forms { all: [], tree: Tree.new() } }
 pub fn Forms.add(edit self, added: [Form]) fails Tie {
   claim succeeds == has_no_ties(old @all + added)
   claim if succeeds { @all == old @all + added } else { identical(self, old self) }
+  claim if fails tie { tie.is_first_in(@all + added) }
 
   // The earlier form is the outer loop, so that a tie is with the first route that it could be.
   spec whole = @all + added
@@ -126,10 +144,15 @@ pub fn Forms.add(edit self, added: [Form]) fails Tie {
 
 fn refuse_tie(earlier: Form, added: [Form]) fails Tie {
   claim fails == any later in added { clash(earlier, later) }
+  claim if fails tie {
+    any later in added { tie.shows(earlier, later) }
+  }
 
   for later in added {
     if earlier.route.method == later.route.method and ties(earlier.shape, later.shape) {
       both = shared_path(earlier.shape, later.shape)
+      spec request = AnyPath { segments: both }
+      prove both_take(earlier.shape, later.shape, request.segments)
       fail Tie { earlier: earlier.route, later: later.route, path: path.encode(both) }
     }
   }
