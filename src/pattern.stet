@@ -1,5 +1,9 @@
 // Reads a pattern such as /users/{id:int}/posts[/{slug}].
 
+import ./grammar {
+  parts_of, pieces_of, spells_kind, spells_param, spells_range, spells_shapes, spells_step,
+  spells_steps, written_steps,
+}
 import ./path { BadPath, is_harmless }
 import ./shape { Kind, Range, Step, has_param, is_open, is_well_formed, number_in, spells_name }
 
@@ -37,7 +41,7 @@ const marks = ascii_set(`{}[]?#`)
 
 // Returns the shape with no optional ending, and then a longer one for each ending.
 pub fn parse(pattern: Str) -> List<List<Step>> fails BadPattern {
-  claim if succeeds { not result.is_empty() }
+  claim if succeeds { not result.is_empty() and spells_shapes(pattern, result) }
   claim if succeeds {
     every shape in result { is_well_formed(shape) }
   }
@@ -51,10 +55,22 @@ pub fn parse(pattern: Str) -> List<List<Step>> fails BadPattern {
   is_root = required == if endings is none { "/" } else { "" }
   if not is_root { add_steps(edit shape, required) }
 
+  spec pieces = pieces_of(pattern)
+  prove pieces == unclosed.parts('[')
+  prove pieces[0] == required
+  prove pieces.first_items(1) == [required]
+  prove spells_steps(written_steps(pattern, 0), shape)
+
   var shapes: List<List<Step>> = [shape]
   for ending in (endings else return shapes).split('[') {
     invariant is_well_formed(shape) and every done in shapes { is_well_formed(done) }
+    invariant 0 < shapes.size <= pieces.size and _rest.remaining() == pieces[shapes.size..]
+    invariant spells_steps(written_steps(pattern, shapes.size - 1), shape)
+    invariant every at, done in shapes { spells_steps(written_steps(pattern, at), done) }
 
+    prove pieces.first_items(shapes.size + 1) == pieces.first_items(shapes.size) + [ending]
+    prove written_steps(pattern, shapes.size)
+      == written_steps(pattern, shapes.size - 1) + parts_of(ending)
     if not ending.starts_with("/") { fail BadPattern.bad_ending }
     add_steps(edit shape, ending)
     shapes.push(shape)
@@ -80,13 +96,23 @@ fn has_trailing_slash(shape: [Step]) -> Bool { shape.last() is some(:fixed([])) 
 fn add_steps(edit shape: List<Step>, written: Str) fails BadPattern {
   proved require is_well_formed(shape)
   claim if succeeds { is_well_formed(shape) }
+  claim if succeeds {
+    (old shape).is_prefix_of(shape) and spells_steps(parts_of(written), shape[(old shape).size..])
+  }
 
   parts = written.strip_prefix("/") else fail BadPattern.bad_path(:no_leading_slash)
 
   // A trailing slash after the root's own slash would make //.
   if shape.is_empty() and parts.is_empty() { fail BadPattern.bad_path(:doubled_slash) }
 
+  prove parts_of(written) == parts.parts('/')
   for part in parts.split('/') {
+    spec done = shape.size - (old shape).size
+
+    invariant (old shape).is_prefix_of(shape) and done <= parts_of(written).size
+    invariant _rest.remaining() == parts_of(written)[done..]
+    invariant spells_steps(parts_of(written)[..done], shape[(old shape).size..])
+
     // An empty first segment always has another after it, which is refused.
     invariant is_well_formed(shape) or shape is [:fixed([])] and _rest.remaining().size > 0
     invariant if shape.is_empty() { _rest.remaining() == parts.parts('/') }
@@ -100,6 +126,7 @@ fn add_steps(edit shape: List<Step>, written: Str) fails BadPattern {
 }
 
 fn parse_step(written: Str) -> Step fails BadPattern {
+  claim if succeeds { spells_step(written, result) }
   claim if succeeds and result is :fixed(segment) { is_harmless(segment) }
   claim if succeeds and result is :param(name, _) { spells_name(name) }
 
@@ -111,7 +138,9 @@ fn parse_step(written: Str) -> Step fails BadPattern {
 
 fn parse_param(written: Str) -> Step fails BadPattern {
   claim (fails :bad_name) == not spells_name(written.cut(':').0)
-  claim if succeeds { result is :param(name, _) and name == written.cut(':').0 }
+  claim if succeeds {
+    result is :param(name, kind) and spells_param(written, name, kind)
+  }
 
   (name, kind) = written.cut(':')
   is_name = name.bytes.all(byte => byte.is_letter() or byte.is_digit() or byte == '_')
@@ -120,6 +149,8 @@ fn parse_param(written: Str) -> Step fails BadPattern {
 }
 
 fn parse_kind(written: Str) -> Kind fails BadPattern {
+  claim if succeeds { spells_kind(written, result) }
+
   match written {
     "text" => :text
     "uuid" => :uuid
@@ -131,6 +162,8 @@ fn parse_kind(written: Str) -> Kind fails BadPattern {
 
 // Reads a range such as 1..12, from which either end may be left out.
 fn parse_range(written: Str) -> Range fails BadPattern {
+  claim if succeeds { spells_range(written, result.low, result.high) }
+
   (first, some(last)) = written.cut_text("..") else fail BadPattern.unknown_type
   low = if first.is_empty() { Int.min_value() } else { parse_bound(first) }
   high = if last.is_empty() { Int.max_value() } else { parse_bound(last) }

@@ -1,0 +1,67 @@
+// Says what a pattern means, for the claims. It's never run, and calls none of the parser's code.
+
+import ./shape { Kind, Step, spelled_number }
+
+// The required part of a pattern and then each optional ending, without their brackets.
+pub spec fn pieces_of(pattern: [u8]) -> List<List<u8>> { pattern.trim_end_chars("]").parts('[') }
+
+// What's written after each slash of a piece.
+pub spec fn parts_of(piece: [u8]) -> List<List<u8>> { piece.parts('/')[1..] }
+
+// The pattern's segments as they're written, if only so many of its endings are chosen.
+pub spec fn written_steps(pattern: [u8], endings: Int) -> List<List<u8>> {
+  if pattern == "/" {
+    []
+  } else {
+    pieces_of(pattern).first_items(endings + 1).flat_map(piece => parts_of(piece))
+  }
+}
+
+// Whether there's a shape for each place where the pattern may end, from the shortest.
+pub spec fn spells_shapes(pattern: [u8], shapes: [List<Step>]) -> Bool {
+  shapes.size == pieces_of(pattern).size
+    and every endings, shape in shapes { spells_steps(written_steps(pattern, endings), shape) }
+}
+
+pub spec fn spells_steps(written: [List<u8>], shape: [Step]) -> Bool {
+  written.size == shape.size and every at, step in shape { spells_step(written[at], step) }
+}
+
+pub spec fn spells_step(written: [u8], step: Step) -> Bool {
+  opaque
+  match step {
+    :fixed(segment) => written.percent_decoded(false) == some(segment)
+      and every c in written { c is not '{' | '}' | '[' | ']' | '?' | '#' }
+    :param(name, kind) => written.size >= 2
+      and written[0] == '{'
+      and written[written.size - 1] == '}'
+      and spells_param(written[1..written.size - 1], name, kind)
+  }
+}
+
+pub spec fn spells_param(written: [u8], name: [u8], kind: Kind) -> Bool {
+  (before, after) = written.cut(':')
+  before == name and spells_kind(after else "text", kind)
+}
+
+pub spec fn spells_kind(written: [u8], kind: Kind) -> Bool {
+  match kind {
+    :text => written == "text"
+    :uuid => written == "uuid"
+    :rest => written == "rest"
+    :int(range) =>
+      spells_range(if written == "int" { ".." } else { written }, range.low, range.high)
+  }
+}
+
+pub spec fn spells_range(written: [u8], low: Int, high: Int) -> Bool {
+  any dots in 0..written.size - 1 {
+    written[dots..dots + 2] == ".."
+      and spells_bound(written[..dots], low, Int.min_value())
+      and spells_bound(written[dots + 2..], high, Int.max_value())
+  }
+}
+
+spec fn spells_bound(written: [u8], bound: Int, if_left_out: Int) -> Bool {
+  if written.size == 0 { bound == if_left_out } else { spelled_number(written) == some(bound) }
+}
