@@ -3,7 +3,8 @@
 // A panic would end the daemon that calls this.
 must not panic
 
-import ./src/forms { Form, Forms, Route, Tie }
+import ./src/forms { Form, Forms, Route, Tie, are_forms_of, choices_of }
+import ./src/grammar { spells_shapes }
 import ./src/params { BadLink, Param, are_params_of, are_same, read_params, write_params }
 import ./src/path { BadPath, Segment }
 import ./src/pattern { BadPattern }
@@ -16,10 +17,16 @@ pub type Router {
   forms: Forms,
   named: Map<Text, Compiled>,
 }
+  // Requests are matched against just what the routes' patterns say.
+  claim are_forms_of(@forms.all, choices_of(@routes))
 
 type Compiled { route: Route, shapes: List<List<Step>> } where not shapes.is_empty()
 
-export fn Router.new() -> Router { Router { routes: [], forms: Forms.new(), named: Map() } }
+export fn Router.new() -> Router {
+  claim result.routes.is_empty()
+
+  Router { routes: [], forms: Forms.new(), named: Map() }
+}
 
 pub data PatternProblem { pattern: Text, problem: BadPattern }
 
@@ -38,12 +45,20 @@ export fn refusal_message(refusal: Refusal) -> Text {
 
 // Adds all of the routes, or none of them if one is refused. The router keeps its own copy.
 export fn Router.add(edit self, routes: [Route]) fails Refusal {
-  claim if fails { identical(self, old self) }
+  claim if succeeds { @routes == old @routes + routes } else { identical(self, old self) }
 
   var added = List<Form>(), named = Map<Text, Compiled>()
-  for route in routes {
+  for at, route in routes {
+    invariant are_forms_of(added, choices_of(routes[..at]))
+
     shapes = shapes_of(route)
-    for shape in shapes { added.push(Form(route, shape)) }
+    prove choices_of(routes[..at + 1]) == choices_of(routes[..at]) + route.choices()
+    for done, shape in shapes {
+      invariant are_forms_of(added, choices_of(routes[..at]) + route.choices()[..done])
+
+      added.push(Form(route, shape))
+    }
+
     if route.name.is_empty() { continue }
     if @named.has(route.name) or named.has(route.name) { fail Refusal.name_taken(route.name) }
     named[route.name] = Compiled { route, shapes }
@@ -51,6 +66,7 @@ export fn Router.add(edit self, routes: [Route]) fails Refusal {
 
   @forms.add(added) catch tie { fail Refusal.tie(tie) }
   for name, compiled in named { @named[name] = compiled }
+  prove choices_of(@routes + routes) == choices_of(@routes) + choices_of(routes)
   @routes.extend(routes)
 }
 
@@ -72,6 +88,8 @@ export fn Router.mount(edit self, prefix: Str, name_prefix: Str, group: Router) 
 }
 
 fn shapes_of(route: Route) -> List<List<Step>> fails Refusal {
+  claim if succeeds { spells_shapes(route.pattern, result) }
+
   if not is_token(route.method) { fail Refusal.bad_method(route.method) }
   pattern.parse(route.pattern) catch problem {
     fail Refusal.bad_pattern(PatternProblem { pattern: route.pattern, problem })

@@ -1,5 +1,6 @@
 // Holds routes of which no two tie, and picks the most specific one for a request.
 
+import ./grammar { pieces_of, spells_steps, written_steps }
 import ./path { Segment, reads_as }
 import ./shape { Step, fits, is_well_formed, takes }
 import ./specificity { AnyPath, are_tied, both_take, covers, is_more_specific, shared_path, ties }
@@ -24,6 +25,25 @@ pub fn Form.new(take route: Route, take shape: List<Step>) -> Form {
   proved require is_well_formed(shape)
 
   Form { route, shape }
+}
+
+// A route with one choice of its endings, as it's written.
+pub spec data Choice { route: Route, written: List<List<u8>> }
+
+pub spec fn Route.choices(self) -> List<Choice> {
+  range_list(0, pieces_of(@pattern).size)
+    .map(endings => Choice { route: self, written: written_steps(@pattern, endings) })
+}
+
+pub spec fn choices_of(routes: [Route]) -> List<Choice> {
+  routes.flat_map(route => route.choices())
+}
+
+// Whether there's a form for each choice, in order, and there are no others.
+pub spec fn are_forms_of(forms: [Form], choices: [Choice]) -> Bool {
+  forms.size == choices.size and every at, form in forms {
+    form.route == choices[at].route and spells_steps(choices[at].written, form.shape)
+  }
 }
 
 // Two routes that both fit `path`, where neither is more specific than the other.
