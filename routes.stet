@@ -19,8 +19,26 @@ pub type Router {
 }
   // Requests are matched against just what the routes' patterns say.
   claim are_forms_of(@forms.all, choices_of(@routes))
+  // A link is built from the one route that has its name.
+  claim have_unique_names(@routes) and indexes_names(@named, @routes)
 
 type Compiled { route: Route, shapes: List<List<Step>> } where not shapes.is_empty()
+
+spec fn have_unique_names(routes: [Route]) -> Bool {
+  every later in 0..routes.size, earlier in 0..later {
+    routes[later].name == "" or routes[later].name != routes[earlier].name
+  }
+}
+
+spec fn indexes_names(named: Map<Text, Compiled>, routes: [Route]) -> Bool {
+  (every route in routes { route.name == "" or named.has(route.name) })
+    and every name, compiled in named {
+      name != ""
+        and compiled.route.name == name
+        and routes.has(compiled.route)
+        and spells_shapes(compiled.route.pattern, compiled.shapes)
+    }
+}
 
 export fn Router.new() -> Router {
   claim result.routes.is_empty()
@@ -50,6 +68,7 @@ export fn Router.add(edit self, routes: [Route]) fails Refusal {
   var added = List<Form>(), named = Map<Text, Compiled>()
   for at, route in routes {
     invariant are_forms_of(added, choices_of(routes[..at]))
+    invariant indexes_names(named, routes[..at]) and have_unique_names(@routes + routes[..at])
 
     shapes = shapes_of(route)
     prove choices_of(routes[..at + 1]) == choices_of(routes[..at]) + route.choices()
@@ -65,7 +84,19 @@ export fn Router.add(edit self, routes: [Route]) fails Refusal {
   }
 
   @forms.add(added) catch tie { fail Refusal.tie(tie) }
-  for name, compiled in named { @named[name] = compiled }
+  for name, compiled in named {
+    invariant every other: Text {
+      @named.get(other)
+        == if named.has(other) and not _rest.has(other) {
+          named.get(other)
+        } else {
+          (old @named).get(other)
+        }
+    }
+
+    @named[name] = compiled
+  }
+
   prove choices_of(@routes + routes) == choices_of(@routes) + choices_of(routes)
   @routes.extend(routes)
 }
@@ -88,7 +119,9 @@ export fn Router.mount(edit self, prefix: Str, name_prefix: Str, group: Router) 
 }
 
 fn shapes_of(route: Route) -> List<List<Step>> fails Refusal {
-  claim if succeeds { spells_shapes(route.pattern, result) }
+  claim if succeeds {
+    not result.is_empty() and spells_shapes(route.pattern, result)
+  }
 
   if not is_token(route.method) { fail Refusal.bad_method(route.method) }
   pattern.parse(route.pattern) catch problem {
@@ -182,11 +215,16 @@ export fn Router.link(self, name: Str, params: [Param]) -> Text fails BadLink {
     @named.get(name) is some(compiled)
       and @find(compiled.route.method, result) is :found(found)
       and found.name == name
+      and found.pattern == compiled.route.pattern
+      and found.handler == compiled.route.handler
       and found.params.size == params.size
       and (every param in params { found.params.has(param) })
       and (every param in found.params { params.has(param) })
   }
 
+  claim (fails :unknown_route) == (name == "" or every route in @routes { route.name != name })
+
+  proof forms.forms_have_given_routes(@forms.all, @routes)
   compiled = @named.get(name) else fail BadLink.unknown_route
   link = path.encode(write_params(compiled.shapes, params))
 

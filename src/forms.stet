@@ -46,6 +46,11 @@ pub spec fn are_forms_of(forms: [Form], choices: [Choice]) -> Bool {
   }
 }
 
+pub proof fn forms_have_given_routes(forms: [Form], routes: [Route]) {
+  require are_forms_of(forms, choices_of(routes))
+  claim every form in forms { routes.has(form.route) }
+}
+
 // Two routes that both fit `path`, where neither is more specific than the other.
 pub data Tie { earlier: Route, later: Route, path: Text }
 
