@@ -1,6 +1,6 @@
 // Says what a pattern means, for the claims. It's never run, and calls none of the parser's code.
 
-import ./shape { Kind, Step, spelled_number }
+import ./shape { Kind, Step, is_well_formed, spelled_number }
 
 // The required part of a pattern and then each optional ending, without their brackets.
 pub spec fn pieces_of(pattern: [u8]) -> List<List<u8>> { pattern.trim_end_chars("]").parts('[') }
@@ -14,6 +14,30 @@ pub spec fn written_steps(pattern: [u8], endings: Int) -> List<List<u8>> {
     []
   } else {
     pieces_of(pattern).first_items(endings + 1).flat_map(piece => parts_of(piece))
+  }
+}
+
+pub spec data AnyShape { steps: List<Step> }
+
+// Whether the pattern has to be accepted.
+pub spec fn is_pattern(pattern: [u8]) -> Bool {
+  is_laid_out(pattern) and can_follow([], written_steps(pattern, pieces_of(pattern).size - 1))
+}
+
+// Whether each ending is closed, and each piece begins with a slash. Before an ending, the root is
+// written as nothing.
+pub spec fn is_laid_out(pattern: [u8]) -> Bool {
+  pieces = pieces_of(pattern)
+  pattern.size - pattern.trim_end_chars("]").size == pieces.size - 1 and every at, piece in pieces {
+    piece.starts_with("/") or piece.size == 0 and at == 0 and pieces.size > 1
+  }
+}
+
+// Whether the written segments spell steps that can come after the shape.
+pub spec fn can_follow(shape: [Step], written: [List<u8>]) -> Bool {
+  opaque
+  any more: AnyShape {
+    spells_steps(written, more.steps) and is_well_formed(shape + more.steps)
   }
 }
 

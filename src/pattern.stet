@@ -1,11 +1,16 @@
 // Reads a pattern such as /users/{id:int}/posts[/{slug}].
 
+part proofs/pattern
+
 import ./grammar {
-  parts_of, pieces_of, spells_kind, spells_param, spells_range, spells_shapes, spells_step,
-  spells_steps, written_steps,
+  AnyShape, can_follow, is_laid_out, is_pattern, parts_of, pieces_of, spells_kind, spells_param,
+  spells_range, spells_shapes, spells_step, spells_steps, written_steps,
 }
 import ./path { BadPath, is_harmless }
-import ./shape { Kind, Range, Step, has_param, is_open, is_well_formed, number_in, spells_name }
+import ./shape {
+  Kind, Range, Step, ends_in_rest, has_param, is_open, is_well_formed, number_in, spelled_number,
+  spells_name,
+}
 
 // Why a pattern is refused.
 pub type BadPattern =
@@ -41,6 +46,7 @@ const marks = ascii_set(`{}[]?#`)
 
 // Returns the shape with no optional ending, and then a longer one for each ending.
 pub fn parse(pattern: Str) -> List<List<Step>> fails BadPattern {
+  claim succeeds == is_pattern(pattern)
   claim if succeeds { not result.is_empty() and spells_shapes(pattern, result) }
   claim if succeeds {
     every shape in result { is_well_formed(shape) }
@@ -48,26 +54,31 @@ pub fn parse(pattern: Str) -> List<List<Step>> fails BadPattern {
 
   unclosed = pattern.trim_end_chars("]")
   (required, endings) = unclosed.cut('[')
+  spec pieces = pieces_of(pattern)
+  prove pieces == unclosed.parts('[')
+  prove pieces[0] == required
+  proof brackets_separate_pieces(unclosed)
   if unclosed.count("[") != pattern.size - unclosed.size { fail BadPattern.bad_ending }
 
   // The root has no steps. It's written as / when it's alone, and as nothing before an ending.
   var shape = List<Step>()
   is_root = required == if endings is none { "/" } else { "" }
+  proof if pattern != "/" { piece_can_follow(pattern, 0, shape) }
   if not is_root { add_steps(edit shape, required) }
 
-  spec pieces = pieces_of(pattern)
-  prove pieces == unclosed.parts('[')
-  prove pieces[0] == required
   prove pieces.first_items(1) == [required]
   prove spells_steps(written_steps(pattern, 0), shape)
 
+  proof spelled_can_follow(written_steps(pattern, 0), shape)
   var shapes: List<List<Step>> = [shape]
   for ending in (endings else return shapes).split('[') {
     invariant is_well_formed(shape) and every done in shapes { is_well_formed(done) }
     invariant 0 < shapes.size <= pieces.size and _rest.remaining() == pieces[shapes.size..]
     invariant spells_steps(written_steps(pattern, shapes.size - 1), shape)
+    invariant every at in 1..shapes.size { pieces[at].starts_with("/") }
     invariant every at, done in shapes { spells_steps(written_steps(pattern, at), done) }
 
+    proof piece_can_follow(pattern, shapes.size, shape)
     prove pieces.first_items(shapes.size + 1) == pieces.first_items(shapes.size) + [ending]
     prove written_steps(pattern, shapes.size)
       == written_steps(pattern, shapes.size - 1) + parts_of(ending)
@@ -76,6 +87,7 @@ pub fn parse(pattern: Str) -> List<List<Step>> fails BadPattern {
     shapes.push(shape)
   }
 
+  proof spelled_can_follow(written_steps(pattern, pieces.size - 1), shape)
   shapes
 }
 
@@ -95,31 +107,40 @@ fn has_trailing_slash(shape: [Step]) -> Bool { shape.last() is some(:fixed([])) 
 // Adds a step for each segment of `written`, which begins with a slash.
 fn add_steps(edit shape: List<Step>, written: Str) fails BadPattern {
   proved require is_well_formed(shape)
-  claim if succeeds { is_well_formed(shape) }
+  claim if succeeds { is_well_formed(shape) and written.starts_with("/") }
+  claim if written.starts_with("/") and can_follow(old shape, parts_of(written)) { succeeds }
   claim if succeeds {
     (old shape).is_prefix_of(shape) and spells_steps(parts_of(written), shape[(old shape).size..])
   }
 
   parts = written.strip_prefix("/") else fail BadPattern.bad_path(:no_leading_slash)
 
+  prove parts_of(written) == parts.parts('/')
+  proof first_can_follow(shape, parts_of(written))
+
   // A trailing slash after the root's own slash would make //.
   if shape.is_empty() and parts.is_empty() { fail BadPattern.bad_path(:doubled_slash) }
 
-  prove parts_of(written) == parts.parts('/')
   for part in parts.split('/') {
     spec done = shape.size - (old shape).size
 
     invariant (old shape).is_prefix_of(shape) and done <= parts_of(written).size
     invariant _rest.remaining() == parts_of(written)[done..]
+    invariant if can_follow(old shape, parts_of(written)) {
+      can_follow(shape, parts_of(written)[done..])
+    }
+
     invariant spells_steps(parts_of(written)[..done], shape[(old shape).size..])
 
     // An empty first segment always has another after it, which is refused.
     invariant is_well_formed(shape) or shape is [:fixed([])] and _rest.remaining().size > 0
     invariant if shape.is_empty() { _rest.remaining() == parts.parts('/') }
 
+    proof first_can_follow(shape, parts_of(written)[done..])
     if is_open(shape) { fail BadPattern.rest_not_last }
     if has_trailing_slash(shape) { fail BadPattern.bad_path(:doubled_slash) }
     step = parse_step(part)
+    proof others_can_follow(shape, parts_of(written)[done..], step)
     if step is :param(name, _) and has_param(shape, name) { fail BadPattern.repeated_name }
     shape.push(step)
   }
@@ -127,6 +148,10 @@ fn add_steps(edit shape: List<Step>, written: Str) fails BadPattern {
 
 fn parse_step(written: Str) -> Step fails BadPattern {
   claim if succeeds { spells_step(written, result) }
+  claim every step: Step {
+    if spells_step(written, step) and is_allowed(step) { succeeds }
+  }
+
   claim if succeeds and result is :fixed(segment) { is_harmless(segment) }
   claim if succeeds and result is :param(name, _) { spells_name(name) }
 
@@ -137,6 +162,10 @@ fn parse_step(written: Str) -> Step fails BadPattern {
 }
 
 fn parse_param(written: Str) -> Step fails BadPattern {
+  claim every name: Text, kind: Kind {
+    if spells_param(written, name, kind) and spells_name(name) { succeeds }
+  }
+
   claim (fails :bad_name) == not spells_name(written.cut(':').0)
   claim if succeeds {
     result is :param(name, kind) and spells_param(written, name, kind)
@@ -150,6 +179,9 @@ fn parse_param(written: Str) -> Step fails BadPattern {
 
 fn parse_kind(written: Str) -> Kind fails BadPattern {
   claim if succeeds { spells_kind(written, result) }
+  claim every kind: Kind {
+    if spells_kind(written, kind) { succeeds }
+  }
 
   match written {
     "text" => :text
@@ -163,6 +195,9 @@ fn parse_kind(written: Str) -> Kind fails BadPattern {
 // Reads a range such as 1..12, from which either end may be left out.
 fn parse_range(written: Str) -> Range fails BadPattern {
   claim if succeeds { spells_range(written, result.low, result.high) }
+  claim every range: Range {
+    if spells_range(written, range.low, range.high) { succeeds }
+  }
 
   (first, some(last)) = written.cut_text("..") else fail BadPattern.unknown_type
   low = if first.is_empty() { Int.min_value() } else { parse_bound(first) }
