@@ -4,7 +4,7 @@
 must not panic
 
 import ./src/forms { Form, Forms, Route, Tie, are_forms_of, choices_of }
-import ./src/grammar { spells_shapes }
+import ./src/grammar { is_pattern, spells_shapes }
 import ./src/params { BadLink, Param, are_params_of, are_same, read_params, write_params }
 import ./src/path { BadPath, Segment }
 import ./src/pattern { BadPattern }
@@ -17,12 +17,15 @@ pub type Router {
   forms: Forms,
   named: Map<Text, Compiled>,
 }
+  claim every route in @routes { is_valid(route) }
   // Requests are matched against just what the routes' patterns say.
   claim are_forms_of(@forms.all, choices_of(@routes))
   // A link is built from the one route that has its name.
   claim have_unique_names(@routes) and indexes_names(@named, @routes)
 
 type Compiled { route: Route, shapes: List<List<Step>> } where not shapes.is_empty()
+
+spec fn is_valid(route: Route) -> Bool { spells_token(route.method) and is_pattern(route.pattern) }
 
 spec fn have_unique_names(routes: [Route]) -> Bool {
   every later in 0..routes.size, earlier in 0..later {
@@ -61,15 +64,36 @@ export fn refusal_message(refusal: Refusal) -> Text {
   }
 }
 
+spec data AnyForms { forms: List<Form> }
+
+// Whether the refusal is a true reason why no router can hold these routes.
+spec fn is_justified(refusal: Refusal, routes: [Route]) -> Bool {
+  match refusal {
+    :bad_method(method) => not spells_token(method)
+      and any route in routes { route.method == method }
+    :bad_pattern(bad) => not is_pattern(bad.pattern)
+      and any route in routes { route.pattern == bad.pattern }
+    :name_taken(name) => name != "" and any later in 0..routes.size, earlier in 0..later {
+      routes[earlier].name == name and routes[later].name == name
+    }
+    :tie(tie) => any all: AnyForms {
+      are_forms_of(all.forms, choices_of(routes)) and tie.is_first_in(all.forms)
+    }
+  }
+}
+
 // Adds all of the routes, or none of them if one is refused. The router keeps its own copy.
 export fn Router.add(edit self, routes: [Route]) fails Refusal {
   claim if succeeds { @routes == old @routes + routes } else { identical(self, old self) }
+  claim if fails refusal { is_justified(refusal, @routes + routes) }
 
   var added = List<Form>(), named = Map<Text, Compiled>()
   for at, route in routes {
     invariant are_forms_of(added, choices_of(routes[..at]))
+    invariant every done in routes[..at] { is_valid(done) }
     invariant indexes_names(named, routes[..at]) and have_unique_names(@routes + routes[..at])
 
+    prove (@routes + routes)[@routes.size + at] == route
     shapes = shapes_of(route)
     prove choices_of(routes[..at + 1]) == choices_of(routes[..at]) + route.choices()
     for done, shape in shapes {
@@ -83,6 +107,9 @@ export fn Router.add(edit self, routes: [Route]) fails Refusal {
     named[route.name] = Compiled { route, shapes }
   }
 
+  spec all = AnyForms { forms: @forms.all + added }
+  prove choices_of(@routes + routes) == choices_of(@routes) + choices_of(routes)
+  prove are_forms_of(all.forms, choices_of(@routes + routes))
   @forms.add(added) catch tie { fail Refusal.tie(tie) }
   for name, compiled in named {
     invariant every other: Text {
@@ -97,7 +124,6 @@ export fn Router.add(edit self, routes: [Route]) fails Refusal {
     @named[name] = compiled
   }
 
-  prove choices_of(@routes + routes) == choices_of(@routes) + choices_of(routes)
   @routes.extend(routes)
 }
 
@@ -122,6 +148,9 @@ fn shapes_of(route: Route) -> List<List<Step>> fails Refusal {
   claim if succeeds {
     not result.is_empty() and spells_shapes(route.pattern, result)
   }
+
+  claim succeeds == is_valid(route)
+  claim if fails refusal { is_justified(refusal, [route]) }
 
   if not is_token(route.method) { fail Refusal.bad_method(route.method) }
   pattern.parse(route.pattern) catch problem {
