@@ -4,7 +4,7 @@
 must not panic
 
 import ./src/forms { Form, Forms, Route, Tie, are_forms_of, choices_of }
-import ./src/grammar { is_pattern, spells_shapes }
+import ./src/grammar { is_joined, is_pattern, is_prefix, spells_shapes }
 import ./src/params { BadLink, Param, are_params_of, are_same, read_params, write_params }
 import ./src/path { BadPath, Segment }
 import ./src/pattern { BadPattern }
@@ -127,21 +127,54 @@ export fn Router.add(edit self, routes: [Route]) fails Refusal {
   @routes.extend(routes)
 }
 
+spec data AnyRoutes { routes: List<Route> }
+
+// Whether these are the group's routes, changed only by the prefixes.
+spec fn are_mounted(mounted: [Route], group: [Route], prefix: [u8], name_prefix: [u8]) -> Bool {
+  is_prefix(prefix) and mounted.size == group.size and every at, route in group {
+    mounted[at].method == route.method
+      and mounted[at].handler == route.handler
+      and mounted[at].name == (if route.name == "" { [] } else { name_prefix + route.name })
+      and is_joined(mounted[at].pattern, prefix, route.pattern)
+  }
+}
+
 // Adds a copy of each of the group's routes under a prefix such as /teams/{team}, or adds none if
 // one is refused. The group's / becomes the prefix itself, and `name_prefix` goes before each name.
 // The group has to be another router, which can then be mounted again, or freed.
 export fn Router.mount(edit self, prefix: Str, name_prefix: Str, group: Router) fails Refusal {
-  claim if fails { identical(self, old self) }
+  spec held = old @routes
+  claim if succeeds {
+    held.is_prefix_of(@routes)
+      and are_mounted(@routes[held.size..], group.routes, prefix, name_prefix)
+  } else {
+    identical(self, old self)
+  }
+
+  claim if fails refusal {
+    if is_prefix(prefix) {
+      any mounted: AnyRoutes {
+        are_mounted(mounted.routes, group.routes, prefix, name_prefix)
+          and is_justified(refusal, held + mounted.routes)
+      }
+    } else {
+      refusal is :bad_pattern(bad) and bad.pattern == prefix
+    }
+  }
 
   pattern.check_prefix(prefix) catch problem {
     fail Refusal.bad_pattern(PatternProblem { pattern: prefix, problem })
   }
 
-  @add(group.routes.map(route => Route {
+  routes = group.routes.map(route => Route {
     ..route,
     pattern: pattern.join(prefix, route.pattern),
     name: if route.name.is_empty() { "" } else { name_prefix + route.name },
-  }))
+  })
+
+  spec mounted = AnyRoutes { routes }
+  prove are_mounted(mounted.routes, group.routes, prefix, name_prefix)
+  @add(routes)
 }
 
 fn shapes_of(route: Route) -> List<List<Step>> fails Refusal {

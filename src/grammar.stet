@@ -41,6 +41,23 @@ pub spec fn can_follow(shape: [Step], written: [List<u8>]) -> Bool {
   }
 }
 
+// Whether it's a pattern with no optional ending, after which another segment could come.
+pub spec fn is_prefix(prefix: [u8]) -> Bool {
+  is_pattern(prefix)
+    and pieces_of(prefix).size == 1
+    and can_follow([], written_steps(prefix, 0) + ["x"])
+}
+
+// Whether `joined` has the pattern's endings, and the prefix's segments before each choice of them.
+pub spec fn is_joined(joined: [u8], prefix: [u8], pattern: [u8]) -> Bool {
+  opaque
+  is_laid_out(joined)
+    and pieces_of(joined).size == pieces_of(pattern).size
+    and every endings in 0..pieces_of(pattern).size {
+      written_steps(joined, endings) == written_steps(prefix, 0) + written_steps(pattern, endings)
+    }
+}
+
 // Whether there's a shape for each place where the pattern may end, from the shortest.
 pub spec fn spells_shapes(pattern: [u8], shapes: [List<Step>]) -> Bool {
   shapes.size == pieces_of(pattern).size

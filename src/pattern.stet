@@ -3,8 +3,8 @@
 part proofs/pattern
 
 import ./grammar {
-  AnyShape, can_follow, is_laid_out, is_pattern, parts_of, pieces_of, spells_kind, spells_param,
-  spells_range, spells_shapes, spells_step, spells_steps, written_steps,
+  AnyShape, can_follow, is_joined, is_laid_out, is_prefix, is_pattern, parts_of, pieces_of,
+  spells_kind, spells_param, spells_range, spells_shapes, spells_step, spells_steps, written_steps,
 }
 import ./path { BadPath, is_harmless }
 import ./shape {
@@ -93,12 +93,20 @@ pub fn parse(pattern: Str) -> List<List<Step>> fails BadPattern {
 
 // Fails unless more segments could follow the pattern.
 pub fn check_prefix(prefix: Str) fails BadPattern {
+  claim succeeds == is_prefix(prefix)
+
   [shape] = parse(prefix) else fail BadPattern.bad_prefix
+  proof when_a_segment_can_follow(written_steps(prefix, 0), shape)
   if is_open(shape) or has_trailing_slash(shape) { fail BadPattern.bad_prefix }
 }
 
 // Puts a pattern under a prefix. The root adds no segment, on either side.
 pub fn join(prefix: Str, pattern: Str) -> Text {
+  claim if is_prefix(prefix) and is_pattern(pattern) { is_joined(result, prefix, pattern) } by {
+    unfold is_joined(result, prefix, pattern)
+    if prefix != "/" and pattern != "/" { texts_join(prefix, pattern) }
+  }
+
   if prefix == "/" { pattern } else if pattern == "/" { prefix } else { prefix + pattern }
 }
 

@@ -110,3 +110,61 @@ proof fn piece_can_follow(pattern: [u8], at: Int, shape: [Step]) {
   prove written_steps(pattern, pieces.size - 1) == before + parts_of(pieces[at]) + after
   middle_can_follow(before, parts_of(pieces[at]), after, shape)
 }
+
+proof fn when_a_segment_can_follow(written: [List<u8>], shape: [Step]) {
+  require spells_steps(written, shape), is_well_formed(shape)
+
+  spec is_ended = ends_in_rest(shape) or shape.last() is some(:fixed([]))
+  claim can_follow([], written + ["x"]) == not is_ended
+
+  middle_can_follow(written, ["x"], [], shape)
+  first_can_follow(shape, ["x"])
+  if not is_ended {
+    step = Step.fixed(['x'])
+    prove spells_step("x", step) by { unfold spells_step("x", step) }
+    spelled_can_follow(written + ["x"], shape + [step])
+  }
+}
+
+proof fn pieces_join(prefix: [u8], pattern: [u8]) {
+  require is_laid_out(prefix), pieces_of(prefix).size == 1, is_laid_out(pattern)
+
+  spec pieces = pieces_of(pattern)
+  claim pieces_of(prefix) == [prefix]
+  claim (prefix + pattern).trim_end_chars("]") == prefix + pattern.trim_end_chars("]")
+  claim pieces_of(prefix + pattern) == [prefix + pieces[0]] + pieces[1..]
+
+  unclosed = pattern.trim_end_chars("]")
+  prove prefix.trim_end_chars("]") == prefix and not prefix.has('[')
+  prove unclosed.size > 0
+  prove (prefix + pattern).trim_end_chars("]") == prefix + unclosed
+  prove (prefix + unclosed).find_or_end('[') == prefix.size + unclosed.find_or_end('[')
+}
+
+proof fn texts_join(prefix: [u8], pattern: [u8]) {
+  require is_laid_out(prefix), pieces_of(prefix).size == 1, is_laid_out(pattern)
+  require prefix != "/", pattern != "/"
+  claim is_joined(prefix + pattern, prefix, pattern)
+
+  pieces_join(prefix, pattern)
+  pieces = pieces_of(pattern)
+  first = pieces[0]
+  prove parts_of(prefix + first) == parts_of(prefix) + parts_of(first) by {
+    if first.size > 0 {
+      prove prefix + first == prefix + ['/'] + first[1..]
+      parts_join(prefix, '/', first[1..])
+    }
+  }
+
+  prove written_steps(prefix, 0) == parts_of(prefix)
+  prove every endings in 0..pieces.size {
+    written_steps(prefix + pattern, endings) == parts_of(prefix) + written_steps(pattern, endings)
+  } by {
+    prove pieces.first_items(endings + 1) == [first] + pieces[1..endings + 1]
+    prove pieces_of(prefix + pattern).first_items(endings + 1)
+      == [prefix + first] + pieces[1..endings + 1]
+  }
+
+  prove is_laid_out(prefix + pattern)
+  unfold is_joined(prefix + pattern, prefix, pattern)
+}
