@@ -234,6 +234,7 @@ spec fn is_right(outcome: Outcome, forms: [Form], method: [u8], segments: [Segme
         and are_params_of(found.params, form.shape, segments)
     }
     :wrong_method(methods) => methods.size > 0
+      and (every at in 1..methods.size { methods[at - 1] < methods[at] })
       and (every form in forms { not form.serves(method, segments) })
       and (every form in forms {
         if takes(form.shape, segments) { methods.has(form.route.method) }
@@ -252,6 +253,7 @@ spec fn is_right(outcome: Outcome, forms: [Form], method: [u8], segments: [Segme
 export fn Router.find(self, method: [u8], target: [u8]) -> Outcome {
   from self
   claim terminates
+  claim never panics
   claim if path.decode(target) returns segments { is_right(result, @forms.all, method, segments) }
   claim if path.decode(target) fails problem { result == :bad_path(problem) }
 

@@ -253,8 +253,17 @@ pub fn Forms.methods(self, segments: [Segment]) -> List<Str> {
     if takes(form.shape, segments) { result.has(form.route.method) }
   }
 
+  claim every at in 1..result.size { result[at - 1] < result[at] }
+
   var methods = List<Str>()
-  for id in @fitting(segments) { methods.push_unique(@all[id].route.method) }
+  for id in @fitting(segments) {
+    invariant methods.all_distinct(method => method)
+
+    methods.push_unique(@all[id].route.method)
+  }
+
+  spec unsorted = methods
   methods.sort()
+  proof permutation_distinct(methods, unsorted, method => method)
   methods
 }
