@@ -1,7 +1,7 @@
 // Compares the router with a model that knows a pattern only as the set of paths that fit it. The
 // world is small enough to list every path, and the model calls none of the router's code.
 
-import ../routes { Router }
+import ../routes { Refusal, Router }
 import ../src/forms { Route }
 import ../src/params { Param, Value }
 
@@ -34,41 +34,65 @@ type Sketch { method: Method, pieces: Pieces, tail: Tail, optional: Optional }
 type Optional = Int where 0 <= it <= 2
 type Sketches = List<Sketch> where it.size <= 8
 
-fn Sketch.parts(self) -> List<Text> {
-  var parts = List<Text>()
-  for at, piece in @pieces {
-    parts.push(if piece.is_fixed() { piece.written } else { "\{p{at}:{piece.written}}" })
-  }
+// A piece in its place. A fixed one has no use for its name.
+type Part { piece: Piece, name: Text }
 
-  if @tail == :slash and not parts.is_empty() { parts.push("") }
-  if @tail == :rest { parts.push(`{more:rest}`) }
-  parts
+// A route as the model holds it. The first `required` segments aren't optional.
+type Plan { method: Method, handler: Int, name: Text, parts: List<Part>, tail: Tail, required: Int }
+
+fn parts_of(pieces: [Piece], label: Str) -> List<Part> {
+  List.filled_by(pieces.size, at => Part { piece: pieces[at], name: "{label}_{at}" })
 }
 
-fn Sketch.required(self) -> Int { max(@parts().size - @optional, 0) }
+fn Part.written(self) -> Text {
+  if @piece.is_fixed() { @piece.written } else { "\{{@name}:{@piece.written}}" }
+}
 
-fn Sketch.route(self, handler: Int) -> Route {
-  var pattern = ""
-  for at, part in @parts() {
-    pattern.add(if at < @required() { "/{part}" } else { "[/{part}" })
+fn Sketch.plan(self, handler: Int, name: Str) -> Plan {
+  parts = parts_of(@pieces, "p")
+  tail: Tail = if @tail == :slash and parts.is_empty() { :nothing } else { @tail }
+  plan = Plan { method: @method, handler, name, parts, tail, required: 0 }
+  Plan { ..plan, required: max(plan.size() - @optional, 0) }
+}
+
+fn Plan.size(self) -> Int {
+  @parts.size + if @tail == :nothing { 0 } else { 1 }
+}
+
+fn Plan.mounted(self, prefix: [Part], name_prefix: Str) -> Plan {
+  Plan {
+    ..self,
+    name: if @name.is_empty() { "" } else { name_prefix + @name },
+    parts: prefix + @parts,
+    required: prefix.size + @required,
+  }
+}
+
+fn Plan.route(self) -> Route {
+  var segments = @parts.map(part => part.written()), pattern = ""
+  if @tail == :slash { segments.push("") }
+  if @tail == :rest { segments.push(`{more:rest}`) }
+  for at, segment in segments {
+    pattern.add(if at < @required { "/{segment}" } else { "[/{segment}" })
   }
 
-  pattern.add("]".repeat(@parts().size - @required()))
+  pattern.add("]".repeat(segments.size - @required))
   if pattern.is_empty() { pattern = "/" }
-  Route { method: @method.name, pattern, handler, name: "r{handler}" }
+  Route { method: @method.name, pattern, handler: @handler, name: @name }
 }
 
 fn decoded(word: Str) -> List<u8> { word.replace("%2F", "/").into_bytes() }
 
 // The parameters that the pattern's first `size` segments would give, if the path fits them.
-fn Sketch.read(self, size: Int, path: Str) -> List<Param>? {
+fn Plan.read(self, size: Int, path: Str) -> List<Param>? {
   segments: List<Str> = if path == "/" { [] } else { path[1..].split('/').list() }
-  has_rest = size > @pieces.size and @tail == :rest
+  has_rest = size > @parts.size and @tail == :rest
   if segments.size < size or segments.size > size and not has_rest { return none }
-  if size > @pieces.size and @tail == :slash and segments[size - 1] != "" { return none }
+  if size > @parts.size and @tail == :slash and segments[size - 1] != "" { return none }
 
   var params = List<Param>()
-  for at, piece in @pieces.first_items(size) {
+  for at, part in @parts.first_items(size) {
+    piece = part.piece
     if not piece.takes.words().has(segments[at]) { return none }
     if piece.is_fixed() { continue }
     value: Value = if piece is :id | :text {
@@ -77,7 +101,7 @@ fn Sketch.read(self, size: Int, path: Str) -> List<Param>? {
       :int(try segments[at].to_int())
     }
 
-    params.push(Param { name: "p{at}", value })
+    params.push(Param { name: part.name, value })
   }
 
   if has_rest {
@@ -103,17 +127,17 @@ fn list_paths() -> List<Text> {
 const all_paths = list_paths()
 
 // One choice of a route's endings, with the parameters for each path that fits it.
-type Choice { handler: Int, method: Method, paths: Map<Text, List<Param>> }
+type Choice { route: Route, method: Method, paths: Map<Text, List<Param>> }
 
-fn Sketch.choices(self, handler: Int) -> List<Choice> {
+fn Plan.choices(self) -> List<Choice> {
   var choices = List<Choice>()
-  for size in @required()..=@parts().size {
+  for size in @required..=@size() {
     var paths = Map<Text, List<Param>>()
     for path in all_paths {
       if @read(size, path) is some(params) { paths[path] = params }
     }
 
-    choices.push(Choice { handler, method: @method, paths })
+    choices.push(Choice { route: @route(), method: @method, paths })
   }
 
   choices
@@ -142,38 +166,63 @@ fn winner(model: [Choice], method: Method, path: Str) -> read Choice? {
   best
 }
 
-// Offers each route to both, and expects the same ones to be refused.
-fn build(sketches: [Sketch]) -> (Router, List<Choice>) {
-  var router = Router.new(), model = List<Choice>()
-  for handler, sketch in sketches {
-    choices = sketch.choices(handler)
-    router.add([sketch.route(handler)]) catch refusal {
-      :tie(tie) = refusal else panic("every sketch is a valid route")
-      expect tie.later == sketch.route(handler)
-      expect model.any(
-        old_one => old_one.handler == tie.earlier.handler
-          and old_one.paths.has(tie.path)
-          and choices.any(choice => choice.ties(old_one) and choice.paths.has(tie.path))
-      )
-      continue
-    }
+// A router, and what the model says that it holds.
+type Site { router: Router = Router.new(), plans: List<Plan> = [], model: List<Choice> = [] }
 
-    expect not choices.any(choice => model.any(other => choice.ties(other)))
-    model.append(choices)
+// Checks what the router said to these routes, and gives the model the ones that were accepted.
+fn Site.settle(edit self, plans: [Plan], refusal: Refusal?) {
+  names = (@plans + plans).map(plan => plan.name).filter(name => not name.is_empty())
+  is_taken = Set.of(names).size < names.size
+  model = @model + plans.flat_map(plan => plan.choices())
+  var ties = List<(Int, Int)>()
+  for earlier in 0..model.size {
+    for later in max(earlier + 1, @model.size)..model.size {
+      if model[earlier].ties(model[later]) { ties.push((earlier, later)) }
+    }
   }
 
-  (router, model)
+  match refusal {
+    none => {
+      expect not is_taken and ties.is_empty()
+      @plans.extend(plans)
+      @model = model
+    }
+    some(:name_taken(name)) => expect names.count(other => other == name) > 1
+    some(:tie(tie)) => {
+      expect ties.first() is some((first, _)) and model[first].route == tie.earlier
+      expect ties.any(
+        ((earlier, later)) => model[earlier].route == tie.earlier
+          and model[later].route == tie.later
+          and model[earlier].paths.has(tie.path)
+          and model[later].paths.has(tie.path)
+      )
+    }
+    some(:bad_method(_) | :bad_pattern(_)) => panic("every plan is a valid route")
+  }
 }
 
-test "every request gets the model's answer" (sketches: Sketches) {
-  (router, model) = build(sketches)
+fn Site.add(edit self, plans: [Plan]) {
+  @router.add(plans.map(plan => plan.route())) catch refusal { return @settle(plans, refusal) }
+  @settle(plans, none)
+}
+
+fn Site.mount(edit self, prefix: [Part], name_prefix: Str, group: Site) {
+  plans = group.plans.map(plan => plan.mounted(prefix, name_prefix))
+  written = "/" + prefix.map(part => part.written()).join("/")
+  @router.mount(written, name_prefix, group.router) catch refusal { return @settle(plans, refusal) }
+  @settle(plans, none)
+}
+
+fn Site.check_requests(self) {
   for path in all_paths {
-    allowed = Method.all.filter(method => winner(model, method, path) is not none)
+    allowed = Method.all.filter(method => winner(@model, method, path) is not none)
     for method in Method.all {
-      match router.find(method.name, path) {
+      match @router.find(method.name, path) {
         :found(found) => {
-          expect winner(model, method, path) is some(best)
-            and found.handler == best.handler
+          expect winner(@model, method, path) is some(best)
+            and found.handler == best.route.handler
+            and found.name == best.route.name
+            and found.pattern == best.route.pattern
             and best.paths.get(path) == found.params
         }
         :wrong_method(methods) => {
@@ -185,35 +234,104 @@ test "every request gets the model's answer" (sketches: Sketches) {
   }
 }
 
-test "a link is built exactly when its path goes back to its route" (sketches: Sketches) {
-  (router, model) = build(sketches)
-  for at, choice in model {
+fn Site.check_links(self) {
+  for at, choice in @model {
+    if choice.route.name.is_empty() { continue }
     for path, params in choice.paths {
       // An ending that has no parameters is never written.
-      if model[..at].any(
-        shorter => shorter.handler == choice.handler
+      if @model[..at].any(
+        shorter => shorter.route == choice.route
           and shorter.paths.any((_, others) => others == params)
       ) {
         continue
       }
 
-      if winner(model, choice.method, path)?.handler == choice.handler {
-        expect router.link("r{choice.handler}", params) == path
+      best = winner(@model, choice.method, path) else panic("the choice itself fits")
+      if best.route == choice.route {
+        expect @router.link(choice.route.name, params) == path
       } else {
-        expect router.link("r{choice.handler}", params) fails :shadowed(_)
+        expect @router.link(choice.route.name, params) fails :shadowed(pattern)
+          and pattern == best.route.pattern
       }
     }
   }
 }
 
-test "routes that are added in the opposite order give the same answers" (sketches: Sketches) {
-  (forward, model) = build(sketches)
+fn Site.check_opposite_order(self) {
   var backward = Router.new()
-  for handler, sketch in reverse sketches {
-    if model.any(choice => choice.handler == handler) { backward.add([sketch.route(handler)]) }
+  for plan in reverse @plans { backward.add([plan.route()]) }
+  for path in all_paths {
+    expect @router.find("get", path) == backward.find("get", path)
+  }
+}
+
+// Offers the routes one at a time.
+fn site_of(sketches: [Sketch]) -> Site {
+  var site = Site {}
+  for handler, sketch in sketches { site.add([sketch.plan(handler, "r{handler}")]) }
+  site
+}
+
+test "every request gets the model's answer" (sketches: Sketches) {
+  site_of(sketches).check_requests()
+}
+
+test "a link is built exactly when its path goes back to its route" (sketches: Sketches) {
+  site_of(sketches).check_links()
+}
+
+test "routes that are added in the opposite order give the same answers" (sketches: Sketches) {
+  site_of(sketches).check_opposite_order()
+}
+
+// Each step changes one of two routers. A mount copies the other one into it, so groups nest.
+type Step { side: Side, change: Change }
+type Side = left | right
+type Change = add(Batch) | mount(Pieces, Naming)
+type Batch = List<(Sketch, Naming)> where it.size <= 3
+type Steps = List<Step> where it.size <= 8
+
+// How a route or a group is named.
+type Naming = unique | shared | blank
+
+fn Naming.pick(self, unique: Str) -> Text {
+  match self {
+    :unique => unique
+    :shared => "same"
+    :blank => ""
+  }
+}
+
+fn sites_after(steps: [Step]) -> List<Site> {
+  var sites: List<Site> = [Site {}, Site {}], handler = 0
+  for at, step in steps {
+    side = Int(step.side)
+    match step.change {
+      :add(batch) => {
+        var plans = List<Plan>()
+        for (sketch, naming) in batch {
+          handler += 1
+          plans.push(sketch.plan(handler, naming.pick("r{handler}")))
+        }
+
+        sites[side].add(plans)
+      }
+      :mount(pieces, naming) => {
+        // The prefix is cut short if a route would no longer be inside the world.
+        group = sites[1 - side]
+        room = 2 - (group.plans.map(plan => plan.parts.size).max() else 0)
+        sites[side].mount(parts_of(pieces.first_items(room), "m{at}"), naming.pick("m{at}."), group)
+      }
+    }
   }
 
-  for path in all_paths {
-    expect forward.find("get", path) == backward.find("get", path)
+  sites
+}
+
+test "routes that are added in batches and mounted get the model's answers" (steps: Steps) {
+  for site in sites_after(steps) {
+    site.check_requests()
+    site.check_links()
+    site.check_opposite_order()
   }
 }
