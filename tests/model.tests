@@ -1,4 +1,4 @@
-// Compares the router with a model that knows a pattern only as the set of paths that fit it. The
+// Compares the router with a model that knows a pattern only as the set of paths that fit it. Each
 // world is small enough to list every path, and the model calls none of the router's code.
 
 import ../routes { Refusal, Router }
@@ -9,7 +9,15 @@ const uuid = "00000000-0000-0000-0000-000000000000"
 
 // Segments as a link writes them. There's one for each way to fit some pieces and not others.
 // The examples that a tie shows have to be among them too.
-const words: List<Text> = ["a", "b%2Fc", "x", "-1", "1", "2", "3", "4", "9", uuid]
+const wide_words: List<Text> = ["a", "b%2Fc", "x", "-1", "1", "2", "3", "4", "9", uuid]
+const deep_words: List<Text> = ["a", "x", "1", "2"]
+
+// The wide world has every piece. The deep one has fewer, and so can have longer patterns. `depth`
+// is the most pieces before a pattern's tail.
+table World | depth: Int {
+  wide      | 2
+  deep      | 4
+}
 
 // What a pattern is made of.
 table Piece | written: Str | takes: Str {
@@ -25,12 +33,22 @@ table Piece | written: Str | takes: Str {
 
 fn Piece.is_fixed(self) -> Bool { self is :a | :slashed | :two }
 
+// The deep world has a stand-in for each piece that its words can't tell apart from the others.
+table World.piece_for(self, piece: Piece) -> Piece {
+  :deep | :slashed => :a
+  :deep | :high    => :two
+  :deep | :low     => :int
+  :deep | :id      => :text
+  _     | _        => piece
+}
+
 type Method = get | put
 type Tail = nothing | slash | rest
 type Pieces = List<Piece> where it.size <= 2
 
-// `optional` is how many of the last segments are each an optional ending.
-type Sketch { method: Method, pieces: Pieces, tail: Tail, optional: Optional }
+// Only the deep world has room for `more`. `optional` is how many of the last segments are each an
+// optional ending.
+type Sketch { method: Method, pieces: Pieces, more: Pieces, tail: Tail, optional: Optional }
 type Optional = Int where 0 <= it <= 2
 type Sketches = List<Sketch> where it.size <= 8
 
@@ -40,16 +58,16 @@ type Part { piece: Piece, name: Text }
 // A route as the model holds it. The first `required` segments aren't optional.
 type Plan { method: Method, handler: Int, name: Text, parts: List<Part>, tail: Tail, required: Int }
 
-fn parts_of(pieces: [Piece], label: Str) -> List<Part> {
-  List.filled_by(pieces.size, at => Part { piece: pieces[at], name: "{label}_{at}" })
+fn World.parts_of(self, pieces: [Piece], label: Str) -> List<Part> {
+  List.filled_by(pieces.size, at => Part { piece: @piece_for(pieces[at]), name: "{label}_{at}" })
 }
 
 fn Part.written(self) -> Text {
   if @piece.is_fixed() { @piece.written } else { "\{{@name}:{@piece.written}}" }
 }
 
-fn Sketch.plan(self, handler: Int, name: Str) -> Plan {
-  parts = parts_of(@pieces, "p")
+fn Sketch.plan(self, world: World, handler: Int, name: Str) -> Plan {
+  parts = world.parts_of((@pieces + @more).first_items(world.depth), "p")
   tail: Tail = if @tail == :slash and parts.is_empty() { :nothing } else { @tail }
   plan = Plan { method: @method, handler, name, parts, tail, required: 0 }
   Plan { ..plan, required: max(plan.size() - @optional, 0) }
@@ -111,29 +129,33 @@ fn Plan.read(self, size: Int, path: Str) -> List<Param>? {
   params
 }
 
-// Only a rest or a trailing slash looks past the second segment, so a few endings are enough there.
-fn list_paths() -> List<Text> {
-  var paths: List<Text> = ["/"]
-  for first in words {
-    paths.append(["/{first}", "/{first}/"])
-    for second in words {
-      for ending in ["", "/", "/x", "/x/b%2Fc"] { paths.push("/{first}/{second}{ending}") }
-    }
+// Only a rest or a trailing slash looks past the last piece, so a few endings are enough there.
+fn list_paths(words: [Text], depth: Int) -> List<Text> {
+  var paths: List<Text> = ["/"], stems: List<Text> = [""]
+  for _ in 0..depth {
+    stems = stems.flat_map(stem => words.map(word => "{stem}/{word}"))
+    for stem in stems { paths.append([stem, "{stem}/"]) }
   }
 
+  for stem in stems { paths.append(["{stem}/x", "{stem}/x/b%2Fc"]) }
   paths
 }
 
-const all_paths = list_paths()
+const wide_paths = list_paths(wide_words, World.wide.depth)
+const deep_paths = list_paths(deep_words, World.deep.depth)
+
+fn World.paths(self) -> [Text] {
+  if self == :wide { wide_paths } else { deep_paths }
+}
 
 // One choice of a route's endings, with the parameters for each path that fits it.
 type Choice { route: Route, method: Method, paths: Map<Text, List<Param>> }
 
-fn Plan.choices(self) -> List<Choice> {
+fn Plan.choices(self, world: World) -> List<Choice> {
   var choices = List<Choice>()
   for size in @required..=@size() {
     var paths = Map<Text, List<Param>>()
-    for path in all_paths {
+    for path in world.paths() {
       if @read(size, path) is some(params) { paths[path] = params }
     }
 
@@ -160,20 +182,25 @@ fn winner(model: [Choice], method: Method, path: Str) -> read Choice? {
   var best: read Choice? = none
   for choice in model {
     if choice.method != method or not choice.paths.has(path) { continue }
-    if choice.paths.size < (best?.paths.size else all_paths.size + 1) { best = choice }
+    if choice.paths.size < (best?.paths.size else Int.max_value()) { best = choice }
   }
 
   best
 }
 
 // A router, and what the model says that it holds.
-type Site { router: Router = Router.new(), plans: List<Plan> = [], model: List<Choice> = [] }
+type Site {
+  world: World,
+  router: Router = Router.new(),
+  plans: List<Plan> = [],
+  model: List<Choice> = [],
+}
 
 // Checks what the router said to these routes, and gives the model the ones that were accepted.
 fn Site.settle(edit self, plans: [Plan], refusal: Refusal?) {
   names = (@plans + plans).map(plan => plan.name).filter(name => not name.is_empty())
   is_taken = Set.of(names).size < names.size
-  model = @model + plans.flat_map(plan => plan.choices())
+  model = @model + plans.flat_map(plan => plan.choices(@world))
   var ties = List<(Int, Int)>()
   for earlier in 0..model.size {
     for later in max(earlier + 1, @model.size)..model.size {
@@ -214,7 +241,7 @@ fn Site.mount(edit self, prefix: [Part], name_prefix: Str, group: Site) {
 }
 
 fn Site.check_requests(self) {
-  for path in all_paths {
+  for path in @world.paths() {
     allowed = Method.all.filter(method => winner(@model, method, path) is not none)
     for method in Method.all {
       match @router.find(method.name, path) {
@@ -260,15 +287,15 @@ fn Site.check_links(self) {
 fn Site.check_opposite_order(self) {
   var backward = Router.new()
   for plan in reverse @plans { backward.add([plan.route()]) }
-  for path in all_paths {
+  for path in @world.paths() {
     expect @router.find("get", path) == backward.find("get", path)
   }
 }
 
 // Offers the routes one at a time.
 fn site_of(sketches: [Sketch]) -> Site {
-  var site = Site {}
-  for handler, sketch in sketches { site.add([sketch.plan(handler, "r{handler}")]) }
+  var site = Site { world: :wide }
+  for handler, sketch in sketches { site.add([sketch.plan(:wide, handler, "r{handler}")]) }
   site
 }
 
@@ -302,8 +329,8 @@ fn Naming.pick(self, unique: Str) -> Text {
   }
 }
 
-fn sites_after(steps: [Step]) -> List<Site> {
-  var sites: List<Site> = [Site {}, Site {}], handler = 0
+fn sites_after(world: World, steps: [Step]) -> List<Site> {
+  var sites: List<Site> = [Site { world }, Site { world }], handler = 0
   for at, step in steps {
     side = Int(step.side)
     match step.change {
@@ -311,7 +338,7 @@ fn sites_after(steps: [Step]) -> List<Site> {
         var plans = List<Plan>()
         for (sketch, naming) in batch {
           handler += 1
-          plans.push(sketch.plan(handler, naming.pick("r{handler}")))
+          plans.push(sketch.plan(world, handler, naming.pick("r{handler}")))
         }
 
         sites[side].add(plans)
@@ -319,8 +346,9 @@ fn sites_after(steps: [Step]) -> List<Site> {
       :mount(pieces, naming) => {
         // The prefix is cut short if a route would no longer be inside the world.
         group = sites[1 - side]
-        room = 2 - (group.plans.map(plan => plan.parts.size).max() else 0)
-        sites[side].mount(parts_of(pieces.first_items(room), "m{at}"), naming.pick("m{at}."), group)
+        room = world.depth - (group.plans.map(plan => plan.parts.size).max() else 0)
+        prefix = world.parts_of(pieces.first_items(room), "m{at}")
+        sites[side].mount(prefix, naming.pick("m{at}."), group)
       }
     }
   }
@@ -328,10 +356,18 @@ fn sites_after(steps: [Step]) -> List<Site> {
   sites
 }
 
-test "routes that are added in batches and mounted get the model's answers" (steps: Steps) {
-  for site in sites_after(steps) {
+fn check_steps(world: World, steps: [Step]) {
+  for site in sites_after(world, steps) {
     site.check_requests()
     site.check_links()
     site.check_opposite_order()
   }
+}
+
+test "routes that are added in batches and mounted get the model's answers" (steps: Steps) {
+  check_steps(:wide, steps)
+}
+
+test "longer routes and prefixes get the model's answers" (steps: Steps) {
+  check_steps(:deep, steps)
 }
