@@ -176,8 +176,6 @@ fn refuse_tie(earlier: Form, added: [Form]) fails Tie {
   for later in added {
     if earlier.route.method == later.route.method and ties(earlier.shape, later.shape) {
       both = shared_path(earlier.shape, later.shape)
-      spec request = AnyPath { segments: both }
-      prove both_take(earlier.shape, later.shape, request.segments)
       fail Tie { earlier: earlier.route, later: later.route, path: path.encode(both) }
     }
   }
@@ -208,7 +206,6 @@ pub fn Forms.best(self, method: [u8], segments: [Segment]) -> read Form? {
       covers(@all[a].shape, @all[b].shape) != covers(@all[b].shape, @all[a].shape)
     }
   } by {
-    prove not clash(@all[min(a, b)], @all[max(a, b)])
     specificity.untied_shapes_nest(@all[min(a, b)].shape, @all[max(a, b)].shape, segments)
   }
 
@@ -262,8 +259,6 @@ pub fn Forms.methods(self, segments: [Segment]) -> List<Str> {
     methods.push_unique(@all[id].route.method)
   }
 
-  spec unsorted = methods
   methods.sort()
-  proof permutation_distinct(methods, unsorted, method => method)
   methods
 }

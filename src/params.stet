@@ -45,8 +45,6 @@ pub fn read_params(shape: [Step], segments: [Segment]) -> List<Param> {
 
   var params = List<Param>()
   for at, step in shape {
-    invariant are_params_of(params, shape[..at], segments)
-
     :param(name, kind) = step else continue
     value: Value = match kind {
       :int(_) => :int(number_in(segments[at]) else panic("the path fits the shape"))

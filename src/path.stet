@@ -97,15 +97,10 @@ pub fn decode(target: [u8]) -> List<Segment> fails BadPath {
     invariant are_decoded(segments, written.parts('/')[..segments.size])
     invariant every at in 0..segments.size - 1 { segments[at].size > 0 }
 
-    prove if segments.size > 0 and segments[segments.size - 1].size == 0 {
-      parts_of(target)[segments.size - 1].size == 0
-    }
-
     if segments.last() is some(previous) and previous.is_empty() { fail BadPath.doubled_slash }
     segments.push(decode_segment(part))
   }
 
-  prove if segments.size == 1 { written.parts('/')[0] == written and segments[0].size > 0 }
   segments
 }
 

@@ -3,13 +3,12 @@
 part proofs/pattern
 
 import ./grammar {
-  AnyShape, can_follow, is_joined, is_laid_out, is_prefix, is_pattern, parts_of, pieces_of,
+  AnyShape, can_follow, is_joined, is_laid_out, is_pattern, is_prefix, parts_of, pieces_of,
   spells_kind, spells_param, spells_range, spells_shapes, spells_step, spells_steps, written_steps,
 }
 import ./path { BadPath, is_harmless }
 import ./shape {
-  Kind, Range, Step, ends_in_rest, has_param, is_open, is_well_formed, number_in, spelled_number,
-  spells_name,
+  Kind, Range, Step, ends_in_rest, has_param, is_open, is_well_formed, number_in, spells_name,
 }
 
 // Why a pattern is refused.
@@ -103,7 +102,6 @@ pub fn check_prefix(prefix: Str) fails BadPattern {
 // Puts a pattern under a prefix. The root adds no segment, on either side.
 pub fn join(prefix: Str, pattern: Str) -> Text {
   claim if is_prefix(prefix) and is_pattern(pattern) { is_joined(result, prefix, pattern) } by {
-    unfold is_joined(result, prefix, pattern)
     if prefix != "/" and pattern != "/" { texts_join(prefix, pattern) }
   }
 
@@ -124,7 +122,6 @@ fn add_steps(edit shape: List<Step>, written: Str) fails BadPattern {
   parts = written.strip_prefix("/") else fail BadPattern.bad_path(:no_leading_slash)
 
   prove parts_of(written) == parts.parts('/')
-  proof first_can_follow(shape, parts_of(written))
 
   // A trailing slash after the root's own slash would make //.
   if shape.is_empty() and parts.is_empty() { fail BadPattern.bad_path(:doubled_slash) }
@@ -132,17 +129,16 @@ fn add_steps(edit shape: List<Step>, written: Str) fails BadPattern {
   for part in parts.split('/') {
     spec done = shape.size - (old shape).size
 
+    // The new steps spell the parts that are done, and a good pattern can still go on.
     invariant (old shape).is_prefix_of(shape) and done <= parts_of(written).size
+    invariant spells_steps(parts_of(written)[..done], shape[(old shape).size..])
     invariant _rest.remaining() == parts_of(written)[done..]
     invariant if can_follow(old shape, parts_of(written)) {
       can_follow(shape, parts_of(written)[done..])
     }
 
-    invariant spells_steps(parts_of(written)[..done], shape[(old shape).size..])
-
     // An empty first segment always has another after it, which is refused.
     invariant is_well_formed(shape) or shape is [:fixed([])] and _rest.remaining().size > 0
-    invariant if shape.is_empty() { _rest.remaining() == parts.parts('/') }
 
     proof first_can_follow(shape, parts_of(written)[done..])
     if is_open(shape) { fail BadPattern.rest_not_last }

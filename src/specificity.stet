@@ -132,8 +132,6 @@ pub proof fn untied_shapes_nest(a: [Step], b: [Step], segments: [Segment]) {
     covers(a, b) != covers(b, a)
   }
 
-  path = AnyPath { segments }
-  prove if takes(a, path.segments) and takes(b, path.segments) { overlaps(a, b) }
   prove ties(a, b) == are_tied(a, b)
 }
 
@@ -150,13 +148,6 @@ pub fn shared_path(a: [Step], b: [Step]) -> List<Segment> {
 
     invariant if overlaps(a, b) {
       every done in 0..min(at, b.size) { b[done].admits(segments[done]) }
-    }
-
-    invariant if overlaps(a, b) and is_well_formed(a) and is_well_formed(b) {
-      every done in 0..at {
-        is_harmless(segments[done])
-          and (segments[done].size > 0 or 0 < done and done == max(a.size, b.size) - 1)
-      }
     }
 
     segments.push(
@@ -204,6 +195,5 @@ fn example_number(low: Int, high: Int) -> Segment {
 
   claim is_harmless(result) and result.size > 0
 
-  proof number_is_harmless(min(max(1, low), high))
   "{min(max(1, low), high)}".into_bytes()
 }

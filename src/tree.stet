@@ -58,9 +58,6 @@ pub fn Tree.insert(edit self, shape: [Step], id: Size) {
   spec linked = @nodes
   @nodes[at].ids.push(id)
   proof ends_stay(@nodes, linked, shape)
-  prove every other: [Step] {
-    if end_of(old @nodes, other) is some(end) { end_of(@nodes, other) == some(end) }
-  }
 }
 
 // Returns the parent's child for a step, and adds it if it's new.

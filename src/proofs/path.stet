@@ -10,8 +10,6 @@ spec fn joined(segments: [Segment]) -> List<u8> {
 proof fn segment_reads_back(segment: [u8]) {
   claim segment.url_coded().percent_decoded(false) == some(segment)
   claim every c in segment.url_coded() { c is not '/' | '?' | '#' }
-
-  url_coded_plain(segment)
 }
 
 proof fn joined_splits_back(segments: [Segment]) {
@@ -24,13 +22,9 @@ proof fn joined_splits_back(segments: [Segment]) {
   before = segments[..segments.size - 1]
   last = segments[segments.size - 1]
   segment_reads_back(last)
-  parts_one(last.url_coded(), '/')
   if before.size > 0 {
     joined_splits_back(before)
     prove path[1..] == joined(before)[1..] + ['/'] + last.url_coded()
-    parts_join(joined(before)[1..], '/', last.url_coded())
-  } else {
-    prove path[1..] == last.url_coded()
   }
 }
 
@@ -39,5 +33,4 @@ proof fn joined_reads_back(segments: [Segment]) {
   claim if is_request(segments) { reads_as(joined(segments), segments) }
 
   joined_splits_back(segments)
-  prove joined(segments).find_in_or_end(query_or_fragment) == joined(segments).size
 }

@@ -27,10 +27,6 @@ proof fn spelling_has_one_meaning(written: [u8], a: Step, b: Step) {
 proof fn spelled_can_follow(written: [List<u8>], shape: [Step]) {
   require spells_steps(written, shape), is_well_formed(shape)
   claim can_follow([], written)
-
-  whole = AnyShape { steps: shape }
-  unfold can_follow([], written)
-  prove spells_steps(written, whole.steps) and is_well_formed([] + whole.steps)
 }
 
 proof fn first_can_follow(shape: [Step], written: [List<u8>]) {
@@ -44,8 +40,6 @@ proof fn first_can_follow(shape: [Step], written: [List<u8>]) {
       and shape.last() is not some(:fixed([]))
       and (shape.size > 0 or written[0].size > 0)
   }
-
-  unfold can_follow(shape, written)
 }
 
 proof fn others_can_follow(shape: [Step], written: [List<u8>], step: Step) {
@@ -106,8 +100,6 @@ proof fn piece_can_follow(pattern: [u8], at: Int, shape: [Step]) {
 
   before = pieces[..at].flat_map(piece => parts_of(piece))
   after = pieces[at + 1..].flat_map(piece => parts_of(piece))
-  prove pieces == pieces[..at] + [pieces[at]] + pieces[at + 1..]
-  prove written_steps(pattern, pieces.size - 1) == before + parts_of(pieces[at]) + after
   middle_can_follow(before, parts_of(pieces[at]), after, shape)
 }
 
@@ -117,11 +109,8 @@ proof fn when_a_segment_can_follow(written: [List<u8>], shape: [Step]) {
   spec is_ended = ends_in_rest(shape) or shape.last() is some(:fixed([]))
   claim can_follow([], written + ["x"]) == not is_ended
 
-  middle_can_follow(written, ["x"], [], shape)
-  first_can_follow(shape, ["x"])
   if not is_ended {
     step = Step.fixed(['x'])
-    prove spells_step("x", step) by { unfold spells_step("x", step) }
     spelled_can_follow(written + ["x"], shape + [step])
   }
 }
@@ -133,12 +122,6 @@ proof fn pieces_join(prefix: [u8], pattern: [u8]) {
   claim pieces_of(prefix) == [prefix]
   claim (prefix + pattern).trim_end_chars("]") == prefix + pattern.trim_end_chars("]")
   claim pieces_of(prefix + pattern) == [prefix + pieces[0]] + pieces[1..]
-
-  unclosed = pattern.trim_end_chars("]")
-  prove prefix.trim_end_chars("]") == prefix and not prefix.has('[')
-  prove unclosed.size > 0
-  prove (prefix + pattern).trim_end_chars("]") == prefix + unclosed
-  prove (prefix + unclosed).find_or_end('[') == prefix.size + unclosed.find_or_end('[')
 }
 
 proof fn texts_join(prefix: [u8], pattern: [u8]) {
@@ -149,12 +132,7 @@ proof fn texts_join(prefix: [u8], pattern: [u8]) {
   pieces_join(prefix, pattern)
   pieces = pieces_of(pattern)
   first = pieces[0]
-  prove parts_of(prefix + first) == parts_of(prefix) + parts_of(first) by {
-    if first.size > 0 {
-      prove prefix + first == prefix + ['/'] + first[1..]
-      parts_join(prefix, '/', first[1..])
-    }
-  }
+  prove parts_of(prefix + first) == parts_of(prefix) + parts_of(first)
 
   prove written_steps(prefix, 0) == parts_of(prefix)
   prove every endings in 0..pieces.size {
