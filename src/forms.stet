@@ -51,6 +51,33 @@ pub proof fn forms_have_given_routes(forms: [Form], routes: [Route]) {
   claim every form in forms { routes.has(form.route) }
 }
 
+// A route has the same forms in any router that holds it. With `order_is_ignored`, this shows that
+// the same routes have the same winners.
+pub proof fn routes_decide_forms(
+  forms: [Form],
+  routes: [Route],
+  others: [Form],
+  shuffled: [Route],
+) {
+  require are_forms_of(forms, choices_of(routes)), are_forms_of(others, choices_of(shuffled))
+  require every route in routes { shuffled.has(route) }
+  claim every form in forms { others.has(form) }
+
+  prove every choice in choices_of(routes) { choices_of(shuffled).has(choice) }
+  prove every at in 0..forms.size, other in 0..others.size {
+    if choices_of(routes)[at] == choices_of(shuffled)[other] { forms[at] == others[other] }
+  } by {
+    written = choices_of(routes)[at].written
+    prove every step in 0..written.size { forms[at].shape[step] == others[other].shape[step] } by {
+      grammar.spelling_has_one_meaning(
+        written[step],
+        forms[at].shape[step],
+        others[other].shape[step],
+      )
+    }
+  }
+}
+
 // Two routes that both fit `path`, where neither is more specific than the other.
 pub data Tie { earlier: Route, later: Route, path: Text }
 

@@ -80,6 +80,13 @@ pub spec fn spells_step(written: [u8], step: Step) -> Bool {
   }
 }
 
+pub proof fn spelling_has_one_meaning(written: [u8], a: Step, b: Step) {
+  claim if spells_step(written, a) and spells_step(written, b) { a == b }
+
+  unfold spells_step(written, a)
+  unfold spells_step(written, b)
+}
+
 pub spec fn spells_param(written: [u8], name: [u8], kind: Kind) -> Bool {
   (before, after) = written.cut(':')
   before == name and spells_kind(after else "text", kind)

@@ -4,7 +4,8 @@ part proofs/pattern
 
 import ./grammar {
   AnyShape, can_follow, is_joined, is_laid_out, is_pattern, is_prefix, parts_of, pieces_of,
-  spells_kind, spells_param, spells_range, spells_shapes, spells_step, spells_steps, written_steps,
+  spelling_has_one_meaning, spells_kind, spells_param, spells_range, spells_shapes, spells_step,
+  spells_steps, written_steps,
 }
 import ./path { BadPath, is_harmless }
 import ./shape {

@@ -17,13 +17,6 @@ proof fn brackets_separate_pieces(text: [u8]) {
   if text.find('[') is some(at) { brackets_separate_pieces(text[at + 1..]) }
 }
 
-proof fn spelling_has_one_meaning(written: [u8], a: Step, b: Step) {
-  claim if spells_step(written, a) and spells_step(written, b) { a == b }
-
-  unfold spells_step(written, a)
-  unfold spells_step(written, b)
-}
-
 proof fn spelled_can_follow(written: [List<u8>], shape: [Step]) {
   require spells_steps(written, shape), is_well_formed(shape)
   claim can_follow([], written)
