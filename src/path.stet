@@ -24,7 +24,7 @@ const query_or_fragment = ascii_set("?#")
 
 // What's written between the real slashes of a request's path. The root has nothing there.
 spec fn parts_of(target: [u8]) -> List<List<u8>> {
-  end = target.find_in_or_end(query_or_fragment)
+  end = target.find_where(c => c is '?' | '#') else target.size
   if end <= 1 { [] } else { target[1..end].parts('/') }
 }
 

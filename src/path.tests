@@ -32,6 +32,12 @@ test "a path that others would read differently is refused" {
   expect decode(['/', 0xff]) fails :not_utf8
 }
 
+test "any other ASCII character stands for itself" {
+  byte = u8(each(1..128))
+  if byte is '/' | '%' | '?' | '#' { return }
+  expect decode(['/', 'a', byte, 'b']) == [['a', byte, 'b']]
+}
+
 test "dots are ordinary inside a longer segment" {
   expect decoded("/.../.well-known/a..b") == ["...", ".well-known", "a..b"]
 }
