@@ -92,6 +92,25 @@ test "a refusal says what's wrong" {
   expect refusal_of(["GET a"]) == `"a" is malformed: it doesn't begin with a slash`
 }
 
+test "a malformed pattern's message is about its own problem" {
+  cases = [
+    (`/{a}.json`, "whole segment"),
+    (`/{a-b}`, "needs a name"),
+    (`/{a}/{a}`, "the same name"),
+    (`/{a:float}`, "type has to be"),
+    (`/{a:2..1}`, "from a lower"),
+    (`/{a:rest}/b`, "after a rest"),
+    ("/a[/b", "ending begins with"),
+  ]
+  for (written, words) in cases {
+    expect refusal_of(["GET {written}"]) is some(message) and message.contains(words)
+  }
+
+  var router = Router.new()
+  expect router.mount("/a/", "", Router.new()) fails refusal
+    and refusal_message(refusal).contains("a prefix can't")
+}
+
 test "a route that ties with several is shown with the one that was added first" {
   // The later route's longer form is the one that ties with the first route.
   lines = [`GET /a/{x}`, "GET /a", `GET /a[/{y}]`]
@@ -188,6 +207,39 @@ test "any bytes make a link that matches back, unless no request could carry the
   } else {
     expect router.params(router.link("page", params)) == params
   }
+}
+
+test "every number makes a link that matches back" (drawn: Int) {
+  router = router_of([`GET /{n:int} page`])
+  for number in [drawn, 0, Int.min_value(), Int.max_value()] {
+    expect router.link("page", [int("n", number)]) == "/{number}"
+    expect router.params("/{number}") == [int("n", number)]
+  }
+}
+
+test "a link may have many parameters and endings, and a long rest" {
+  var pattern = "/a", path = "/a", params = List<Param>()
+  for at in 0..40 {
+    pattern.add("[/\{p{at}}")
+    path.add("/v{at}")
+    params.push(text("p{at}", "v{at}"))
+  }
+
+  router = router_of(["GET {pattern}/\{more:rest}{"]".repeat(40)} page"])
+  expect router.link("page", params[..2].reversed()) == "/a/v0/v1"
+  params.push(rest("more", List.filled(300, "x")))
+  expect router.link("page", params.reversed()) == path + "/x".repeat(300)
+}
+
+test link_message {
+  :unknown_route        => "no route has that name"
+  :unknown_param("id")  => "the route has no parameter called id"
+  :repeated_param("id") => "id is given twice"
+  :missing_param("id")  => "id is missing"
+  :bad_value("id")      => "the value of id doesn't fit its type"
+  :bad_path(:zero_byte) => "the path would be refused: it has a zero byte"
+  :shadowed("/me")      => "the path would go to /me"
+  :values_lost          => "the path wouldn't give the same values back"
 }
 
 test "a group can be mounted twice, and inside another" {

@@ -120,6 +120,15 @@ pub fn write_params(shapes: [List<Step>], params: [Param]) -> List<Segment> fail
 }
 
 fn write_value(kind: Kind, value: Value) -> List<Segment>? {
+  // A value is written exactly if a match could have returned it.
+  claim if result is some(segments) {
+    is_value_of(value, kind, segments) and kind.admits(segments[0])
+  }
+
+  claim every segments: [Segment] {
+    if is_value_of(value, kind, segments) and kind.admits(segments[0]) { result is not none }
+  }
+
   written: List<Segment> = match (kind, value) {
     (:int(_), :int(number)) => ["{number}".into_bytes()]
     (:text | :uuid, :text(segment)) => [segment]
