@@ -96,27 +96,43 @@ GET /users/{name}/posts ties with /users/me/{tab}: both fit /users/me/posts
 ```
 
 ## What's proved
-Here each choice of a route's endings counts as a route. Turning the patterns that you add into
-those routes is only tested.
-- A request is found whenever a route fits it. The winner takes no path that a route it beats
-  wouldn't, and doesn't depend on the order of the routes.
-- Of any two routes with the same method that share a path, one takes only paths that the other
-  does. The segments that are chosen to show a tie fit both routes.
-- A refused `add` or `mount` changes nothing.
-- If only the method is wrong, you get exactly the methods that would have worked.
-- A path is split only at its real slashes, and each segment is decoded once. No segment that's
-  accepted is `.` or `..`, has a zero byte, or isn't UTF-8.
+Here each choice of a route's endings counts as a route. The claims are in terms of what a pattern
+says ([grammar.stet](src/grammar.stet)) and which requests fit it ([shape.stet](src/shape.stet)).
+- **Adding.** A router holds just the routes that it was given, each read as its pattern says.
+  `mount` puts the prefix's segments before each of the group's routes and the name prefix before
+  each name, and keeps their methods and handlers.
+- **Refusing.** `add` and `mount` are refused exactly when there's a bad method, pattern or prefix,
+  a repeated name or a tie. The refusal names one that's really there, and changes nothing.
+- **Ties.** A tie names two routes with the same method, where neither is more specific. Its path,
+  sent as a request, is accepted and fits both. No route before the earlier one has a tie.
+- **Paths.** A path is split only at its real slashes, and each segment is decoded once. `find`
+  gives `bad_path` for exactly the bad paths that are listed above, with a reason that's true.
+- **Matching.** A request with a good path is found whenever a route fits it. The winner is more
+  specific than every other route that fits, whatever order they were added in.
+- **Values.** A match has the winner's handler, name and pattern, and just its parameters, in order,
+  each with the value that the path has in its place.
+- **Methods.** If only the method is wrong, you get exactly the methods that would have worked, in
+  ASCII order and each once.
 - No call panics, given valid arguments and enough memory, and `find` always ends.
 
-**Checked on every call:** `link` matches its own answer, and refuses it unless the same route name
-and values come back. It's proved that no link gets past that check.
+**Checked on every call:** `link` matches its own answer, and refuses it unless the same route and
+values come back. It's proved that no link gets past that check, and that a name is unknown only if
+no route has it.
 
-**Only tested:** which segments each type takes, the values that a match returns, writing segments
-as a path, and mounting. So is that exactly the ties are refused, and that no good path or link is.
-[A model](tests/model.tests) that lists every path in a small world checks matches, ties and links
-on generated routes, and [test/hosts.sh](test/hosts.sh) runs the C callers under sanitizers.
+**Only tested:**
+- That no good link is refused, which endings a link has, which characters it escapes, and its
+  other reasons for a refusal.
+- Which problem is reported for a malformed pattern, the exact text of a mounted pattern, and the
+  wording of messages.
+- The C interface, and sharing a router between threads. The proofs are about the Stet source, and
+  take the claims of Stet's standard library as given. [test/hosts.sh](test/hosts.sh) runs the C
+  callers under sanitizers.
+
+[A model](tests/model.tests) that lists every path in two small worlds checks matches, ties and
+links on generated routes, which are added singly, added in batches and mounted. Its patterns have
+up to two segments of any type, or four of a few types, before a rest or a trailing slash.
 
 ## Speed
 [bench.c](hosts/c/bench.c) takes under 1 µs to find a five-segment path among 10,000 routes, and
-under 2 µs to build its link. Each new route is compared with all the others, so adding 1,000 takes
-about 5 ms, 10,000 take 0.6 s, and 50,000 take 26 s.
+about 3 µs to build its link. Each new route is compared with all the others, so adding 1,000 takes
+about 5 ms, 10,000 take 0.6 s, and 50,000 take up to a minute.
