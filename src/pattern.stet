@@ -130,9 +130,11 @@ fn add_steps(edit shape: List<Step>, written: Str) fails BadPattern {
   for part in parts.split('/') {
     spec done = shape.size - (old shape).size
 
-    // The new steps spell the parts that are done, and a good pattern can still go on.
-    invariant (old shape).is_prefix_of(shape) and done <= parts_of(written).size
-    invariant spells_steps(parts_of(written)[..done], shape[(old shape).size..])
+    // The new steps spell the parts that are done.
+    invariant (old shape).is_prefix_of(shape)
+      and done <= parts_of(written).size
+      and spells_steps(parts_of(written)[..done], shape[(old shape).size..])
+
     invariant _rest.remaining() == parts_of(written)[done..]
     invariant if can_follow(old shape, parts_of(written)) {
       can_follow(shape, parts_of(written)[done..])

@@ -135,7 +135,4 @@ proof fn texts_join(prefix: [u8], pattern: [u8]) {
     prove pieces_of(prefix + pattern).first_items(endings + 1)
       == [prefix + first] + pieces[1..endings + 1]
   }
-
-  prove is_laid_out(prefix + pattern)
-  unfold is_joined(prefix + pattern, prefix, pattern)
 }
