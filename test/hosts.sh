@@ -12,8 +12,9 @@ compile() {
 compile test_routes
 dist/test_routes
 
+# This takes a few seconds, and would take minutes if each route were compared with all the others.
 compile bench
-dist/bench 10000
+timeout 60 dist/bench 200000
 
 compile demo
 sed 's/ *=> .*//' hosts/c/demo_session.txt | dist/demo > dist/responses.txt
