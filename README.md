@@ -134,5 +134,9 @@ up to two segments of any type, or four of a few types, before a rest or a trail
 
 ## Speed
 [bench.c](hosts/c/bench.c) takes under 1 µs to find a five-segment path among 10,000 routes, and
-about 3 µs to build its link. Each new route is compared with all the others, so adding 1,000 takes
-about 5 ms, 10,000 take 0.6 s, and 50,000 take up to a minute.
+about 1.5 µs to build its link. Adding 10,000 routes takes about 25 ms, and 200,000 take half a
+second, since a new route is only compared with those whose fixed segments it could take.
+
+Adding is slow if thousands of routes differ only in their ranges, or have a parameter where
+thousands of others each have their own fixed segment. 10,000 like `/{lang}/page1` and 10,000 like
+`/page1` take a few seconds, and twice as many take four times as long.

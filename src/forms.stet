@@ -4,7 +4,7 @@ import ./grammar { pieces_of, spells_steps, written_steps }
 import ./path { Segment, reads_as }
 import ./shape { Step, fits, is_well_formed, takes }
 import ./specificity { AnyPath, are_tied, both_take, covers, is_more_specific, shared_path, ties }
-import ./tree { Tree }
+import ./tree { Tree, may_overlap }
 
 pub data Route {
   // Such as GET. It's compared exactly.
@@ -174,24 +174,75 @@ pub fn Forms.add(edit self, added: [Form]) fails Tie {
   claim if succeeds { @all == old @all + added } else { identical(self, old self) }
   claim if fails tie { tie.is_first_in(@all + added) }
 
-  // The earlier form is the outer loop, so that a tie is with the first route that it could be.
+  // The forms that are held come before the new ones, so that a tie is with the first route that
+  // it could be.
   spec whole = @all + added
-  for at, earlier in @all {
-    invariant have_no_later_ties(whole, at)
+  if @first_to_clash(added) is some(id) {
+    prove have_no_later_ties(whole, id)
+    refuse_tie(@all[id], added)
+  }
 
-    refuse_tie(earlier, added)
+  var batch = Tree.new()
+  for id, form in added {
+    invariant is_index(batch, added[..id])
+
+    batch.insert(form.shape, id)
   }
 
   for at, earlier in added {
     invariant have_no_later_ties(whole, @all.size + at)
 
-    refuse_tie(earlier, added[at + 1..])
+    if batch.neighbors(earlier.shape).any(id => id > at and earlier.clashes(added[id])) {
+      refuse_tie(earlier, added[at + 1..])
+    }
   }
 
   for form in added {
     @tree.insert(form.shape, @all.size)
     @all.push(form)
   }
+}
+
+// Returns the position of the first form that clashes with one of those to be added.
+fn Forms.first_to_clash(self, added: [Form]) -> Size? {
+  claim if result is some(id) {
+    id < @all.size and any later in added { clash(@all[id], later) }
+  }
+
+  claim every id in 0..(result else @all.size), later in added { not clash(@all[id], later) }
+
+  var first: Size? = none
+  for at, later in added {
+    invariant every id in 0..(first else @all.size), done in added[..at] {
+      not clash(@all[id], done)
+    }
+
+    spec before = first else @all.size
+    ids = @tree.neighbors(later.shape)
+    prove every id in 0..@all.size {
+      if clash(@all[id], later) { ids.has(id) }
+    } by {
+      prove later.clashes(@all[id]) == clash(@all[id], later)
+    }
+
+    for seen, id in ids {
+      invariant (first else @all.size) <= before
+      invariant every done in ids[..seen] {
+        if clash(@all[done], later) { (first else @all.size) <= done }
+      }
+
+      if later.clashes(@all[id]) { first = min(id, first else id) }
+    }
+  }
+
+  first
+}
+
+fn Form.clashes(self, other: Form) -> Bool {
+  claim result == clash(self, other) and result == clash(other, self)
+  claim if result { may_overlap(@shape, other.shape) }
+
+  @route.method == other.route.method and ties(@shape, other.shape)
 }
 
 fn refuse_tie(earlier: Form, added: [Form]) fails Tie {
@@ -201,7 +252,7 @@ fn refuse_tie(earlier: Form, added: [Form]) fails Tie {
   }
 
   for later in added {
-    if earlier.route.method == later.route.method and ties(earlier.shape, later.shape) {
+    if earlier.clashes(later) {
       both = shared_path(earlier.shape, later.shape)
       fail Tie { earlier: earlier.route, later: later.route, path: path.encode(both) }
     }

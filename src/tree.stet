@@ -1,9 +1,10 @@
-// An index of shapes by their fixed segments, so that a request only looks at a few of them.
+// An index of shapes by their fixed segments, so that a request or a new route is only compared
+// with a few of them.
 
 part proofs/tree
 
 import ./path { Segment }
-import ./shape { Step }
+import ./shape { Kind, Step, ends_in_rest, is_open }
 
 // The root is the first node, and a child is a position in `nodes`.
 pub type Tree { nodes: List<Node> }
@@ -149,6 +150,71 @@ pub fn Tree.candidates(self, segments: [Segment]) -> List<Size> {
   ids
 }
 
+// Whether `other` could share a path with the shape, going by its length and its fixed segments.
+pub spec fn may_overlap(shape: [Step], other: [Step]) -> Bool {
+  (other.size <= shape.size or ends_in_rest(shape)) and every at in 0..min(shape.size, other.size) {
+    if other[at] is :fixed(segment) { shape[at].admits(segment) }
+  }
+}
+
+// Returns the ids of the shapes that may overlap this one. A parameter follows every branch that it
+// takes, and a rest follows them to their ends.
+pub fn Tree.neighbors(self, shape: [Step]) -> List<Size> {
+  claim every other: [Step], id: Size {
+    if @lists(other, id) and may_overlap(shape, other) { result.has(id) }
+  }
+
+  claim every limit: Size {
+    if @has_ids_below(limit) {
+      every id in result { id < limit }
+    }
+  }
+
+  var ids = @nodes[0].ids, level: List<Size> = [0], next = List<Size>(), steps = shape
+  spec var depth = 0
+  while not level.is_empty() and (not steps.is_empty() or is_open(shape)) {
+    invariant depth >= 0 and steps == shape[min(depth, shape.size)..]
+    invariant every at in level { at < @nodes.size }
+    invariant every limit: Size {
+      if @has_ids_below(limit) {
+        every id in ids { id < limit }
+      }
+    }
+
+    // Each shape that's still to be found goes through a node of this level.
+    invariant every other: [Step] {
+      if other.size >= depth and may_overlap(shape, other) and end_of(@nodes, other) is not none {
+        end_of(@nodes, other[..depth]) is some(at) and level.has(at)
+      }
+    }
+
+    invariant every other: [Step], id: Size {
+      if other.size <= depth and @lists(other, id) and may_overlap(shape, other) { ids.has(id) }
+    }
+
+    match steps.first() {
+      some(:fixed(segment)) => @list_children(level, segment, edit next)
+      some(:param(_, kind)) => @list_children_of_kind(level, kind, edit next)
+      none => @list_children_of_kind(level, :rest, edit next)
+    }
+
+    prove every other: [Step] {
+      if other.size > depth and may_overlap(shape, other) and end_of(@nodes, other) is not none {
+        end_of(@nodes, other[..depth + 1]) is some(at) and next.has(at)
+      }
+    } by {
+      prefixes_lead_somewhere(@nodes, other, depth + 1)
+    }
+
+    @add_ids(next, edit ids)
+    swap(edit level, edit next)
+    if not steps.is_empty() { steps = steps[1..] }
+    spec depth += 1
+  }
+
+  ids
+}
+
 fn Tree.list_children(self, level: [Size], segment: [u8], edit next: List<Size>) {
   proved require every at in level { at < @nodes.size }
   claim every child in next { child < @nodes.size }
@@ -163,6 +229,29 @@ fn Tree.list_children(self, level: [Size], segment: [u8], edit next: List<Size>)
   next.clear()
   for at in level {
     if @nodes[at].fixed.get(segment) is some(child) { next.push(child) }
+    if @nodes[at].param is some(child) { next.push(child) }
+  }
+}
+
+fn Tree.list_children_of_kind(self, level: [Size], kind: Kind, edit next: List<Size>) {
+  proved require every at in level { at < @nodes.size }
+  claim every child in next { child < @nodes.size }
+  claim every at in level {
+    every segment, child in @nodes[at].fixed {
+      if kind.admits(segment) { next.has(child) }
+    }
+  }
+
+  claim every at in level {
+    if @nodes[at].param is some(child) { next.has(child) }
+  }
+
+  next.clear()
+  for at in level {
+    for segment, child in @nodes[at].fixed {
+      if kind.accepts(segment) { next.push(child) }
+    }
+
     if @nodes[at].param is some(child) { next.push(child) }
   }
 }
