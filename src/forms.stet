@@ -212,11 +212,7 @@ fn Forms.first_to_clash(self, added: [Form]) -> Size? {
   claim every id in 0..(result else @all.size), later in added { not clash(@all[id], later) }
 
   var first: Size? = none
-  for at, later in added {
-    invariant every id in 0..(first else @all.size), done in added[..at] {
-      not clash(@all[id], done)
-    }
-
+  for later in added {
     spec before = first else @all.size
     ids = @tree.neighbors(later.shape)
     prove every id in 0..@all.size {

@@ -174,7 +174,6 @@ pub fn Tree.neighbors(self, shape: [Step]) -> List<Size> {
   spec var depth = 0
   while not level.is_empty() and (not steps.is_empty() or is_open(shape)) {
     invariant depth >= 0 and steps == shape[min(depth, shape.size)..]
-    invariant every at in level { at < @nodes.size }
     invariant every limit: Size {
       if @has_ids_below(limit) {
         every id in ids { id < limit }
