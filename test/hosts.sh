@@ -16,6 +16,13 @@ dist/test_routes
 compile bench
 timeout 60 dist/bench 200000
 
+# Each line of a session is a request, in which \0 and three octal digits is a byte, and then its
+# response.
+play() {
+  sed 's/ *=> .*//' "$1" | while read -r request; do printf '%b\n' "$request"; done |
+    dist/demo > dist/responses.txt
+  sed 's/.* => //' "$1" | diff -a - dist/responses.txt
+}
+
 compile demo
-sed 's/ *=> .*//' hosts/c/demo_session.txt | dist/demo > dist/responses.txt
-sed 's/.* => //' hosts/c/demo_session.txt | diff - dist/responses.txt
+play hosts/c/demo_session.txt
