@@ -26,3 +26,16 @@ play() {
 
 compile demo
 play hosts/c/demo_session.txt
+
+# Whatever byte is in a method or a path, the response is to the whole of it.
+for byte in $(seq 0 255); do
+  case $byte in
+    10 | 13 | 32) continue ;;                    # These end a word.
+    35 | 63) response='200 handler 4 year=7' ;;  # A fragment or a query.
+    0 | 37 | 12[89] | 1[3-9]? | 2??) response=400 ;;
+    *) response=404 ;;
+  esac
+  printf 'GET /archive/7\\0%03ox => %s\n' "$byte" "$response"
+  printf 'GET\\0%03oX / => 405 Allow: GET\n' "$byte"
+done > dist/raw_bytes.txt
+play dist/raw_bytes.txt
