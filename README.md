@@ -66,6 +66,8 @@ int main(void) {
 
 - Strings have a size, and no zero byte after them. An outcome borrows from its router, so finish
   with it before you change or free that.
+- Pass a request with the size that it arrived with. `BYTES` stops at a zero byte, and would hide
+  the rest of the path from the router.
 - Threads may share a router once its routes are added. Build links after that too, since a later
   route may take a path over.
 - A request's method and path, and a link's values, may be any bytes. Routes, prefixes and names

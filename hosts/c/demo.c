@@ -68,8 +68,8 @@ static void redirect_to_profile(const routes_Router *router, const routes_Match 
   }
 }
 
-static void respond(const routes_Router *router, const char *method, const char *target) {
-  routes_Outcome outcome = routes_Router_find(router, BYTES(method), BYTES(target));
+static void respond(const routes_Router *router, routes_Bytes method, routes_Bytes target) {
+  routes_Outcome outcome = routes_Router_find(router, method, target);
   switch (outcome.kind) {
   case routes_Outcome_found:
     if (outcome.found.handler == FIND_USER) redirect_to_profile(router, &outcome.found);
@@ -92,6 +92,17 @@ static void respond(const routes_Router *router, const char *method, const char 
   routes_drop_Outcome(&outcome);
 }
 
+static bool is_separator(char c) { return c == ' ' || c == '\r' || c == '\n'; }
+
+// Moves `at` past the next word, which is empty if there's none. A request may hold a zero byte, so
+// strtok, strlen or BYTES would cut it short, and the router would never see the rest.
+static routes_Bytes next_word(const char **at, const char *end) {
+  while (*at < end && is_separator(**at)) ++*at;
+  const char *start = *at;
+  while (*at < end && !is_separator(**at)) ++*at;
+  return (routes_Bytes){(const uint8_t *)start, *at - start};
+}
+
 int main(void) {
   routes_Router router, posts;
   routes_Router_new(&router);
@@ -103,10 +114,11 @@ int main(void) {
 
   char *line = NULL;
   size_t capacity = 0;
-  while (getline(&line, &capacity, stdin) >= 0) {
-    const char *method = strtok(line, " \r\n"), *target = strtok(NULL, " \r\n");
-    if (target) respond(&router, method, target);
-    else puts("400");
+  for (ssize_t size; (size = getline(&line, &capacity, stdin)) >= 0;) {
+    const char *at = line;
+    routes_Bytes method = next_word(&at, line + size);
+    routes_Bytes target = next_word(&at, line + size);
+    respond(&router, method, target);
   }
 
   free(line);
