@@ -2,6 +2,7 @@ GET /                            => 200 handler 0
 GET /users/me                    => 200 handler 1
 GET /users/ann                   => 200 handler 2 who=<ann>
 GET /users/ann%2Fposts           => 200 handler 2 who=<ann/posts>
+GET /users/a%0A404               => 200 handler 2 who=<a%0A404>
 GET /users/ann/posts/7?draft=1   => 200 handler 8 who=<ann> id=7
 GET /users/ann/posts/0           => 404
 PUT /users/ann/posts             => 405 Allow: GET, POST
