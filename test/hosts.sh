@@ -39,3 +39,16 @@ for byte in $(seq 0 255); do
   printf 'GET\\0%03oX / => 405 Allow: GET\n' "$byte"
 done > dist/raw_bytes.txt
 play dist/raw_bytes.txt
+
+# Whatever character is in a value, the response is one line of visible ASCII that shows the value,
+# and where it ends.
+for byte in $(seq 1 127); do
+  escaped=$(printf '%%%02X' "$byte")
+  case $byte in
+    ? | [12]? | 3[0-2] | 37 | 60 | 62 | 127) shown=$escaped ;;  # Controls, a space, %, < and >.
+    *) shown=$(printf '%b' "$(printf '\\0%03o' "$byte")") ;;
+  esac
+  printf 'GET /users/a%s => 200 handler 2 who=<a%s>\n' "$escaped" "$shown"
+  printf 'GET /files/a/b%s%%C2%%85 => 200 handler 5 file=<a><b%s%%C2%%85>\n' "$escaped" "$shown"
+done > dist/values.txt
+play dist/values.txt
