@@ -73,7 +73,8 @@ int main(void) {
 - A request's method and path, and a link's values, may be any bytes. Routes, prefixes and names
   have to be UTF-8. If one isn't, or memory runs out, the process aborts, unless the call is inside
   `routes_TRY` (see routes_rt.h).
-- **A value isn't a safe file name.** It can hold a slash that was escaped, as in `..%2Fsecret`.
+- **A value isn't a safe file name.** It can hold a slash that was escaped, as in `..%2Fsecret`, and
+  so can each segment of a rest. It can hold a line break too, so escape it for a header or a log.
 
 ## Patterns
 | Write | It takes | Its value |

@@ -31,7 +31,19 @@ static void exit_if_refused(routes_NothingOrRefusal added) {
   exit(1);
 }
 
-// A real daemon would switch on the handler here, and would escape what it puts in a page or a log.
+// A value is decoded, and may hold a line break or any other character that its sender chose. So it
+// has to be escaped for wherever it goes, which here is between < and > in a line of ASCII.
+static void print_value(routes_U8List value) {
+  putchar('<');
+  for (size_t i = 0; i < value.size; i++) {
+    uint8_t byte = value.data[i];
+    if (byte > ' ' && byte <= '~' && !strchr("%<>", byte)) putchar(byte);
+    else printf("%%%02X", byte);
+  }
+  putchar('>');
+}
+
+// A real daemon would switch on the handler here.
 static void describe(const routes_Match *match) {
   printf("200 handler %" PRId64, match->handler);
   for (size_t i = 0; i < match->params.size; i++) {
@@ -42,11 +54,11 @@ static void describe(const routes_Match *match) {
       printf("%" PRId64, param->value.int_);
       break;
     case routes_Value_text:
-      printf("<%.*s>", PRINTED(param->value.text));
+      print_value(param->value.text);
       break;
     case routes_Value_segments:
       for (size_t at = 0; at < param->value.segments.size; at++) {
-        printf("<%.*s>", PRINTED(param->value.segments.data[at]));
+        print_value(param->value.segments.data[at]);
       }
       break;
     }
