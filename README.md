@@ -70,9 +70,12 @@ int main(void) {
   the rest of the path from the router.
 - Threads may share a router once its routes are added. Build links after that too, since a later
   route may take a path over.
-- A request's method and path, and a link's values, may be any bytes. Routes, prefixes and names
-  have to be UTF-8. If one isn't, or memory runs out, the process aborts, unless the call is inside
-  `routes_TRY` (see routes_rt.h).
+- A request's method and path, and a link's values, may be any bytes. **The process aborts** if a
+  route, a prefix or a name isn't UTF-8, if a router is mounted in itself, or if memory runs out.
+  So if a link's name or its parameters' names come from outside, as a query's keys do, write
+  `routes_TRY(NULL, link = routes_Router_link(…))`, and see that it gives `routes_RETURNED`.
+  routes_rt.h says what a stopped call loses.
+- Limit the length of a request, since `find` doesn't. It can need 60 times the path's size.
 - **A value isn't a safe file name.** It can hold a slash that was escaped, as in `..%2Fsecret`, and
   so can each segment of a rest. It can hold a line break too, so escape it for a header or a log.
 

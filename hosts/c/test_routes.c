@@ -90,6 +90,20 @@ static void test_links(const routes_Router *router) {
   assert(link.kind == routes_TextOrBadLink_failed && link.failed.kind == routes_BadLink_bad_path);
 }
 
+static void test_a_caller_can_survive_a_name_that_isnt_utf8(const routes_Router *router) {
+  routes_Param good[] = {TEXT_PARAM("who", "ann")}, bad[] = {TEXT_PARAM("\xff", "ann")};
+  routes_TextOrBadLink link;
+  assert(routes_TRY(NULL, link = routes_Router_link(router, STR("\xff"), PARAMS(good))) ==
+         routes_PANICKED);
+  assert(routes_TRY(NULL, link = routes_Router_link(router, STR("user"), PARAMS(bad))) ==
+         routes_PANICKED);
+
+  assert(routes_TRY(NULL, link = routes_Router_link(router, STR("user"), PARAMS(good))) ==
+         routes_RETURNED);
+  assert(link.kind == routes_TextOrBadLink_ok && EQUALS(link.ok, "/users/ann"));
+  routes_drop_Text(&link.ok);
+}
+
 static void test_group_outlives_its_source(const routes_Router *group) {
   routes_Router inner, outer;
   routes_Router_new(&inner);
@@ -133,6 +147,7 @@ int main(void) {
   test_values(&router);
   test_misses(&router);
   test_links(&router);
+  test_a_caller_can_survive_a_name_that_isnt_utf8(&router);
   test_group_outlives_its_source(&router);
   test_threads_share_a_router(&router);
 
