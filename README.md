@@ -61,7 +61,7 @@ int main(void) {
 |-|-|
 | `add(routes)` | Adds all of the routes, or none. |
 | `mount(prefix, name_prefix, group)` | Adds a copy of another router's routes under a prefix, which may have parameters. The group's `/` becomes the prefix itself. |
-| `find(method, path)` | Gives `found`, `wrong_method` with the methods that would have worked, `not_found` or `bad_path`. Pass the path still escaped. A query is ignored. |
+| `find(method, path)` | Gives `found`, `wrong_method` with the methods that would have worked, `not_found` or `bad_path`. Pass the path still escaped. All from a `?` or `#` on is ignored. |
 | `link(name, params)` | Builds a path, with only the optional endings that the parameters need. |
 
 - Strings have a size, and no zero byte after them. An outcome borrows from its router, so finish
@@ -96,7 +96,8 @@ path, including `/`. A path is bad if it has no leading slash, a broken escape, 
 
 A route is **more specific** than another with the same method if it takes only some of the other's
 paths, and no others. So `/a/7` beats `/a/{n:int}`, which beats `/a/{x}`. Two routes **tie** if they
-share a path and neither is more specific. Each choice of endings is compared by itself.
+share a path and neither is more specific. Each choice of endings is compared by itself, so
+`/posts` ties with `/posts[/{page:int}]`.
 ```text
 GET /users/{name}/posts ties with /users/me/{tab}: both fit /users/me/posts
 ```
@@ -112,27 +113,29 @@ says ([grammar.stet](src/grammar.stet)) and which requests fit it ([shape.stet](
 - **Ties.** A tie names two routes with the same method, where neither is more specific. Its path,
   sent as a request, is accepted and fits both. No route before the earlier one has a tie.
 - **Paths.** A path is split only at its real slashes, and each segment is decoded once. `find`
-  gives `bad_path` for exactly the bad paths that are listed above, with a reason that's true.
+  gives `bad_path` for exactly the bad paths that are listed above, with a reason that's true. What
+  comes after a `?` or `#` isn't checked.
 - **Matching.** A request with a good path is found whenever a route fits it. The winner is more
   specific than every other route that fits, whatever order they were added in.
 - **Values.** A match has the winner's handler, name and pattern, and just its parameters, in order,
   each with the value that the path has in its place.
 - **Methods.** If only the method is wrong, you get exactly the methods that would have worked, in
   ASCII order and each once.
-- No call panics, given valid arguments and enough memory, and `find` always ends.
+- Given valid arguments, no call panics but for the aborts listed above, and `find` always ends.
 
 **Checked on every call:** `link` matches its own answer, and refuses it unless the same route and
-values come back. It's proved that no link gets past that check, and that a name is unknown only if
-no route has it.
+values come back, with the routes that the router has then. It's proved that no link gets past that
+check, and that a name is unknown only if no route has it.
 
 **Only tested:**
-- That no good link is refused, which endings a link has, which characters it escapes, and its
-  other reasons for a refusal.
+- That a link is built whenever its shortest path would match back, which characters it escapes,
+  and its other reasons for a refusal. A longer ending is never tried.
 - Which problem is reported for a malformed pattern, the exact text of a mounted pattern, and the
   wording of messages.
 - The C interface, and sharing a router between threads. The proofs are about the Stet source, and
   take the claims of Stet's standard library as given. [test/hosts.sh](test/hosts.sh) runs the C
   callers under sanitizers.
+- How the time to add routes grows, by [test/growth.sh](test/growth.sh).
 
 [A model](tests/model.tests) that lists every path in two small worlds checks matches, ties and
 links on generated routes, which are added singly, added in batches and mounted. Its patterns have
