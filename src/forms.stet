@@ -182,6 +182,7 @@ pub fn Forms.add(edit self, added: [Form]) fails Tie {
     refuse_tie(@all[id], added)
   }
 
+  // The new forms get an index of their own, since a refusal has to leave the tree as it was.
   var batch = Tree.new()
   for id, form in added {
     invariant is_index(batch, added[..id])

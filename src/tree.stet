@@ -194,6 +194,7 @@ pub fn Tree.neighbors(self, shape: [Step]) -> List<Size> {
     match steps.first() {
       some(:fixed(segment)) => @list_children(level, segment, edit next)
       some(:param(_, kind)) => @list_children_of_kind(level, kind, edit next)
+      // Only a rest goes on past the last step.
       none => @list_children_of_kind(level, :rest, edit next)
     }
 
