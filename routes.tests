@@ -242,6 +242,20 @@ test link_message {
   :values_lost          => "the path wouldn't give the same values back"
 }
 
+fn Router.link_refusal(self, name: Str, params: [Param]) -> Text? {
+  _ = @link(name, params) catch problem { return link_message(problem) }
+  none
+}
+
+test "an unknown parameter's name is escaped in the message" {
+  router = router_of([`GET /u/{who} user`, `GET /files/{file:rest}`])
+  for (name, shown) in [("page_no", "page_no"), ("a\nb", "a%0Ab")] {
+    params = [text("who", "ann"), text(name, "1")]
+    expect router.link("user", params) fails :unknown_param(held) and held == name
+    expect router.link_refusal("user", params) == "the route has no parameter called {shown}"
+  }
+}
+
 test "a group can be mounted twice, and inside another" {
   posts = router_of(["GET / list", "POST /", `GET /{id:int}[/{slug}] show`])
   var team = Router.new(), site = Router.new()
