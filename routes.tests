@@ -256,6 +256,21 @@ test "an unknown parameter's name is escaped in the message" {
   }
 }
 
+test "whatever an unknown name holds, the message has it as a link would" (drawn: Text) {
+  router = router_of(["GET / home"])
+  for byte in 0..256 {
+    name = "{drawn}{Char(u8(byte))}"
+    shown = name.bytes.map(c => if c.is_letter() or c.is_digit() or "-._~".has(c) {
+      "{Char(c)}"
+    } else {
+      "%{Int(c).hex(2).upper_ascii()}"
+    })
+
+    expect router.link_refusal("home", [int(name, 1)])
+      == "the route has no parameter called {shown.join("")}"
+  }
+}
+
 test "a group can be mounted twice, and inside another" {
   posts = router_of(["GET / list", "POST /", `GET /{id:int}[/{slug}] show`])
   var team = Router.new(), site = Router.new()
