@@ -38,7 +38,8 @@
 - A range has at least two numbers.
 - A prefix has no trailing slash, rest or optional ending. `/` mounts a group at the root.
 - A trailing slash gives a rest an empty last segment. A `+` in a path is a plus.
-- A link escapes all but ASCII letters, digits and `- . _ ~`.
+- A link escapes all but ASCII letters, digits and `- . _ ~`. A refusal's message escapes an unknown
+  parameter's name in the same way.
 - A link never tries a longer ending. With `/u/{who}[/]` and `/u/me`, the link for `me` is refused,
   though `/u/me/` would match back.
 - Routes may be added after a link was built, and may take its path over.

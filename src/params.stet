@@ -77,7 +77,8 @@ BadLink is Shown {
   fn text(self) -> Text {
     match self {
       :unknown_route => "no route has that name"
-      :unknown_param(name) => "the route has no parameter called {name}"
+      // This name may come from a request, and the message may go to a log.
+      :unknown_param(name) => "the route has no parameter called {name.percent_encode()}"
       :repeated_param(name) => "{name} is given twice"
       :missing_param(name) => "{name} is missing"
       :bad_value(name) => "the value of {name} doesn't fit its type"
