@@ -90,6 +90,32 @@ static void test_links(const routes_Router *router) {
   assert(link.kind == routes_TextOrBadLink_failed && link.failed.kind == routes_BadLink_bad_path);
 }
 
+// Checks the refusal's message, and frees the refusal.
+static void expect_message(routes_TextOrBadLink *link, const char *expected) {
+  assert(link->kind == routes_TextOrBadLink_failed);
+  routes_Text message = routes_link_message(&link->failed);
+  assert(EQUALS(message, expected));
+  routes_drop_Text(&message);
+  routes_drop_BadLink(&link->failed);
+}
+
+static void test_a_name_that_isnt_utf8_is_unknown(const routes_Router *router) {
+  routes_Param ann[] = {TEXT_PARAM("who", "ann")};
+  routes_TextOrBadLink link = routes_Router_link(router, STR("\xff"), PARAMS(ann));
+  expect_message(&link, "no route has that name");
+
+  link = routes_Router_link(router, STR("user"), PARAMS(ann));
+  assert(link.kind == routes_TextOrBadLink_ok && EQUALS(link.ok, "/users/ann"));
+  routes_drop_Text(&link.ok);
+
+  routes_Param extra[] = {TEXT_PARAM("who", "ann"), TEXT_PARAM("\xff", "1")};
+  link = routes_Router_link(router, STR("user"), PARAMS(extra));
+  assert(link.kind == routes_TextOrBadLink_failed);
+  assert(link.failed.kind == routes_BadLink_unknown_param);
+  assert(EQUALS(link.failed.unknown_param, "\xff"));
+  expect_message(&link, "the route has no parameter called %FF");
+}
+
 static void test_a_caller_can_survive_a_name_that_isnt_utf8(const routes_Router *router) {
   routes_Param good[] = {TEXT_PARAM("who", "ann")}, bad[] = {TEXT_PARAM("\xff", "ann")};
   routes_TextOrBadLink link;
@@ -147,6 +173,7 @@ int main(void) {
   test_values(&router);
   test_misses(&router);
   test_links(&router);
+  test_a_name_that_isnt_utf8_is_unknown(&router);
   test_a_caller_can_survive_a_name_that_isnt_utf8(&router);
   test_group_outlives_its_source(&router);
   test_threads_share_a_router(&router);
