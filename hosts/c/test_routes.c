@@ -1,6 +1,7 @@
 // Calls each export from C. It's built with sanitizers, so a leak fails it too.
 #undef NDEBUG
 #include <assert.h>
+#include <ctype.h>
 #include <pthread.h>
 #include <stdio.h>
 #include "literals.h"
@@ -116,6 +117,89 @@ static void test_a_name_that_isnt_utf8_is_unknown(const routes_Router *router) {
   expect_message(&link, "the route has no parameter called %FF");
 }
 
+static void try_as_request(const routes_Router *router, routes_Bytes odd) {
+  routes_Outcome got = routes_Router_find(router, odd, BYTES("/users/ann"));
+  assert(got.kind == routes_Outcome_wrong_method);
+  routes_drop_Outcome(&got);
+  got = routes_Router_find(router, BYTES("GET"), odd);
+  assert(got.kind == routes_Outcome_not_found || got.kind == routes_Outcome_bad_path);
+}
+
+static void try_as_name(const routes_Router *router, routes_Bytes odd) {
+  routes_Param params[] = {TEXT_PARAM("who", "ann"), INT_PARAM("", 1)};
+  params[1].name.data = (void *)odd.data;
+  params[1].name.size = odd.size;
+
+  routes_Str name = {(const char *)odd.data, odd.size};
+  routes_TextOrBadLink link = routes_Router_link(router, name, PARAMS(params));
+  assert(link.kind == routes_TextOrBadLink_failed);
+  bool is_me = odd.size == 2 && !memcmp(odd.data, "me", 2);
+  assert(link.failed.kind == (is_me ? routes_BadLink_unknown_param : routes_BadLink_unknown_route));
+  routes_drop_BadLink(&link.failed);
+
+  link = routes_Router_link(router, STR("user"), PARAMS(params));
+  assert(link.kind == routes_TextOrBadLink_failed);
+  assert(link.failed.kind == routes_BadLink_unknown_param);
+  assert(link.failed.unknown_param.size == odd.size);
+  assert(!odd.size || !memcmp(link.failed.unknown_param.data, odd.data, odd.size));
+
+  char expected[80] = "the route has no parameter called ";
+  for (size_t i = 0; i < odd.size; i++) {
+    uint8_t byte = odd.data[i];
+    bool is_kept = isalnum(byte) || (byte && strchr("-._~", byte));
+    sprintf(expected + strlen(expected), is_kept ? "%c" : "%%%02X", byte);
+  }
+  expect_message(&link, expected);
+}
+
+// The link is refused, or else the request for it is found.
+static void try_link(const routes_Router *router, const char *name, routes_Param param) {
+  routes_TextOrBadLink link = routes_Router_link(router, STR(name), (routes_ParamSlice){&param, 1});
+  if (link.kind == routes_TextOrBadLink_failed) {
+    routes_Text message = routes_link_message(&link.failed);
+    routes_drop_Text(&message);
+    routes_drop_BadLink(&link.failed);
+    return;
+  }
+
+  routes_Bytes path = {(const uint8_t *)link.ok.data, link.ok.size};
+  routes_Outcome got = routes_Router_find(router, BYTES("GET"), path);
+  assert(got.kind == routes_Outcome_found && EQUALS(got.found.name, name));
+  routes_drop_Outcome(&got);
+  routes_drop_Text(&link.ok);
+}
+
+static void try_as_value(const routes_Router *router, routes_Bytes odd) {
+  routes_U8List value = {(uint8_t *)odd.data, odd.size, 0};
+  routes_Param who = TEXT_PARAM("who", ""), file = TEXT_PARAM("file", "");
+  who.value.text = value;
+  try_link(router, "user", who);
+  file.value = (routes_Value){.kind = routes_Value_segments, .segments = {&value, 1, 0}};
+  try_link(router, "file", file);
+}
+
+static void try_everywhere(const routes_Router *router, routes_Bytes odd) {
+  try_as_request(router, odd);
+  try_as_name(router, odd);
+  try_as_value(router, odd);
+}
+
+// The C interface tests some types before any Stet code runs, and aborts on a value that doesn't
+// fit. No proof sees that, so each string that may come from outside is tried from here.
+static void test_no_bytes_abort_a_request_or_a_link(const routes_Router *router) {
+  try_everywhere(router, (routes_Bytes){0});
+  for (int first = 0; first < 256; first++) {
+    try_everywhere(router, (routes_Bytes){(uint8_t[]){first}, 1});
+    for (int second = 0; second < 256; second++) {
+      try_everywhere(router, (routes_Bytes){(uint8_t[]){first, second}, 2});
+    }
+  }
+
+  // A surrogate, a number past Unicode's last, and known names with a bad byte beside them.
+  const char *longer[] = {"\xed\xa0\x80", "\xf4\x90\x80\x80", "user\xff", "who\xff", "\xffwho"};
+  for (size_t i = 0; i < COUNT(longer); i++) try_everywhere(router, BYTES(longer[i]));
+}
+
 static void test_a_caller_can_survive_a_name_that_isnt_utf8(const routes_Router *router) {
   routes_Param good[] = {TEXT_PARAM("who", "ann")}, bad[] = {TEXT_PARAM("\xff", "ann")};
   routes_TextOrBadLink link;
@@ -173,6 +257,7 @@ int main(void) {
   test_values(&router);
   test_misses(&router);
   test_links(&router);
+  test_no_bytes_abort_a_request_or_a_link(&router);
   test_a_name_that_isnt_utf8_is_unknown(&router);
   test_a_caller_can_survive_a_name_that_isnt_utf8(&router);
   test_group_outlives_its_source(&router);
