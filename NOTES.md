@@ -1,9 +1,6 @@
 # Notes
 
 ## Open questions
-- **Should a name that isn't UTF-8 be refused, and not abort the daemon?** It aborts, as a pattern
-  does. So a daemon that passes a query's keys to `link` can be killed by `?%FF=1`, unless it uses
-  `routes_TRY`. A refusal needs names to be bytes, which changes their type for every C caller.
 - **Should a value be able to hold `../` or a line break?** Taken as yes, since they may be data.
   `/files/..%2F..%2Fsecret` gives the one segment `../../secret`, which the handler has to check.
   Refusing such paths would protect a careless handler, and rule those values out for all routes.
@@ -15,7 +12,7 @@
 3. A link that is built matches back to the same route and values. Otherwise it is refused.
 4. An escaped slash never splits a segment.
 5. When only the method is wrong, I am told exactly the methods that would have worked.
-6. No request, and no value for a link, can crash my daemon.
+6. No request, and nothing that I pass for a link, whether a name or a value, can crash my daemon.
 
 ## Other rules
 - A route is more specific only if its paths are a strict subset of the other's. The leftmost fixed
@@ -38,8 +35,7 @@
 - A range has at least two numbers.
 - A prefix has no trailing slash, rest or optional ending. `/` mounts a group at the root.
 - A trailing slash gives a rest an empty last segment. A `+` in a path is a plus.
-- A link escapes all but ASCII letters, digits and `- . _ ~`. A refusal's message escapes an unknown
-  parameter's name in the same way.
+- A link escapes all but ASCII letters, digits and `- . _ ~`.
 - A link never tries a longer ending. With `/u/{who}[/]` and `/u/me`, the link for `me` is refused,
   though `/u/me/` would match back.
 - Routes may be added after a link was built, and may take its path over.

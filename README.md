@@ -45,7 +45,7 @@ int main(void) {
   routes_drop_Outcome(&outcome);
 
   routes_Param who[] = {TEXT_PARAM("who", "ann lee")};
-  routes_TextOrBadLink link = routes_Router_link(&router, STR("profile"), PARAMS(who));
+  routes_TextOrBadLink link = routes_Router_link(&router, BYTES("profile"), PARAMS(who));
   if (link.kind == routes_TextOrBadLink_ok) {
     printf("%.*s\n", PRINTED(link.ok));  // /users/ann%20lee
     routes_drop_Text(&link.ok);
@@ -70,11 +70,11 @@ int main(void) {
   the rest of the path from the router.
 - Threads may share a router once its routes are added. Build links after that too, since a later
   route may take a path over.
-- A request's method and path, and a link's values, may be any bytes. **The process aborts** if a
-  route, a prefix or a name isn't UTF-8, if a router is mounted in itself, or if memory runs out.
-  So if a link's name or its parameters' names come from outside, as a query's keys do, write
-  `routes_TRY(NULL, link = routes_Router_link(…))`, and see that it gives `routes_RETURNED`.
-  routes_rt.h says what a stopped call loses.
+- A request's method and path, and a link's names and values, may be any bytes. So a query's keys
+  can go straight to `link`. A refusal holds an unknown parameter's name as you gave it, and its
+  message has the name escaped as a link escapes a value, so it's safe to log.
+- **The process aborts** if a route, a prefix or a name that you give to `add` or `mount` isn't
+  UTF-8, if a router is mounted in itself, or if memory runs out.
 - Limit the length of a request, since `find` doesn't. It can need 60 times the path's size.
 - **A value isn't a safe file name.** It can hold a slash that was escaped, as in `..%2Fsecret`, and
   so can each segment of a rest. It can hold a line break too, so escape it for a header or a log.

@@ -209,7 +209,8 @@ spec fn spells_token(method: [u8]) -> Bool {
 
 pub data Match {
   handler: Int,
-  name: Str,
+  // It's bytes, as `link` takes it.
+  name: [u8],
   // The whole pattern, as for a log.
   pattern: Str,
   // In the pattern's order. Those of an optional ending that the path doesn't have are left out.
@@ -273,10 +274,11 @@ export fn Router.find(self, method: [u8], target: [u8]) -> Outcome {
 
 // Builds a path that `find` takes back to the named route and these values, under the route's own
 // method. The parameters may be in any order, and the path has only the optional endings that they
-// need. A route that's added later may take the path over.
-export fn Router.link(self, name: Str, params: [Param]) -> Text fails BadLink {
+// need. Names and values may be any bytes. A route that's added later may take the path over.
+export fn Router.link(self, name: [u8], params: [Param]) -> Text fails BadLink {
   claim if succeeds {
-    @named.get(name) is some(compiled)
+    name.utf8() is some(text)
+      and @named.get(text) is some(compiled)
       and @find(compiled.route.method, result) is :found(found)
       and found.name == name
       and found.pattern == compiled.route.pattern
@@ -289,7 +291,8 @@ export fn Router.link(self, name: Str, params: [Param]) -> Text fails BadLink {
   claim (fails :unknown_route) == (name == "" or every route in @routes { route.name != name })
 
   proof forms.forms_have_given_routes(@forms.all, @routes)
-  compiled = @named.get(name) else fail BadLink.unknown_route
+  text = name.utf8() else fail BadLink.unknown_route
+  compiled = @named.get(text) else fail BadLink.unknown_route
   link = path.encode(write_params(compiled.shapes, params))
 
   // Only the whole router knows where a path goes, so ask it as a request would.

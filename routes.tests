@@ -30,11 +30,14 @@ fn refusal_of(lines: [Str]) -> Text? {
   none
 }
 
-fn int(name: Str, number: Int) -> Param { Param { name, value: :int(number) } }
-fn text(name: Str, value: Str) -> Param { Param { name, value: :text(copy value.bytes) } }
+fn int(name: [u8], number: Int) -> Param { Param { name: copy name, value: :int(number) } }
 
-fn rest(name: Str, segments: [Str]) -> Param {
-  Param { name, value: Value.segments(segments.map(segment => copy segment.bytes)) }
+fn text(name: [u8], value: Str) -> Param {
+  Param { name: copy name, value: :text(copy value.bytes) }
+}
+
+fn rest(name: [u8], segments: [Str]) -> Param {
+  Param { name: copy name, value: Value.segments(segments.map(segment => copy segment.bytes)) }
 }
 
 test "parameters come back decoded and typed" {
@@ -256,11 +259,11 @@ test "an unknown parameter's name is escaped in the message" {
   }
 }
 
-test "whatever an unknown name holds, the message has it as a link would" (drawn: Text) {
+test "whatever an unknown name holds, the message has it as a link would" (drawn: List<u8>) {
   router = router_of(["GET / home"])
   for byte in 0..256 {
-    name = "{drawn}{Char(u8(byte))}"
-    shown = name.bytes.map(c => if c.is_letter() or c.is_digit() or "-._~".has(c) {
+    name = drawn + [u8(byte)]
+    shown = name.map(c => if c.is_letter() or c.is_digit() or "-._~".has(c) {
       "{Char(c)}"
     } else {
       "%{Int(c).hex(2).upper_ascii()}"

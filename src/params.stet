@@ -12,7 +12,9 @@ pub type Value =
   // For a rest. They aren't joined, since an escaped slash would then look like a real one.
   | segments(List<Segment>)
 
-pub data Param { name: Text, value: Value }
+// The name is bytes, since a link's may come from a request, and C can't pass text that isn't UTF-8
+// without being aborted.
+pub data Param { name: List<u8>, value: Value }
 
 // Whether `params` has each of the shape's parameters, in order, with the value that the path has
 // in its place, and has nothing else.
@@ -52,7 +54,7 @@ pub fn read_params(shape: [Step], segments: [Segment]) -> List<Param> {
       :rest => :segments(copy segments[at..])
     }
 
-    params.push(Param { name, value })
+    params.push(Param { name: copy name.bytes, value })
   }
 
   params
@@ -61,8 +63,8 @@ pub fn read_params(shape: [Step], segments: [Segment]) -> List<Param> {
 // Why a link is refused. A case about a parameter holds its name.
 pub type BadLink =
   | unknown_route
-  | unknown_param(Text)
-  | repeated_param(Text)
+  | unknown_param(List<u8>)
+  | repeated_param(List<u8>)
   | missing_param(Text)
   // It has the wrong type, is out of range or is empty.
   | bad_value(Text)
@@ -77,9 +79,9 @@ BadLink is Shown {
   fn text(self) -> Text {
     match self {
       :unknown_route => "no route has that name"
-      // This name may come from a request, and the message may go to a log.
+      // These two names may come from a request, and the message may go to a log.
       :unknown_param(name) => "the route has no parameter called {name.percent_encode()}"
-      :repeated_param(name) => "{name} is given twice"
+      :repeated_param(name) => "{name.percent_encode()} is given twice"
       :missing_param(name) => "{name} is missing"
       :bad_value(name) => "the value of {name} doesn't fit its type"
       :bad_path(problem) => "the path would be refused: {problem.reason}"

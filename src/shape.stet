@@ -118,7 +118,7 @@ pub fn Step.accepts(self, segment: [u8]) -> Bool {
   }
 }
 
-pub fn has_param(shape: [Step], name: Str) -> Bool {
+pub fn has_param(shape: [Step], name: [u8]) -> Bool {
   claim result == any step in shape { step.is_named(name) }
 
   shape.any(step => step is :param(other, _) and other == name)

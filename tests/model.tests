@@ -119,7 +119,7 @@ fn Plan.read(self, size: Int, path: Str) -> List<Param>? {
       :int(try segments[at].to_int())
     }
 
-    params.push(Param { name: part.name, value })
+    params.push(Param { name: part.name.bytes, value })
   }
 
   if has_rest {

@@ -79,7 +79,7 @@ int main(int argc, char **argv) {
   start = seconds();
   for (int i = 0; i < CALLS; i++) {
     const Copy *copy = &copies[i % count];
-    routes_TextOrBadLink link = routes_Router_link(&router, STR(copy->name), PARAMS(params));
+    routes_TextOrBadLink link = routes_Router_link(&router, BYTES(copy->name), PARAMS(params));
     assert(link.kind == routes_TextOrBadLink_ok && link.ok.size == strlen(copy->target));
     routes_drop_Text(&link.ok);
   }

@@ -68,7 +68,7 @@ static void describe(const routes_Match *match) {
 
 static void redirect_to_profile(const routes_Router *router, const routes_Match *match) {
   routes_ParamSlice params = {match->params.data, match->params.size};
-  routes_TextOrBadLink link = routes_Router_link(router, STR("profile"), params);
+  routes_TextOrBadLink link = routes_Router_link(router, BYTES("profile"), params);
   if (link.kind == routes_TextOrBadLink_ok) {
     printf("303 Location: %.*s\n", PRINTED(link.ok));
     routes_drop_Text(&link.ok);

@@ -18,9 +18,10 @@
 #define ROUTES(array) ((routes_RouteSlice){(array), COUNT(array)})
 
 // The parameters of a link. Their names have to be literals too.
-#define INT_PARAM(name_, n) {LITERAL(name_), {.kind = routes_Value_int, .int_ = (n)}}
+#define PARAM_NAME(s) {(uint8_t *)"" s, sizeof(s) - 1, 0}
+#define INT_PARAM(name_, n) {PARAM_NAME(name_), {.kind = routes_Value_int, .int_ = (n)}}
 #define TEXT_PARAM(name_, s) \
-  {LITERAL(name_), {.kind = routes_Value_text, .text = {(uint8_t *)(s), strlen(s), 0}}}
+  {PARAM_NAME(name_), {.kind = routes_Value_text, .text = {(uint8_t *)(s), strlen(s), 0}}}
 #define PARAMS(array) ((routes_ParamSlice){(array), COUNT(array)})
 
 // The arguments for printf's %.*s, since the library's strings don't end with a zero byte.

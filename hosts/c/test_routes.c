@@ -66,7 +66,7 @@ static void test_tie(routes_Router *router) {
 
 static void test_links(const routes_Router *router) {
   routes_Param post[] = {INT_PARAM("id", 7), TEXT_PARAM("who", "a/b")};
-  routes_TextOrBadLink link = routes_Router_link(router, STR("post"), PARAMS(post));
+  routes_TextOrBadLink link = routes_Router_link(router, BYTES("post"), PARAMS(post));
   assert(link.kind == routes_TextOrBadLink_ok && EQUALS(link.ok, "/users/a%2Fb/posts/7"));
   routes_drop_Text(&link.ok);
 
@@ -79,7 +79,7 @@ static void test_links(const routes_Router *router) {
   routes_drop_Outcome(&got);
 
   routes_Param me[] = {TEXT_PARAM("who", "me")};
-  link = routes_Router_link(router, STR("user"), PARAMS(me));
+  link = routes_Router_link(router, BYTES("user"), PARAMS(me));
   assert(link.kind == routes_TextOrBadLink_failed && link.failed.kind == routes_BadLink_shadowed);
   routes_Text message = routes_link_message(&link.failed);
   assert(EQUALS(message, "the path would go to /users/me"));
@@ -87,7 +87,7 @@ static void test_links(const routes_Router *router) {
   routes_drop_BadLink(&link.failed);
 
   routes_Param garbled[] = {TEXT_PARAM("who", "\xff")};
-  link = routes_Router_link(router, STR("user"), PARAMS(garbled));
+  link = routes_Router_link(router, BYTES("user"), PARAMS(garbled));
   assert(link.kind == routes_TextOrBadLink_failed && link.failed.kind == routes_BadLink_bad_path);
 }
 
@@ -100,21 +100,29 @@ static void expect_message(routes_TextOrBadLink *link, const char *expected) {
   routes_drop_BadLink(&link->failed);
 }
 
-static void test_a_name_that_isnt_utf8_is_unknown(const routes_Router *router) {
+static void test_an_odd_name_is_refused_as_unknown(const routes_Router *router) {
   routes_Param ann[] = {TEXT_PARAM("who", "ann")};
-  routes_TextOrBadLink link = routes_Router_link(router, STR("\xff"), PARAMS(ann));
+  routes_TextOrBadLink link = routes_Router_link(router, BYTES("\xff"), PARAMS(ann));
   expect_message(&link, "no route has that name");
 
-  link = routes_Router_link(router, STR("user"), PARAMS(ann));
+  link = routes_Router_link(router, BYTES("user"), PARAMS(ann));
   assert(link.kind == routes_TextOrBadLink_ok && EQUALS(link.ok, "/users/ann"));
   routes_drop_Text(&link.ok);
 
   routes_Param extra[] = {TEXT_PARAM("who", "ann"), TEXT_PARAM("\xff", "1")};
-  link = routes_Router_link(router, STR("user"), PARAMS(extra));
+  link = routes_Router_link(router, BYTES("user"), PARAMS(extra));
   assert(link.kind == routes_TextOrBadLink_failed);
   assert(link.failed.kind == routes_BadLink_unknown_param);
   assert(EQUALS(link.failed.unknown_param, "\xff"));
   expect_message(&link, "the route has no parameter called %FF");
+
+  routes_Param two_lines[] = {TEXT_PARAM("who", "ann"), TEXT_PARAM("a\nb", "1")};
+  link = routes_Router_link(router, BYTES("user"), PARAMS(two_lines));
+  expect_message(&link, "the route has no parameter called a%0Ab");
+
+  routes_Param plain[] = {TEXT_PARAM("who", "ann"), INT_PARAM("page_no", 1)};
+  link = routes_Router_link(router, BYTES("user"), PARAMS(plain));
+  expect_message(&link, "the route has no parameter called page_no");
 }
 
 static void try_as_request(const routes_Router *router, routes_Bytes odd) {
@@ -127,17 +135,15 @@ static void try_as_request(const routes_Router *router, routes_Bytes odd) {
 
 static void try_as_name(const routes_Router *router, routes_Bytes odd) {
   routes_Param params[] = {TEXT_PARAM("who", "ann"), INT_PARAM("", 1)};
-  params[1].name.data = (void *)odd.data;
-  params[1].name.size = odd.size;
+  params[1].name = (routes_U8List){(uint8_t *)odd.data, odd.size, 0};
 
-  routes_Str name = {(const char *)odd.data, odd.size};
-  routes_TextOrBadLink link = routes_Router_link(router, name, PARAMS(params));
+  routes_TextOrBadLink link = routes_Router_link(router, odd, PARAMS(params));
   assert(link.kind == routes_TextOrBadLink_failed);
   bool is_me = odd.size == 2 && !memcmp(odd.data, "me", 2);
   assert(link.failed.kind == (is_me ? routes_BadLink_unknown_param : routes_BadLink_unknown_route));
   routes_drop_BadLink(&link.failed);
 
-  link = routes_Router_link(router, STR("user"), PARAMS(params));
+  link = routes_Router_link(router, BYTES("user"), PARAMS(params));
   assert(link.kind == routes_TextOrBadLink_failed);
   assert(link.failed.kind == routes_BadLink_unknown_param);
   assert(link.failed.unknown_param.size == odd.size);
@@ -154,7 +160,8 @@ static void try_as_name(const routes_Router *router, routes_Bytes odd) {
 
 // The link is refused, or else the request for it is found.
 static void try_link(const routes_Router *router, const char *name, routes_Param param) {
-  routes_TextOrBadLink link = routes_Router_link(router, STR(name), (routes_ParamSlice){&param, 1});
+  routes_ParamSlice params = {&param, 1};
+  routes_TextOrBadLink link = routes_Router_link(router, BYTES(name), params);
   if (link.kind == routes_TextOrBadLink_failed) {
     routes_Text message = routes_link_message(&link.failed);
     routes_drop_Text(&message);
@@ -200,18 +207,15 @@ static void test_no_bytes_abort_a_request_or_a_link(const routes_Router *router)
   for (size_t i = 0; i < COUNT(longer); i++) try_everywhere(router, BYTES(longer[i]));
 }
 
-static void test_a_caller_can_survive_a_name_that_isnt_utf8(const routes_Router *router) {
-  routes_Param good[] = {TEXT_PARAM("who", "ann")}, bad[] = {TEXT_PARAM("\xff", "ann")};
-  routes_TextOrBadLink link;
-  assert(routes_TRY(NULL, link = routes_Router_link(router, STR("\xff"), PARAMS(good))) ==
+// Routes and prefixes are the daemon's own writing, so one that isn't UTF-8 stops the call.
+static void test_a_route_that_isnt_utf8_panics(const routes_Router *group) {
+  static const routes_Route garbled[] = {ROUTE("GET", "/", 0, "\xff")};
+  routes_Router router;
+  routes_Router_new(&router);
+  assert(routes_TRY(NULL, routes_Router_add(&router, ROUTES(garbled))) == routes_PANICKED);
+  assert(routes_TRY(NULL, routes_Router_mount(&router, STR("/\xff"), STR(""), group)) ==
          routes_PANICKED);
-  assert(routes_TRY(NULL, link = routes_Router_link(router, STR("user"), PARAMS(bad))) ==
-         routes_PANICKED);
-
-  assert(routes_TRY(NULL, link = routes_Router_link(router, STR("user"), PARAMS(good))) ==
-         routes_RETURNED);
-  assert(link.kind == routes_TextOrBadLink_ok && EQUALS(link.ok, "/users/ann"));
-  routes_drop_Text(&link.ok);
+  routes_drop_Router(&router);
 }
 
 static void test_group_outlives_its_source(const routes_Router *group) {
@@ -258,8 +262,8 @@ int main(void) {
   test_misses(&router);
   test_links(&router);
   test_no_bytes_abort_a_request_or_a_link(&router);
-  test_a_name_that_isnt_utf8_is_unknown(&router);
-  test_a_caller_can_survive_a_name_that_isnt_utf8(&router);
+  test_an_odd_name_is_refused_as_unknown(&router);
+  test_a_route_that_isnt_utf8_panics(&router);
   test_group_outlives_its_source(&router);
   test_threads_share_a_router(&router);
 
