@@ -87,6 +87,34 @@ test "a bad path reaches no route" {
   expect router_of([`GET /{all:rest}`]).find("GET", "/a/%2e%2e/b") == :bad_path(:dot_segment)
 }
 
+test "dots behind an escaped slash are a bad path too" {
+  router = router_of([`GET /u/{who} user`, `GET /files/{file:rest}`])
+  target = each("/files/..", "/files/..%2F..%2Fsecret", "/files/a%2f%2E%2e", "/u/a%2F.%2Fb")
+  expect router.find("GET", target) == :bad_path(:dot_segment)
+  expect router.find("POST", "/u/..%2Fx") == :bad_path(:dot_segment)
+  expect router.find("GET", "/nowhere/..%2Fx") == :bad_path(:dot_segment)
+}
+
+test "other dots, escaped slashes, backslashes and line breaks are data" {
+  router = router_of([`GET /u/{who} user`, `GET /files/{file:rest}`])
+  expect router.params("/files/v1..v2%2F...%2F.git") == [rest("file", ["v1..v2/.../.git"])]
+  expect router.params("/files/..%252Fx") == [rest("file", ["..%2Fx"])]
+  expect router.params("/files/%2Fa%2F%2Fb") == [rest("file", ["/a//b"])]
+  expect router.params("/files/..%5Cx") == [rest("file", ["..\\x"])]
+  expect router.params("/files/..%0A") == [rest("file", ["..\n"])]
+  expect router.params("/u/ann?next=..%2Fx") == [text("who", "ann")]
+}
+
+test "a link, a pattern and a prefix can't have dots behind an escaped slash" {
+  var router = router_of([`GET /u/{who} user`, `GET /files/{file:rest}`])
+  expect router.link("user", [text("who", each("..", "../admin"))]) fails :bad_path(:dot_segment)
+  expect router.link("user", [text("who", "a/b")]) == "/u/a%2Fb"
+  expect router.add(routes_of(["GET /a%2F.."])) fails :bad_pattern(added)
+    and added == PatternProblem { pattern: "/a%2F..", problem: :bad_path(:dot_segment) }
+  expect router.mount("/.%2Fa", "", router_of(["GET /"])) fails :bad_pattern(mounted)
+    and mounted == PatternProblem { pattern: "/.%2Fa", problem: :bad_path(:dot_segment) }
+}
+
 test "a refusal says what's wrong" {
   expect refusal_of([`GET /users/me/{tab}`, `GET /users/{name}/posts`])
     == `GET /users/{name}/posts ties with /users/me/{tab}: both fit /users/me/posts`
