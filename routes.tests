@@ -115,6 +115,40 @@ test "a link, a pattern and a prefix can't have dots behind an escaped slash" {
     and mounted == PatternProblem { pattern: "/.%2Fa", problem: :bad_path(:dot_segment) }
 }
 
+// Each way to write a segment with up to `size` of these marks, and what it decodes to.
+fn dotted_segments(size: Int) -> List<(Text, Text)> {
+  marks = [(".", "."), ("%2e", "."), ("%2F", "/"), ("%5C", "\\"), ("%252F", "%2F"), ("a", "a")]
+  var all = List<(Text, Text)>(), longest: List<(Text, Text)> = [("", "")]
+  for _ in 0..size {
+    longest = longest.flat_map(stem => marks.map(mark => (stem.0 + mark.0, stem.1 + mark.1)))
+    all.extend(longest)
+  }
+
+  all
+}
+
+test "a request, a link, a pattern and a prefix are refused for just the same dots" {
+  router = router_of([`GET /{x}/{more:rest} page`])
+  for (written, value) in dotted_segments(5) {
+    params = [text("x", value), rest("more", ["a", value, "b"])]
+    var other = Router.new()
+    if "/{value}/".contains("/./") or "/{value}/".contains("/../") {
+      for target in ["/{written}", "/{written}/a", "/a/b/{written}/c"] {
+        expect router.find("GET", target) == :bad_path(:dot_segment)
+      }
+
+      expect router.link("page", params) fails :bad_path(:dot_segment)
+      expect other.add(routes_of(["GET /a[/{written}]"])) fails :bad_pattern(_)
+      expect other.mount("/{written}", "", router) fails :bad_pattern(_)
+    } else {
+      expect router.params("/{written}/a/{written}/b") == params
+      expect router.params(router.link("page", params)) == params
+      expect other.add(routes_of(["GET /a[/{written}]"])) succeeds
+      expect other.mount("/{written}", "", router) succeeds
+    }
+  }
+}
+
 test "a refusal says what's wrong" {
   expect refusal_of([`GET /users/me/{tab}`, `GET /users/{name}/posts`])
     == `GET /users/{name}/posts ties with /users/me/{tab}: both fit /users/me/posts`

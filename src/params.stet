@@ -1,6 +1,6 @@
 // Reads a route's parameters from a path's segments, and writes segments from them.
 
-import ./path { BadPath, Segment }
+import ./path { BadPath, Segment, has_dot_piece }
 import ./shape { Kind, Step, has_param, number_in, takes }
 
 // Text is decoded, and has no zero byte in it or after it.
@@ -11,6 +11,15 @@ pub type Value =
   | text(Segment)
   // For a rest. They aren't joined, since an escaped slash would then look like a real one.
   | segments(List<Segment>)
+
+// Whether a handler that joins the value under a folder would find no . or .. in that file name.
+pub spec fn Value.is_free_of_dot_pieces(self) -> Bool {
+  match self {
+    :int(_) => true
+    :text(segment) => not has_dot_piece(segment)
+    :segments(segments) => every segment in segments { not has_dot_piece(segment) }
+  }
+}
 
 // The name is bytes, since a link's may come from a request, and C can't pass text that isn't UTF-8
 // without being aborted.

@@ -33,6 +33,11 @@ spec fn are_decoded(segments: [Segment], parts: [List<u8>]) -> Bool {
     and every at in 0..parts.size { parts[at].percent_decoded(false) == some(segments[at]) }
 }
 
+// Whether it has . or .. as a whole piece, between its slashes or its ends.
+pub spec fn has_dot_piece(segment: [u8]) -> Bool {
+  any piece in segment.parts('/') { piece == "." or piece == ".." }
+}
+
 pub spec fn is_harmless(segment: [u8]) -> Bool {
   segment != "." and segment != ".." and not segment.has(0) and is_utf8(segment)
 }
