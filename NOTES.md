@@ -1,16 +1,15 @@
 # Notes
 
 ## Open questions
-- **Should a value be able to hold `../` or a line break?** Taken as yes, since they may be data.
-  `/files/..%2F..%2Fsecret` gives the one segment `../../secret`, which the handler has to check.
-  Refusing such paths would protect a careless handler, and rule those values out for all routes.
+None.
 
 ## Rules that must always hold
 1. A request goes to the most specific route that fits it, whatever order the routes were added in.
 2. Two routes that tie are never both accepted. The refusal shows a path that fits both, and leaves
    the router as it was.
 3. A link that is built matches back to the same route and values. Otherwise it is refused.
-4. An escaped slash never splits a segment.
+4. No value in a match has `.` or `..` as a whole piece between its slashes or its ends, and an
+   escaped slash never splits a segment.
 5. When only the method is wrong, I am told exactly the methods that would have worked.
 6. No request, and nothing that I pass for a link, whether a name or a value, can crash my daemon.
 

@@ -76,8 +76,14 @@ int main(void) {
 - **The process aborts** if a route, a prefix or a name that you give to `add` or `mount` isn't
   UTF-8, if a router is mounted in itself, or if memory runs out.
 - Limit the length of a request, since `find` doesn't. It can need 60 times the path's size.
-- **A value isn't a safe file name.** It can hold a slash that was escaped, as in `..%2Fsecret`, and
-  so can each segment of a rest. It can hold a line break too, so escape it for a header or a log.
+- **A handler still has to check a value** before it uses it as a file name. No value has `.` or `..`
+  as a whole piece, but text and each segment of a rest can still hold:
+  - Slashes that were escaped, even leading or doubled ones. `%2Fetc%2Fpasswd` gives `/etc/passwd`,
+    for which `openat` ignores your folder, and `%2Fexample.com` after a `/` in a redirect is a host.
+  - A backslash, as in `..\x`, which Windows reads as a slash.
+  - An escape, since `..%252Fx` gives `..%2Fx`. So never decode a value again.
+  - A name that you don't mean to serve, such as `.git` or a symbolic link that leaves your folder.
+  - A line break or another control character, so escape it for a header or a log.
 
 ## Patterns
 | Write | It takes | Its value |
@@ -92,7 +98,9 @@ int main(void) {
 
 `/users` and `/users/` are different paths, and `/users[/]` takes both. `[/{all:rest}]` takes every
 path, including `/`. A path is bad if it has no leading slash, a broken escape, a doubled slash, a
-`.` or `..` segment, a zero byte, or bytes that aren't UTF-8.
+zero byte or bytes that aren't UTF-8. It's also bad if a decoded segment has `.` or `..` as a whole
+piece between its slashes or its ends, as `%2e%2e` and `..%2Fsecret` do. A link with such a value is
+refused, and a pattern or a prefix with such a fixed segment is malformed.
 
 A route is **more specific** than another with the same method if it takes only some of the other's
 paths, and no others. So `/a/7` beats `/a/{n:int}`, which beats `/a/{x}`. Two routes **tie** if they
@@ -118,7 +126,7 @@ says ([grammar.stet](src/grammar.stet)) and which requests fit it ([shape.stet](
 - **Matching.** A request with a good path is found whenever a route fits it. The winner is more
   specific than every other route that fits, whatever order they were added in.
 - **Values.** A match has the winner's handler, name and pattern, and just its parameters, in order,
-  each with the value that the path has in its place.
+  each with the value that the path has in its place. None has `.` or `..` as a whole piece.
 - **Methods.** If only the method is wrong, you get exactly the methods that would have worked, in
   ASCII order and each once.
 - Given valid arguments, no call panics but for the aborts listed above, and `find` always ends.

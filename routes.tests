@@ -267,7 +267,8 @@ test "any bytes make a link that matches back, unless no request could carry the
 ) {
   router = router_of([`GET /a/{x}/b page`])
   params = [Param { name: "x", value: :text(value) }]
-  if value.utf8() is none | some("" | "." | "..") or value.has(0) {
+  has_dots = value.split('/').any(piece => piece == "." or piece == "..")
+  if value.utf8() is none | some("") or has_dots or value.has(0) {
     expect router.link("page", params) fails _
   } else {
     expect router.params(router.link("page", params)) == params

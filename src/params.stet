@@ -7,7 +7,7 @@ import ./shape { Kind, Step, has_param, number_in, takes }
 pub type Value =
   // For an int or a range.
   | int(Int)
-  // For text or a uuid. It may hold a slash that was escaped.
+  // For text or a uuid. It may hold a slash that was escaped, but no . or .. as a whole piece.
   | text(Segment)
   // For a rest. They aren't joined, since an escaped slash would then look like a real one.
   | segments(List<Segment>)

@@ -13,7 +13,8 @@ pub table BadPath  | reason: Str {
   // Proxies merge doubled slashes, and a browser reads a link such as //a as naming a host.
   doubled_slash    | "it has an empty segment before its end"
   // Browsers and proxies resolve these, even when they're escaped, and so would see another path.
-  dot_segment      | "it has a segment that is . or .."
+  // Behind an escaped slash, they would lead a handler out of its folder.
+  dot_segment      | "it has . or .. as a segment, or beside an escaped slash"
   // C would take it for the end of the value.
   zero_byte        | "it has a zero byte"
   // A lax decoder further on could read an overlong form as a slash or a dot.
@@ -39,7 +40,7 @@ pub spec fn has_dot_piece(segment: [u8]) -> Bool {
 }
 
 pub spec fn is_harmless(segment: [u8]) -> Bool {
-  segment != "." and segment != ".." and not segment.has(0) and is_utf8(segment)
+  not has_dot_piece(segment) and not segment.has(0) and is_utf8(segment)
 }
 
 // Whether a request can have these segments. Only a trailing slash gives an empty one, and the
@@ -68,7 +69,7 @@ pub spec fn has_problem(target: [u8], problem: BadPath) -> Bool {
 spec fn part_has_problem(part: [u8], problem: BadPath) -> Bool {
   segment = part.percent_decoded(false) else return problem == :bad_escape
   match problem {
-    :dot_segment => segment == "." or segment == ".."
+    :dot_segment => has_dot_piece(segment)
     :zero_byte => segment.has(0)
     :not_utf8 => not is_utf8(segment)
     :no_leading_slash | :bad_escape | :doubled_slash => false
@@ -117,7 +118,7 @@ pub fn decode_segment(written: [u8]) -> Segment fails BadPath {
   claim if fails problem { part_has_problem(written, problem) }
 
   segment = written.percent_decode() else fail BadPath.bad_escape
-  if segment == "." or segment == ".." { fail BadPath.dot_segment }
+  if segment.split('/').any(piece => piece == "." or piece == "..") { fail BadPath.dot_segment }
   if segment.has(0) { fail BadPath.zero_byte }
   if segment.utf8() is none { fail BadPath.not_utf8 }
   segment

@@ -48,7 +48,9 @@ test "encoding escapes all that could be misread" {
 }
 
 test "encoded segments decode to themselves" (texts: List<Text>) {
-  segments =
-    texts.filter(text => not (text is "" | "." | ".." or text.has(0))).map(text => copy text.bytes)
+  segments = texts
+    .filter(text => not (text.is_empty() or text.has(0)))
+    .filter(text => not ("/{text}/".contains("/./") or "/{text}/".contains("/../")))
+    .map(text => copy text.bytes)
   expect decode(encode(segments)) == segments
 }

@@ -10,6 +10,7 @@ GET /archive/2027                => 200 handler 4 year=2027
 GET /archive/2027/1              => 200 handler 4 year=2027 month=1
 GET /files/a%2Fb/c.txt           => 200 handler 5 file=<a/b><c.txt>
 GET /files/%2e%2e/secret         => 400
+GET /files/..%2F..%2Fsecret      => 400
 GET /files/a.php\0000.png        => 400
 GET /find/zoë                    => 303 Location: /users/zo%C3%AB
 GET /find/me                     => 404 no link: the path would go to /users/me
