@@ -313,6 +313,25 @@ fn Router.link_refusal(self, name: Str, params: [Param]) -> Text? {
   none
 }
 
+test "a parameter's name may begin with another's" {
+  router = router_of([`GET /orgs/{org}/{org_id:int} org`])
+  params = [text("org", "red"), int("org_id", 7)]
+  expect router.link("org", params) == "/orgs/red/7"
+  expect router.link("org", params.reversed()) == "/orgs/red/7"
+}
+
+test "a link may end with a dot" {
+  router = router_of([`GET /wiki/{title} page`])
+  expect router.link("page", [text("title", "Acme Inc.")]) == "/wiki/Acme%20Inc."
+  expect router.link("page", [text("title", "...")]) == "/wiki/..."
+}
+
+test "a parameter is repeated even if its values differ" {
+  router = router_of([`GET /u/{who} user`, `GET /files/{file:rest}`])
+  params = [text("who", "ann"), text("who", "bob")]
+  expect router.link_refusal("user", params) == "who is given twice"
+}
+
 test "an unknown parameter's name is escaped in the message" {
   router = router_of([`GET /u/{who} user`, `GET /files/{file:rest}`])
   for (name, shown) in [("page_no", "page_no"), ("a\nb", "a%0Ab")] {
