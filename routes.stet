@@ -8,7 +8,7 @@ import ./src/grammar { is_joined, is_pattern, is_prefix, spells_shapes }
 import ./src/params { BadLink, Param, are_params_of, are_same, read_params, write_params }
 import ./src/path { BadPath, Segment }
 import ./src/pattern { BadPattern }
-import ./src/shape { Step, takes }
+import ./src/shape { Step, are_nested, is_well_formed, takes }
 
 // Any number of threads may find routes and build links at once, while none is adding routes.
 pub type Router {
@@ -24,6 +24,7 @@ pub type Router {
   claim have_unique_names(@routes) and indexes_names(@named, @routes)
 
 type Compiled { route: Route, shapes: List<List<Step>> } where not shapes.is_empty()
+  claim are_nested(@shapes) and every shape in @shapes { is_well_formed(shape) }
 
 spec fn is_valid(route: Route) -> Bool { spells_token(route.method) and is_pattern(route.pattern) }
 
@@ -180,6 +181,10 @@ export fn Router.mount(edit self, prefix: Str, name_prefix: Str, group: Router) 
 fn shapes_of(route: Route) -> List<List<Step>> fails Refusal {
   claim if succeeds {
     not result.is_empty() and spells_shapes(route.pattern, result)
+  }
+
+  claim if succeeds {
+    are_nested(result) and every shape in result { is_well_formed(shape) }
   }
 
   claim succeeds == is_valid(route)

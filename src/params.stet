@@ -1,7 +1,7 @@
 // Reads a route's parameters from a path's segments, and writes segments from them.
 
 import ./path { BadPath, Segment, has_dot_piece }
-import ./shape { Kind, Step, has_param, number_in, takes }
+import ./shape { Kind, Step, are_nested, has_param, is_well_formed, number_in, takes }
 
 // Text is decoded, and has no zero byte in it or after it.
 pub type Value =
@@ -100,12 +100,87 @@ BadLink is Shown {
   }
 }
 
+spec fn names_all(shape: [Step], params: [Param]) -> Bool {
+  every param in params {
+    any step in shape { step.is_named(param.name) }
+  }
+}
+
+// Whether it's the first of the shapes that has a place for each of the parameters.
+spec fn is_shortest(chosen: Int, shapes: [List<Step>], params: [Param]) -> Bool {
+  0 <= chosen < shapes.size
+    and names_all(shapes[chosen], params)
+    and every before in 0..chosen { not names_all(shapes[before], params) }
+}
+
+// Whether the path fits the shape, and has a given value in the place of each parameter.
+spec fn fills(segments: [Segment], shape: [Step], params: [Param]) -> Bool {
+  takes(shape, segments) and every at in 0..shape.size {
+    if shape[at] is :param(name, kind) {
+      any param in params {
+        param.name == name and is_value_of(param.value, kind, segments[at..])
+      }
+    }
+  }
+}
+
+// Whether it's the path that has just these parameters, and only the endings that they need.
+pub spec fn is_shortest_path(segments: [Segment], shapes: [List<Step>], params: [Param]) -> Bool {
+  (every later in 0..params.size, earlier in 0..later {
+    params[earlier].name != params[later].name
+  })
+    and any chosen in 0..shapes.size {
+      is_shortest(chosen, shapes, params) and fills(segments, shapes[chosen], params)
+    }
+}
+
+// Whether the problem is a true reason why no path has these parameters.
+pub spec fn is_fault_of(problem: BadLink, shapes: [List<Step>], params: [Param]) -> Bool {
+  match problem {
+    :unknown_param(name) => (any param in params { param.name == name })
+      and every shape in shapes, step in shape { not step.is_named(name) }
+    :repeated_param(name) => any later in 0..params.size, earlier in 0..later {
+      params[earlier].name == name and params[later].name == name
+    }
+    :missing_param(name) => (every param in params { param.name != name })
+      and any chosen in 0..shapes.size, step in shapes[chosen] {
+        is_shortest(chosen, shapes, params) and step.is_named(name)
+      }
+    :bad_value(name) => any param in params, shape in shapes, step in shape {
+      param.name == name
+        and step is :param(own, kind)
+        and own == name
+        and not is_of_kind(param.value, kind)
+    }
+    :unknown_route | :bad_path(_) | :shadowed(_) | :values_lost => false
+  }
+}
+
+spec fn is_of_kind(value: Value, kind: Kind) -> Bool {
+  match value {
+    :int(number) => kind is :int(range) and range.low <= number <= range.high
+    :text(segment) => kind is :text | :uuid and kind.admits(segment)
+    :segments(segments) => kind is :rest and segments.size > 0
+  }
+}
+
 // Returns the segments for the first of a route's shapes that has all of these parameters.
 pub fn write_params(shapes: [List<Step>], params: [Param]) -> List<Segment> fails BadLink {
-  proved require not shapes.is_empty()
+  proved require not shapes.is_empty(), are_nested(shapes)
+  proved require every shape in shapes { is_well_formed(shape) }
+  claim if succeeds { is_shortest_path(result, shapes, params) }
+  claim if fails problem { is_fault_of(problem, shapes, params) }
+  claim every segments: [Segment] {
+    if is_shortest_path(segments, shapes, params) { succeeds and result == segments }
+  }
 
   var chosen = 0
   for at, param in params {
+    invariant is_shortest(chosen, shapes, params[..at])
+    invariant every later in 0..at, earlier in 0..later {
+      params[earlier].name != params[later].name
+    }
+
     chosen = max(
       chosen,
       shapes.find_where(shape => has_param(shape, param.name))
@@ -117,7 +192,9 @@ pub fn write_params(shapes: [List<Step>], params: [Param]) -> List<Segment> fail
   }
 
   var segments = List<Segment>()
-  for step in shapes[chosen] {
+  for at, step in shapes[chosen] {
+    invariant fills(segments, shapes[chosen][..at], params)
+
     match step {
       :fixed(segment) => segments.push(segment)
       :param(name, kind) => {
@@ -140,6 +217,8 @@ fn write_value(kind: Kind, value: Value) -> List<Segment>? {
   claim every segments: [Segment] {
     if is_value_of(value, kind, segments) and kind.admits(segments[0]) { result is not none }
   }
+
+  claim (result is not none) == is_of_kind(value, kind)
 
   written: List<Segment> = match (kind, value) {
     (:int(_), :int(number)) => ["{number}".into_bytes()]

@@ -9,7 +9,8 @@ import ./grammar {
 }
 import ./path { BadPath, is_harmless }
 import ./shape {
-  Kind, Range, Step, ends_in_rest, has_param, is_open, is_well_formed, number_in, spells_name,
+  Kind, Range, Step, are_nested, ends_in_rest, has_param, is_open, is_well_formed, number_in,
+  spells_name,
 }
 
 // Why a pattern is refused.
@@ -49,7 +50,7 @@ pub fn parse(pattern: Str) -> List<List<Step>> fails BadPattern {
   claim succeeds == is_pattern(pattern)
   claim if succeeds { not result.is_empty() and spells_shapes(pattern, result) }
   claim if succeeds {
-    every shape in result { is_well_formed(shape) }
+    are_nested(result) and every shape in result { is_well_formed(shape) }
   }
 
   unclosed = pattern.trim_end_chars("]")
@@ -73,6 +74,7 @@ pub fn parse(pattern: Str) -> List<List<Step>> fails BadPattern {
   var shapes: List<List<Step>> = [shape]
   for ending in (endings else return shapes).split('[') {
     invariant is_well_formed(shape) and every done in shapes { is_well_formed(done) }
+    invariant are_nested(shapes) and every done in shapes { done.is_prefix_of(shape) }
     invariant 0 < shapes.size <= pieces.size and _rest.remaining() == pieces[shapes.size..]
     invariant spells_steps(written_steps(pattern, shapes.size - 1), shape)
     invariant every at in 1..shapes.size { pieces[at].starts_with("/") }

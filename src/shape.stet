@@ -67,6 +67,11 @@ pub spec fn is_well_formed(shape: [Step]) -> Bool {
   }
 }
 
+// Whether each shape begins with all of those before it, as a route's do.
+pub spec fn are_nested(shapes: [List<Step>]) -> Bool {
+  every later in 0..shapes.size, earlier in 0..later { shapes[earlier].is_prefix_of(shapes[later]) }
+}
+
 pub spec fn Step.is_named(self, name: [u8]) -> Bool { self is :param(own, _) and own == name }
 
 pub spec fn spells_name(name: [u8]) -> Bool {
