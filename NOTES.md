@@ -7,7 +7,8 @@ None.
 1. A request goes to the most specific route that fits it, whatever order the routes were added in.
 2. Two routes that tie are never both accepted. The refusal shows a path that fits both, and leaves
    the router as it was.
-3. A link that is built matches back to the same route and values. Otherwise it is refused.
+3. A link is built exactly when its shortest path matches back to the same route and values.
+   Otherwise it is refused, for a reason that's true.
 4. No value in a match has `.` or `..` as a whole piece between its slashes or its ends, and an
    escaped slash never splits a segment.
 5. When only the method is wrong, I am told exactly the methods that would have worked.

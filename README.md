@@ -129,20 +129,24 @@ says ([grammar.stet](src/grammar.stet)) and which requests fit it ([shape.stet](
   each with the value that the path has in its place. None has `.` or `..` as a whole piece.
 - **Methods.** If only the method is wrong, you get exactly the methods that would have worked, in
   ASCII order and each once.
+- **Links.** A link is built whenever its shortest path matches back to the same route and values,
+  and it's that path. A longer ending is never tried.
+- **Refused links.** The reason is true. The route's name is unknown exactly when no route has it. A
+  parameter that's named is really unknown, repeated, missing or not of its type. Any other reason
+  is what a request for the shortest path would get.
 - Given valid arguments, no call panics but for the aborts listed above, and `find` always ends.
 
 **Checked on every call:** `link` matches its own answer, and refuses it unless the same route and
 values come back, with the routes that the router has then. It's proved that no link gets past that
-check, and that a name is unknown only if no route has it.
+check.
 
 **Only tested:**
-- That a link is built whenever its shortest path would match back, which characters it escapes,
-  and its other reasons for a refusal. A longer ending is never tried.
+- Which characters a link escapes, and how its message escapes a name.
 - Which problem is reported for a malformed pattern, the exact text of a mounted pattern, and the
   wording of messages.
-- The C interface, and sharing a router between threads. The proofs are about the Stet source, and
-  take the claims of Stet's standard library as given. [test/hosts.sh](test/hosts.sh) runs the C
-  callers under sanitizers.
+- The C interface, including that it takes any bytes for a request or a link, and sharing a router
+  between threads. The proofs are about the Stet source, and take the claims of Stet's standard
+  library as given. [test/hosts.sh](test/hosts.sh) runs the C callers under sanitizers.
 - How the time to add routes grows, by [test/growth.sh](test/growth.sh).
 
 [A model](tests/model.tests) that lists every path in two small worlds checks matches, ties and

@@ -5,10 +5,13 @@ must not panic
 
 import ./src/forms { Form, Forms, Route, Tie, are_forms_of, choices_of }
 import ./src/grammar { is_joined, is_pattern, is_prefix, spells_shapes }
-import ./src/params { BadLink, Param, are_params_of, are_same, read_params, write_params }
-import ./src/path { BadPath, Segment }
+import ./src/params {
+  BadLink, Param, are_params_of, are_same, is_fault_of, is_shortest_path, read_params, write_params,
+}
+import ./src/path { BadPath, Segment, spelling_of }
 import ./src/pattern { BadPattern }
 import ./src/shape { Step, are_nested, is_well_formed, takes }
+import ./src/specificity { AnyPath }
 
 // Any number of threads may find routes and build links at once, while none is adding routes.
 pub type Router {
@@ -280,28 +283,75 @@ export fn Router.find(self, method: [u8], target: [u8]) -> Outcome {
   if methods.is_empty() { :not_found } else { :wrong_method(methods) }
 }
 
+spec fn Router.called(self, name: [u8]) -> Compiled? { @named.get(try name.utf8()) }
+
+spec fn Compiled.has_shortest_link(self, target: [u8], params: [Param]) -> Bool {
+  any shortest: AnyPath {
+    is_shortest_path(shortest.segments, @shapes, params)
+      and target == spelling_of(shortest.segments)
+  }
+}
+
+spec fn matches_back(outcome: Outcome, route: Route, params: [Param]) -> Bool {
+  outcome is :found(found)
+    and found.name == route.name
+    and found.pattern == route.pattern
+    and found.handler == route.handler
+    and found.params.size == params.size
+    and (every param in params { found.params.has(param) })
+    and (every param in found.params { params.has(param) })
+}
+
+// Whether the problem says what becomes of a request for the link.
+spec fn describes(problem: BadLink, outcome: Outcome, route: Route, params: [Param]) -> Bool {
+  match outcome {
+    :bad_path(reason) => problem == :bad_path(reason)
+    :found(found) if found.name != route.name =>
+      problem is :shadowed(pattern) and pattern == found.pattern
+    else => problem == :values_lost and not matches_back(outcome, route, params)
+  }
+}
+
 // Builds a path that `find` takes back to the named route and these values, under the route's own
 // method. The parameters may be in any order, and the path has only the optional endings that they
 // need. Names and values may be any bytes. A route that's added later may take the path over.
 export fn Router.link(self, name: [u8], params: [Param]) -> Text fails BadLink {
   claim if succeeds {
-    name.utf8() is some(text)
-      and @named.get(text) is some(compiled)
-      and @find(compiled.route.method, result) is :found(found)
-      and found.name == name
-      and found.pattern == compiled.route.pattern
-      and found.handler == compiled.route.handler
-      and found.params.size == params.size
-      and (every param in params { found.params.has(param) })
-      and (every param in found.params { params.has(param) })
+    @called(name) is some(compiled)
+      and compiled.route.name == name
+      and compiled.has_shortest_link(result, params)
+      and matches_back(@find(compiled.route.method, result), compiled.route, params)
+  }
+
+  // No good link is refused.
+  claim every target: [u8] {
+    if @called(name) is some(compiled)
+        and compiled.has_shortest_link(target, params)
+        and matches_back(@find(compiled.route.method, target), compiled.route, params) {
+      succeeds and result == target
+    }
+  }
+
+  // A refusal's reason is true, either of the parameters or of the path that they make.
+  claim if fails problem and @called(name) is some(compiled) {
+    is_fault_of(problem, compiled.shapes, params) or any target: Text {
+      compiled.has_shortest_link(target, params)
+        and describes(problem, @find(compiled.route.method, target), compiled.route, params)
+    }
   }
 
   claim (fails :unknown_route) == (name == "" or every route in @routes { route.name != name })
+  claim (fails :unknown_route) == (@called(name) is none)
 
   proof forms.forms_have_given_routes(@forms.all, @routes)
   text = name.utf8() else fail BadLink.unknown_route
   compiled = @named.get(text) else fail BadLink.unknown_route
   link = path.encode(write_params(compiled.shapes, params))
+
+  // There's only one shortest link, so whatever becomes of this one settles the claims.
+  prove every target: [u8] {
+    compiled.has_shortest_link(target, params) == (target == link)
+  }
 
   // Only the whole router knows where a path goes, so ask it as a request would.
   match @find(compiled.route.method, link) {

@@ -124,8 +124,14 @@ pub fn decode_segment(written: [u8]) -> Segment fails BadPath {
   segment
 }
 
+// The path that a link has for these segments, whether or not a request could have them.
+pub spec fn spelling_of(segments: [Segment]) -> List<u8> {
+  if segments.size == 0 { "/" } else { joined(segments) }
+}
+
 // Writes segments as a path, in which all but letters, digits and `- . _ ~` is escaped.
 pub fn encode(segments: [Segment]) -> Text {
+  claim result == spelling_of(segments)
   claim if is_request(segments) { reads_as(result, segments) }
 
   if segments.is_empty() { return "/" }
