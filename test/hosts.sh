@@ -4,13 +4,21 @@ set -eu
 
 stet build --lib c routes.stet -o dist/c
 
+# Builds dist/NAME from NAME.c, which is in hosts/c unless another folder is given.
 compile() {
   cc -g -O1 -Wall -Wextra -Werror -fsanitize=address,undefined -fno-sanitize-recover=all \
-    -iquote dist/c "hosts/c/$1.c" dist/c/routes_rt.c dist/c/libroutes.a -pthread -o "dist/$1"
+    -iquote dist/c -iquote hosts/c "${2:-hosts/c}/$1.c" dist/c/routes_rt.c dist/c/libroutes.a \
+    -pthread -o "dist/$1"
 }
 
 compile test_routes
 dist/test_routes
+
+# The README's example prints what its comments say.
+sed -n '/^```c$/,/^```$/p' README.md | sed '/^```/d' > dist/example.c
+compile example dist
+dist/example > dist/example.txt
+printf '%s\n' a/b /users/ann%20lee | diff - dist/example.txt
 
 # This takes a few seconds, and would take minutes if each route were compared with all the others.
 compile bench
