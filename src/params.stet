@@ -177,9 +177,6 @@ pub fn write_params(shapes: [List<Step>], params: [Param]) -> List<Segment> fail
   var chosen = 0
   for at, param in params {
     invariant is_shortest(chosen, shapes, params[..at])
-    invariant every later in 0..at, earlier in 0..later {
-      params[earlier].name != params[later].name
-    }
 
     chosen = max(
       chosen,

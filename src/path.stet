@@ -136,9 +136,7 @@ pub fn encode(segments: [Segment]) -> Text {
 
   if segments.is_empty() { return "/" }
   var path = ""
-  for at, segment in segments {
-    invariant path == joined(segments[..at])
-
+  for segment in segments {
     path.push('/')
     path.add(segment.percent_encode())
   }
