@@ -5,18 +5,23 @@ None.
 
 ## Rules that must always hold
 1. A request goes to the most specific route that fits it, whatever order the routes were added in.
-2. Two routes that tie are never both accepted. The refusal shows a path that fits both, and leaves
-   the router as it was.
+2. Routes are refused as a tie exactly when they share a path and neither is more specific. The
+   refusal shows a good path that fits both, and leaves the router as it was.
 3. A link is built exactly when its shortest path matches back to the same route and values.
    Otherwise it is refused, for a reason that's true.
 4. No value in a match has `.` or `..` as a whole piece between its slashes or its ends, and an
    escaped slash never splits a segment.
 5. When only the method is wrong, I am told exactly the methods that would have worked.
 6. No request, and nothing that I pass for a link, whether a name or a value, can crash my daemon.
+7. In a match, the text before a parameter, its value and the text after it make up exactly the
+   decoded segment, and the value is one that the parameter would take as a whole segment.
 
 ## Other rules
 - A route is more specific only if its paths are a strict subset of the other's. The leftmost fixed
   segment doesn't win, so `/users/me/{tab}` and `/users/{name}/posts` tie.
+- Longer fixed text doesn't win for that reason alone. If all that it adds on one side is `.` or
+  `..`, as `/v.{x}` does to `/v{x}`, the two tie, since only the first takes `/v.%2Fa`. But `/.{x}`
+  beats `/{x}`, since `/.%2Fa` is a bad path.
 - A third route doesn't settle a tie. Those two tie even if there's a `/users/me/posts`.
 - Each choice of a route's endings competes by itself. So `/posts` ties with `/posts[/{page:int}]`,
   and `[/{x}[/{more:rest}]]` takes every request from `/{all:rest}`, with no warning.
@@ -30,12 +35,15 @@ None.
 - A route's method has to be an HTTP token. There's no route for "any method".
 - The methods that would have worked are in ASCII order, each once.
 - Names are unique in a router, and handler numbers needn't be.
-- A parameter is a whole segment. Its name has ASCII letters, digits and underscores, and is unique
-  in its pattern, including any prefix.
+- A segment has at most one parameter. Its name has ASCII letters, digits and underscores, and is
+  unique in its pattern, including any prefix.
 - A range has at least two numbers.
 - A prefix has no trailing slash, rest or optional ending. `/` mounts a group at the root.
 - A trailing slash gives a rest an empty last segment. A `+` in a path is a plus.
-- A link escapes all but ASCII letters, digits and `- . _ ~`.
+- A link escapes all but ASCII letters, digits and `- . _ ~ @ :`. So do the path that a tie shows,
+  and a name in a refusal's message.
+- A link's text with `.` or `..` as a whole piece is a bad value if its parameter has fixed text
+  beside it, and a bad path if the parameter is a whole segment.
 - A link never tries a longer ending. With `/u/{who}[/]` and `/u/me`, the link for `me` is refused,
   though `/u/me/` would match back.
 - Routes may be added after a link was built, and may take its path over.
