@@ -221,6 +221,15 @@ test "a link escapes its values, and takes them in any order" {
   expect router.link("file", params) == "/caf%C3%A9/-9223372036854775808/a%2Fb%3F%25/d%2Fe/f/"
 }
 
+test "a link, a tie's path and a name in a message leave @ and : as they are" {
+  router = router_of([`GET /t/{at} time`, `GET /%40%3A/{more:rest} marks`])
+  expect router.link("time", [text("at", "12:30 @home")]) == "/t/12:30%20@home"
+  expect router.link("marks", [rest("more", ["@", ":"])]) == "/@:/@/:"
+  expect router.link_refusal("time", [int("@a:b", 1)]) == "the route has no parameter called @a:b"
+  expect link_message(:repeated_param("@a: b")) == "@a:%20b is given twice"
+  expect refusal_of(["GET /%40%3A", "GET /@:"]) == "GET /@: ties with /%40%3A: both fit /@:"
+}
+
 test "a link has only the endings that its parameters need" {
   router = router_of([`GET /log[/{year:int}/all[/{page:1..}[/]]] log`, `GET [/{page:int}] home`])
   expect router.link("log", []) == "/log"
@@ -345,7 +354,7 @@ test "whatever an unknown name holds, the message has it as a link would" (drawn
   router = router_of(["GET / home"])
   for byte in 0..256 {
     name = drawn + [u8(byte)]
-    shown = name.map(c => if c.is_letter() or c.is_digit() or "-._~".has(c) {
+    shown = name.map(c => if c.is_letter() or c.is_digit() or "-._~@:".has(c) {
       "{Char(c)}"
     } else {
       "%{Int(c).hex(2).upper_ascii()}"

@@ -1,6 +1,6 @@
 // Reads a route's parameters from a path's segments, and writes segments from them.
 
-import ./path { BadPath, Segment, has_dot_piece }
+import ./path { BadPath, Segment, has_dot_piece, kept_in_links }
 import ./shape { Kind, Step, are_nested, has_param, is_well_formed, number_in, takes }
 
 // Text is decoded, and has no zero byte in it or after it.
@@ -89,8 +89,9 @@ BadLink is Shown {
     match self {
       :unknown_route => "no route has that name"
       // These two names may come from a request, and the message may go to a log.
-      :unknown_param(name) => "the route has no parameter called {name.percent_encode()}"
-      :repeated_param(name) => "{name.percent_encode()} is given twice"
+      :unknown_param(name) =>
+        "the route has no parameter called {name.percent_encode(kept_in_links)}"
+      :repeated_param(name) => "{name.percent_encode(kept_in_links)} is given twice"
       :missing_param(name) => "{name} is missing"
       :bad_value(name) => "the value of {name} doesn't fit its type"
       :bad_path(problem) => "the path would be refused: {problem.reason}"

@@ -129,7 +129,10 @@ pub spec fn spelling_of(segments: [Segment]) -> List<u8> {
   if segments.size == 0 { "/" } else { joined(segments) }
 }
 
-// Writes segments as a path, in which all but letters, digits and `- . _ ~` is escaped.
+// What a link doesn't escape.
+pub const kept_in_links = ascii_set_where(c => c.is_letter() or c.is_digit() or "-._~@:".has(c))
+
+// Writes segments as a path.
 pub fn encode(segments: [Segment]) -> Text {
   claim result == spelling_of(segments)
   claim if is_request(segments) { reads_as(result, segments) }
@@ -138,7 +141,7 @@ pub fn encode(segments: [Segment]) -> Text {
   var path = ""
   for segment in segments {
     path.push('/')
-    path.add(segment.percent_encode())
+    path.add(segment.percent_encode(kept_in_links))
   }
 
   proof joined_reads_back(segments)

@@ -47,6 +47,13 @@ test "encoding escapes all that could be misread" {
   expect encode([copy "a/b?#% <\"é".bytes, []]) == "/a%2Fb%3F%23%25%20%3C%22%C3%A9/"
 }
 
+test "encoding keeps just letters, digits and - . _ ~ @ :" {
+  kept = "abcdefghijklmnopqrstuvwxyzABCDEFGHIJKLMNOPQRSTUVWXYZ0123456789-._~@:"
+  byte = u8(each(0..256))
+  written = if kept.bytes.has(byte) { "{Char(byte)}" } else { "%{Int(byte).hex(2).upper_ascii()}" }
+  expect encode([[byte]]) == "/{written}"
+}
+
 test "encoded segments decode to themselves" (texts: List<Text>) {
   segments = texts
     .filter(text => not (text.is_empty() or text.has(0)))

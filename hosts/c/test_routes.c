@@ -152,7 +152,7 @@ static void try_as_name(const routes_Router *router, routes_Bytes odd) {
   char expected[80] = "the route has no parameter called ";
   for (size_t i = 0; i < odd.size; i++) {
     uint8_t byte = odd.data[i];
-    bool is_kept = isalnum(byte) || (byte && strchr("-._~", byte));
+    bool is_kept = isalnum(byte) || (byte && strchr("-._~@:", byte));
     sprintf(expected + strlen(expected), is_kept ? "%c" : "%%%02X", byte);
   }
   expect_message(&link, expected);

@@ -4,12 +4,12 @@ part of path
 
 spec fn joined(segments: [Segment]) -> List<u8> {
   last = segments.last() else return []
-  joined(segments[..segments.size - 1]) + ['/'] + last.url_coded()
+  joined(segments[..segments.size - 1]) + ['/'] + last.percent_encoded(kept_in_links, false)
 }
 
 proof fn segment_reads_back(segment: [u8]) {
-  claim segment.url_coded().percent_decoded(false) == some(segment)
-  claim every c in segment.url_coded() { c is not '/' | '?' | '#' }
+  claim segment.percent_encoded(kept_in_links, false).percent_decoded(false) == some(segment)
+  claim every c in segment.percent_encoded(kept_in_links, false) { c is not '/' | '?' | '#' }
 }
 
 proof fn joined_splits_back(segments: [Segment]) {
@@ -24,7 +24,7 @@ proof fn joined_splits_back(segments: [Segment]) {
   segment_reads_back(last)
   if before.size > 0 {
     joined_splits_back(before)
-    prove path[1..] == joined(before)[1..] + ['/'] + last.url_coded()
+    prove path[1..] == joined(before)[1..] + ['/'] + last.percent_encoded(kept_in_links, false)
   }
 }
 
