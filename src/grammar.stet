@@ -73,10 +73,11 @@ pub spec fn spells_step(written: [u8], step: Step) -> Bool {
   match step {
     :fixed(segment) => written.percent_decoded(false) == some(segment)
       and every c in written { c is not '{' | '}' | '[' | ']' | '?' | '#' }
-    :param(name, kind) => written.size >= 2
+    :param(name, slot) => slot.is_bare()
+      and written.size >= 2
       and written[0] == '{'
       and written[written.size - 1] == '}'
-      and spells_param(written[1..written.size - 1], name, kind)
+      and spells_param(written[1..written.size - 1], name, slot.kind)
   }
 }
 

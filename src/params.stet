@@ -1,7 +1,7 @@
 // Reads a route's parameters from a path's segments, and writes segments from them.
 
 import ./path { BadPath, Segment, has_dot_piece, kept_in_links }
-import ./shape { Kind, Step, are_nested, has_param, is_well_formed, number_in, takes }
+import ./shape { Slot, Step, are_nested, has_param, is_well_formed, number_in, takes }
 
 // Text is decoded, and has no zero byte in it or after it.
 pub type Value =
@@ -29,11 +29,11 @@ pub data Param { name: List<u8>, value: Value }
 // in its place, and has nothing else.
 pub spec fn are_params_of(params: [Param], shape: [Step], segments: [Segment]) -> Bool {
   params.size == count_params(shape) and every at in 0..shape.size {
-    if shape[at] is :param(name, kind) {
+    if shape[at] is :param(name, slot) {
       at < segments.size
         and params.get(count_params(shape[..at])) is some(param)
         and param.name == name
-        and is_value_of(param.value, kind, segments[at..])
+        and is_value_of(param.value, slot, segments[at..])
     }
   }
 }
@@ -41,11 +41,13 @@ pub spec fn are_params_of(params: [Param], shape: [Step], segments: [Segment]) -
 spec fn count_params(shape: [Step]) -> Int { shape.count(step => step is :param(_, _)) }
 
 // `remaining` is the path from the parameter's own segment on.
-spec fn is_value_of(value: Value, kind: Kind, remaining: [Segment]) -> Bool {
+spec fn is_value_of(value: Value, slot: Slot, remaining: [Segment]) -> Bool {
   remaining.size > 0 and match value {
-    :int(number) => kind is :int(_) and remaining[0] == signed_decimal(number)
-    :text(segment) => kind is :text | :uuid and remaining[0] == segment
-    :segments(segments) => kind is :rest and remaining == segments
+    :int(number) =>
+      slot.kind is :int(_) and remaining[0] == slot.before() + signed_decimal(number) + slot.after()
+    :text(text) =>
+      slot.kind is :text | :uuid and remaining[0] == slot.before() + text + slot.after()
+    :segments(segments) => slot.kind is :rest and remaining == segments
   }
 }
 
@@ -56,10 +58,11 @@ pub fn read_params(shape: [Step], segments: [Segment]) -> List<Param> {
 
   var params = List<Param>()
   for at, step in shape {
-    :param(name, kind) = step else continue
-    value: Value = match kind {
-      :int(_) => :int(number_in(segments[at]) else panic("the path fits the shape"))
-      :uuid | :text => :text(segments[at])
+    :param(name, slot) = step else continue
+    written = slot.value_in(segments[at])
+    value: Value = match slot.kind {
+      :int(_) => :int(number_in(written) else panic("the path fits the shape"))
+      :uuid | :text => :text(copy written)
       :rest => :segments(copy segments[at..])
     }
 
@@ -75,7 +78,8 @@ pub type BadLink =
   | unknown_param(List<u8>)
   | repeated_param(List<u8>)
   | missing_param(Text)
-  // It has the wrong type, is out of range or is empty.
+  // It has the wrong type, is out of range or is empty. Or it has . or .. as a whole piece, and
+  // fixed text beside it.
   | bad_value(Text)
   // A request for the link would be refused, as it would if a value were "..".
   | bad_path(BadPath)
@@ -117,9 +121,9 @@ spec fn is_shortest(chosen: Int, shapes: [List<Step>], params: [Param]) -> Bool 
 // Whether the path fits the shape, and has a given value in the place of each parameter.
 spec fn fills(segments: [Segment], shape: [Step], params: [Param]) -> Bool {
   takes(shape, segments) and every at in 0..shape.size {
-    if shape[at] is :param(name, kind) {
+    if shape[at] is :param(name, slot) {
       any param in params {
-        param.name == name and is_value_of(param.value, kind, segments[at..])
+        param.name == name and is_value_of(param.value, slot, segments[at..])
       }
     }
   }
@@ -149,18 +153,20 @@ pub spec fn is_fault_of(problem: BadLink, shapes: [List<Step>], params: [Param])
       }
     :bad_value(name) => any param in params, shape in shapes, step in shape {
       param.name == name
-        and step is :param(own, kind)
+        and step is :param(own, slot)
         and own == name
-        and not is_of_kind(param.value, kind)
+        and not suits(param.value, slot)
     }
     :unknown_route | :bad_path(_) | :shadowed(_) | :values_lost => false
   }
 }
 
-spec fn is_of_kind(value: Value, kind: Kind) -> Bool {
+spec fn suits(value: Value, slot: Slot) -> Bool {
+  kind = slot.kind
   match value {
     :int(number) => kind is :int(range) and range.low <= number <= range.high
-    :text(segment) => kind is :text | :uuid and kind.admits(segment)
+    :text(text) =>
+      kind is :text | :uuid and kind.admits(text) and (slot.is_bare() or not has_dot_piece(text))
     :segments(segments) => kind is :rest and segments.size > 0
   }
 }
@@ -195,10 +201,10 @@ pub fn write_params(shapes: [List<Step>], params: [Param]) -> List<Segment> fail
 
     match step {
       :fixed(segment) => segments.push(segment)
-      :param(name, kind) => {
+      :param(name, slot) => {
         param =
           params.first_where(param => param.name == name) else fail BadLink.missing_param(name)
-        segments.append(write_value(kind, param.value) else fail BadLink.bad_value(name))
+        segments.append(write_value(slot, param.value) else fail BadLink.bad_value(name))
       }
     }
   }
@@ -206,26 +212,26 @@ pub fn write_params(shapes: [List<Step>], params: [Param]) -> List<Segment> fail
   segments
 }
 
-fn write_value(kind: Kind, value: Value) -> List<Segment>? {
+fn write_value(slot: Slot, value: Value) -> List<Segment>? {
   // A value is written exactly if a match could have returned it.
   claim if result is some(segments) {
-    is_value_of(value, kind, segments) and kind.admits(segments[0])
+    is_value_of(value, slot, segments) and slot.admits(segments[0])
   }
 
   claim every segments: [Segment] {
-    if is_value_of(value, kind, segments) and kind.admits(segments[0]) { result is not none }
+    if is_value_of(value, slot, segments) and slot.admits(segments[0]) { result is not none }
   }
 
-  claim (result is not none) == is_of_kind(value, kind)
+  claim (result is not none) == suits(value, slot)
 
-  written: List<Segment> = match (kind, value) {
-    (:int(_), :int(number)) => ["{number}".into_bytes()]
-    (:text | :uuid, :text(segment)) => [segment]
+  written: List<Segment> = match (slot.kind, value) {
+    (:int(_), :int(number)) => [slot.segment_for("{number}".into_bytes())]
+    (:text | :uuid, :text(text)) => [slot.segment_for(text)]
     (:rest, :segments(segments)) => segments
     else => return none
   }
 
-  if kind.accepts(try written.first()) { written } else { none }
+  if slot.accepts(try written.first()) { written } else { none }
 }
 
 // Whether the two have the same names and values, in any order.

@@ -118,10 +118,16 @@ pub fn decode_segment(written: [u8]) -> Segment fails BadPath {
   claim if fails problem { part_has_problem(written, problem) }
 
   segment = written.percent_decode() else fail BadPath.bad_escape
-  if segment.split('/').any(piece => piece == "." or piece == "..") { fail BadPath.dot_segment }
+  if has_dots(segment) { fail BadPath.dot_segment }
   if segment.has(0) { fail BadPath.zero_byte }
   if segment.utf8() is none { fail BadPath.not_utf8 }
   segment
+}
+
+pub fn has_dots(segment: [u8]) -> Bool {
+  claim result == has_dot_piece(segment)
+
+  segment.split('/').any(piece => piece == "." or piece == "..")
 }
 
 // The path that a link has for these segments, whether or not a request could have them.

@@ -9,7 +9,7 @@ import ./grammar {
 }
 import ./path { BadPath, is_harmless }
 import ./shape {
-  Kind, Range, Step, are_nested, ends_in_rest, has_param, is_open, is_well_formed, number_in,
+  Kind, Range, Slot, Step, are_nested, ends_in_rest, has_param, is_open, is_well_formed, number_in,
   spells_name,
 }
 
@@ -177,13 +177,13 @@ fn parse_param(written: Str) -> Step fails BadPattern {
 
   claim (fails :bad_name) == not spells_name(written.cut(':').0)
   claim if succeeds {
-    result is :param(name, kind) and spells_param(written, name, kind)
+    result is :param(name, slot) and slot.is_bare() and spells_param(written, name, slot.kind)
   }
 
   (name, kind) = written.cut(':')
   is_name = name.bytes.all(byte => byte.is_letter() or byte.is_digit() or byte == '_')
   if name.is_empty() or not is_name { fail BadPattern.bad_name }
-  :param(name, parse_kind(kind else "text"))
+  :param(name, Slot([], parse_kind(kind else "text"), []))
 }
 
 fn parse_kind(written: Str) -> Kind fails BadPattern {

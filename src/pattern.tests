@@ -60,7 +60,7 @@ test "a parameter's name has ASCII letters, digits and underscores, in any order
   byte = u8(each(0..256))
   name = each("{Char(byte)}", "{Char(byte)}d", "user{Char(byte)}id", "i{Char(byte)}")
   if allowed.bytes.has(byte) {
-    expect parse("/\{{name}:uuid}") == [[:param(name, :uuid)]]
+    expect parse("/\{{name}:uuid}") == [[:param(name, Slot([], :uuid, []))]]
   } else {
     expect parse("/\{{name}:uuid}") fails _
   }

@@ -1,12 +1,49 @@
 // A shape is a list of steps, which says what each segment of a path has to be.
 
-import ./path { Segment, is_harmless }
+import ./path { Segment, has_dot_piece, has_dots, is_harmless }
 
 // Both ends are included. There are at least two numbers, since one would be a fixed segment.
 pub data Range { low: Int, high: Int } where low < high
 
 pub type Kind = int(Range) | uuid | text | rest
-pub type Step = fixed(Segment) | param(Text, Kind)
+pub type Step = fixed(Segment) | param(Text, Slot)
+
+// A parameter's type, and any fixed text beside it in its segment. That's boxed, since most have
+// none, and larger steps would make every route slower to add.
+pub type Slot { pub readonly kind: Kind, frame: Box<Frame>? }
+  claim can_surround(@before(), @kind, @after())
+  claim (@frame is none) == (@before().size == 0 and @after().size == 0)
+
+// Both sides are decoded.
+type Frame { before: List<u8>, after: List<u8> }
+
+pub fn Slot.new(take before: List<u8>, kind: Kind, take after: List<u8>) -> Slot {
+  proved require can_surround(before, kind, after)
+  claim result.before() == before and result.kind == kind and result.after() == after
+
+  if before.is_empty() and after.is_empty() { return Slot { kind, frame: none } }
+  Slot { kind, frame: Box.of(Frame { before, after }) }
+}
+
+pub fn Slot.before(self) -> [u8] {
+  if @frame is some(frame) { frame.before } else { [] }
+}
+
+pub fn Slot.after(self) -> [u8] {
+  if @frame is some(frame) { frame.after } else { [] }
+}
+
+pub spec fn can_surround(before: [u8], kind: Kind, after: [u8]) -> Bool {
+  can_share_a_segment(before)
+    and can_share_a_segment(after)
+    and before.last() is not some('0'..='9')
+    and after.first() is not some('0'..='9')
+    and (kind is not :rest or before.size == 0 and after.size == 0)
+}
+
+pub spec fn can_share_a_segment(fixed: [u8]) -> Bool {
+  not fixed.has('/') and not fixed.has(0) and is_utf8(fixed)
+}
 
 // What it means for a path to fit a shape. The claims about routing are all in these terms, which
 // call none of the code that they judge.
@@ -16,14 +53,33 @@ pub spec fn takes(shape: [Step], segments: [Segment]) -> Bool {
 }
 
 pub spec fn ends_in_rest(shape: [Step]) -> Bool {
-  shape.size > 0 and shape[shape.size - 1] is :param(_, :rest)
+  shape.size > 0 and shape[shape.size - 1] is :param(_, slot) and slot.kind is :rest
 }
 
 pub spec fn Step.admits(self, segment: [u8]) -> Bool {
   match self {
     :fixed(wanted) => segment == wanted
-    :param(_, kind) => kind.admits(segment)
+    :param(_, slot) => slot.admits(segment)
   }
+}
+
+// A value has to be one that the parameter would take as a whole segment. If it is the whole
+// segment, dots would have made the path bad.
+pub spec fn Slot.admits(self, segment: [u8]) -> Bool {
+  @surrounds(segment)
+    and @kind.admits(@middle_of(segment))
+    and (@middle_of(segment).size == segment.size or not has_dot_piece(@middle_of(segment)))
+}
+
+// Whether the segment has the fixed text at its two ends, with no overlap.
+pub spec fn Slot.surrounds(self, segment: [u8]) -> Bool {
+  @before().size + @after().size <= segment.size
+    and segment[..@before().size] == @before()
+    and segment[segment.size - @after().size..] == @after()
+}
+
+pub spec fn Slot.middle_of(self, segment: [u8]) -> [u8] {
+  if @surrounds(segment) { segment[@before().size..segment.size - @after().size] } else { [] }
 }
 
 pub spec fn Kind.admits(self, segment: [u8]) -> Bool {
@@ -60,8 +116,8 @@ pub spec fn is_well_formed(shape: [Step]) -> Bool {
     is_last = at == shape.size - 1
     match shape[at] {
       :fixed(segment) => is_harmless(segment) and (segment.size > 0 or 0 < at and is_last)
-      :param(name, kind) => spells_name(name)
-        and (kind is not :rest or is_last)
+      :param(name, slot) => spells_name(name)
+        and (slot.kind is not :rest or is_last)
         and every before in 0..at { not shape[before].is_named(name) }
     }
   }
@@ -114,12 +170,38 @@ pub fn Kind.accepts(self, segment: [u8]) -> Bool {
   }
 }
 
+// Whether the parameter is a whole segment.
+pub fn Slot.is_bare(self) -> Bool { @frame is none }
+
+pub fn Slot.accepts(self, segment: [u8]) -> Bool {
+  claim result == @admits(segment)
+
+  if @is_bare() { return @kind.accepts(segment) }
+  value = segment.strip_prefix(@before())?.strip_suffix(@after()) else return false
+  @kind.accepts(value) and not has_dots(value)
+}
+
+pub fn Slot.value_in(self, segment: [u8]) -> [u8] {
+  from segment
+  proved require @surrounds(segment)
+  claim segment == @before() + result + @after() and result == @middle_of(segment)
+
+  segment[@before().size..segment.size - @after().size]
+}
+
+pub fn Slot.segment_for(self, take value: List<u8>) -> Segment {
+  claim result == @before() + value + @after()
+  claim @surrounds(result) and @middle_of(result) == value
+
+  if @is_bare() { value } else { concat([@before(), value, @after()]) }
+}
+
 pub fn Step.accepts(self, segment: [u8]) -> Bool {
   claim result == @admits(segment)
 
   match self {
     :fixed(wanted) => segment == wanted
-    :param(_, kind) => kind.accepts(segment)
+    :param(_, slot) => slot.accepts(segment)
   }
 }
 
@@ -133,7 +215,7 @@ pub fn has_param(shape: [Step], name: [u8]) -> Bool {
 pub fn is_open(shape: [Step]) -> Bool {
   claim result == ends_in_rest(shape)
 
-  shape.last() is some(:param(_, :rest))
+  shape.last() is some(:param(_, slot)) and slot.kind is :rest
 }
 
 pub fn fits(shape: [Step], segments: [Segment]) -> Bool {

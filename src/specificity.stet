@@ -4,7 +4,9 @@
 part proofs/specificity
 
 import ./path { Segment, is_harmless, is_request }
-import ./shape { Kind, Range, Step, ends_in_rest, is_open, is_well_formed, spelled_number, takes }
+import ./shape {
+  Kind, Range, Slot, Step, ends_in_rest, is_open, is_well_formed, spelled_number, takes,
+}
 
 // A path of any length, for a claim to range over.
 pub spec data AnyPath { segments: List<Segment> }
@@ -65,7 +67,7 @@ fn step_covers(wide: Step, narrow: Step) -> Bool {
   match (wide, narrow) {
     (_, :fixed(segment)) => wide.accepts(segment)
     (:fixed(_), :param(_, _)) => false
-    (:param(_, wide_kind), :param(_, narrow_kind)) => kind_covers(wide_kind, narrow_kind)
+    (:param(_, outer), :param(_, inner)) => kind_covers(outer.kind, inner.kind)
   }
 }
 
@@ -106,7 +108,8 @@ fn steps_overlap(a: Step, b: Step) -> Bool {
     if a.admits(segment) and b.admits(segment) { result }
   }
 
-  if (a, b) is (:param(_, :int(first)), :param(_, :int(second))) {
+  if (a, b)
+      is (:param(_, Slot { kind: :int(first), .. }), :param(_, Slot { kind: :int(second), .. })) {
     return first.low <= second.high and second.low <= first.high
   }
 
@@ -168,7 +171,8 @@ fn shared_segment(a: Step, b: Step) -> Segment {
   claim if steps_overlap(a, b) { a.admits(result) and b.admits(result) }
   claim a == :fixed(result) or b == :fixed(result) or is_harmless(result) and result.size > 0
 
-  if (a, b) is (:param(_, :int(first)), :param(_, :int(second))) {
+  if (a, b)
+      is (:param(_, Slot { kind: :int(first), .. }), :param(_, Slot { kind: :int(second), .. })) {
     return example_number(max(first.low, second.low), min(first.high, second.high))
   }
 
@@ -181,9 +185,11 @@ fn example(step: Step) -> Segment {
 
   match step {
     :fixed(segment) => segment
-    :param(_, :int(range)) => example_number(range.low, range.high)
-    :param(_, :uuid) => copy "00000000-0000-0000-0000-000000000000".bytes
-    :param(_, :text | :rest) => ['x']
+    :param(_, slot) => slot.segment_for(match slot.kind {
+      :int(range) => example_number(range.low, range.high)
+      :uuid => copy "00000000-0000-0000-0000-000000000000".bytes
+      :text | :rest => ['x']
+    })
   }
 }
 

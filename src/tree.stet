@@ -4,7 +4,7 @@
 part proofs/tree
 
 import ./path { Segment }
-import ./shape { Kind, Step, ends_in_rest, is_open }
+import ./shape { Slot, Step, ends_in_rest, is_open }
 
 // The root is the first node, and a child is a position in `nodes`.
 pub type Tree { nodes: List<Node> }
@@ -193,9 +193,9 @@ pub fn Tree.neighbors(self, shape: [Step]) -> List<Size> {
 
     match steps.first() {
       some(:fixed(segment)) => @list_children(level, segment, edit next)
-      some(:param(_, kind)) => @list_children_of_kind(level, kind, edit next)
+      some(:param(_, slot)) => @list_children_in_slot(level, slot, edit next)
       // Only a rest goes on past the last step.
-      none => @list_children_of_kind(level, :rest, edit next)
+      none => @list_children_in_slot(level, Slot([], :rest, []), edit next)
     }
 
     prove every other: [Step] {
@@ -233,12 +233,12 @@ fn Tree.list_children(self, level: [Size], segment: [u8], edit next: List<Size>)
   }
 }
 
-fn Tree.list_children_of_kind(self, level: [Size], kind: Kind, edit next: List<Size>) {
+fn Tree.list_children_in_slot(self, level: [Size], slot: Slot, edit next: List<Size>) {
   proved require every at in level { at < @nodes.size }
   claim every child in next { child < @nodes.size }
   claim every at in level {
     every segment, child in @nodes[at].fixed {
-      if kind.admits(segment) { next.has(child) }
+      if slot.admits(segment) { next.has(child) }
     }
   }
 
@@ -249,7 +249,7 @@ fn Tree.list_children_of_kind(self, level: [Size], kind: Kind, edit next: List<S
   next.clear()
   for at in level {
     for segment, child in @nodes[at].fixed {
-      if kind.accepts(segment) { next.push(child) }
+      if slot.accepts(segment) { next.push(child) }
     }
 
     if @nodes[at].param is some(child) { next.push(child) }

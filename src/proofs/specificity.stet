@@ -15,13 +15,14 @@ spec fn covers_step_by_step(wide: [Step], narrow: [Step]) -> Bool {
 spec fn sample(step: Step, is_first: Bool) -> List<u8> {
   match step {
     :fixed(segment) => segment
-    :param(_, :int(range)) => signed_decimal(if is_first { range.low } else { range.high })
-    :param(_, :uuid) => if is_first {
+    :param(_, Slot { kind: :int(range), .. }) =>
+      signed_decimal(if is_first { range.low } else { range.high })
+    :param(_, Slot { kind: :uuid, .. }) => if is_first {
       "00000000-0000-0000-0000-000000000000"
     } else {
       "00000000-0000-0000-0000-000000000001"
     }
-    :param(_, :text | :rest) => if is_first { "x" } else { "y" }
+    :param(_, _) => if is_first { "x" } else { "y" }
   }
 }
 
