@@ -173,6 +173,12 @@ pub fn Kind.accepts(self, segment: [u8]) -> Bool {
 // Whether the parameter is a whole segment.
 pub fn Slot.is_bare(self) -> Bool { @frame is none }
 
+pub fn Slot.has_same_text(self, other: Slot) -> Bool {
+  claim result == (@before() == other.before() and @after() == other.after())
+
+  @frame == other.frame
+}
+
 pub fn Slot.accepts(self, segment: [u8]) -> Bool {
   claim result == @admits(segment)
 

@@ -7,6 +7,7 @@ import ./path { Segment, is_harmless, is_request }
 import ./shape {
   Kind, Range, Slot, Step, ends_in_rest, is_open, is_well_formed, spelled_number, takes,
 }
+import ./slots
 
 // A path of any length, for a claim to range over.
 pub spec data AnyPath { segments: List<Segment> }
@@ -67,16 +68,7 @@ fn step_covers(wide: Step, narrow: Step) -> Bool {
   match (wide, narrow) {
     (_, :fixed(segment)) => wide.accepts(segment)
     (:fixed(_), :param(_, _)) => false
-    (:param(_, outer), :param(_, inner)) => kind_covers(outer.kind, inner.kind)
-  }
-}
-
-fn kind_covers(wide: Kind, narrow: Kind) -> Bool {
-  match wide {
-    :rest => true
-    :text => narrow is not :rest
-    :uuid => narrow is :uuid
-    :int(outer) => narrow is :int(inner) and outer.low <= inner.low and inner.high <= outer.high
+    (:param(_, outer), :param(_, inner)) => slots.covers(outer, inner)
   }
 }
 
