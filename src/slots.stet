@@ -6,6 +6,7 @@ import ./shape { Kind, Range, Slot }
 
 const uuid_of_zeros: [u8] = "00000000-0000-0000-0000-000000000000"
 const uuid_of_ones: [u8] = "11111111-1111-1111-1111-111111111111"
+const digits = ascii_set("0123456789")
 
 // Whether `wide` takes every segment that `narrow` takes in a good path.
 pub fn covers(wide: Slot, narrow: Slot) -> Bool {
@@ -33,6 +34,84 @@ fn samples(slot: Slot) -> List<Segment> {
   }
 
   values.map(value => slot.segment_for(value))
+}
+
+// Whether some segment fits both.
+pub fn overlap(a: Slot, b: Slot) -> Bool {
+  if a.has_same_text(b) { kinds_overlap(a.kind, b.kind) } else { shared_segment(a, b) is not none }
+}
+
+fn kinds_overlap(a: Kind, b: Kind) -> Bool {
+  if (a, b) is (:int(first), :int(second)) {
+    return first.low <= second.high and second.low <= first.high
+  }
+
+  // Only ranges can overlap in part.
+  kind_covers(a, b) or kind_covers(b, a)
+}
+
+// Returns a segment that fits both, if there is one.
+pub fn shared_segment(a: Slot, b: Slot) -> Segment? {
+  if not have_like_ends(a, b) { return none }
+
+  // The examples come first, since they're the easiest to read in a message.
+  candidates = [example(a), example(b)] + proposals(a, b) + proposals(b, a)
+  candidates.first_where(segment => a.accepts(segment) and b.accepts(segment))
+}
+
+// Whether one segment could begin and end with the fixed text of both.
+fn have_like_ends(a: Slot, b: Slot) -> Bool {
+  (a.before().starts_with(b.before()) or b.before().starts_with(a.before()))
+    and (a.after().ends_with(b.after()) or b.after().ends_with(a.after()))
+}
+
+pub fn example(slot: Slot) -> Segment {
+  slot.segment_for(match slot.kind {
+    :int(range) => written(min(max(1, range.low), range.high))
+    :uuid => copy uuid_of_zeros
+    :text | :rest => ['x']
+  })
+}
+
+// If two slots share a segment, they share one that one of them proposes to the other.
+fn proposals(slot: Slot, other: Slot) -> List<Segment> {
+  match slot.kind {
+    // A number is either in the other's fixed text or in its value. There an end of a range will
+    // do, unless the value is a UUID, whose own proposal has the number of digits that it needs.
+    :int(range) => {
+      numbers = [written(range.low), written(range.high)] + numbers_in_text(slot, other)
+      numbers.map(number => slot.segment_for(number))
+    }
+    :uuid => [overlaid(slot.segment_for(copy uuid_of_ones), other) else return []]
+    :text | :rest => [
+      concat([longer(slot.before(), other.before()), "x", longer(slot.after(), other.after())]),
+    ]
+  }
+}
+
+// What the other's fixed text has where the slot's number would be. A - may or may not be its sign.
+fn numbers_in_text(slot: Slot, other: Slot) -> List<List<u8>> {
+  var numbers = List<List<u8>>()
+  if other.before().strip_prefix(slot.before()) is some(text) and not text.is_empty() {
+    numbers.push(copy text[..text.skip(1, digits)])
+  }
+
+  if other.after().strip_suffix(slot.after()) is some(text) {
+    unsigned = text[text.trim_end_chars(digits).size..]
+    numbers.append([copy unsigned, concat(["-", unsigned])])
+  }
+
+  numbers
+}
+
+// The segment with the slot's fixed text written over its ends.
+fn overlaid(segment: [u8], slot: Slot) -> Segment? {
+  middle = try segment.slice(slot.before().size, segment.size - slot.after().size)
+  slot.segment_for(copy middle)
+}
+
+fn longer(a: [u8], b: [u8]) -> [u8] {
+  if a.size >= b.size { a } else { b }
 }
 
 fn written(number: Int) -> List<u8> { "{number}".into_bytes() }

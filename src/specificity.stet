@@ -73,7 +73,7 @@ fn step_covers(wide: Step, narrow: Step) -> Bool {
 }
 
 // Whether some path fits both shapes.
-fn overlaps(a: [Step], b: [Step]) -> Bool {
+pub fn overlaps(a: [Step], b: [Step]) -> Bool {
   claim if result {
     (a.size >= b.size or is_open(a)) and (b.size >= a.size or is_open(b))
   }
@@ -100,13 +100,11 @@ fn steps_overlap(a: Step, b: Step) -> Bool {
     if a.admits(segment) and b.admits(segment) { result }
   }
 
-  if (a, b)
-      is (:param(_, Slot { kind: :int(first), .. }), :param(_, Slot { kind: :int(second), .. })) {
-    return first.low <= second.high and second.low <= first.high
+  match (a, b) {
+    (:fixed(segment), _) => b.accepts(segment)
+    (_, :fixed(segment)) => a.accepts(segment)
+    (:param(_, first), :param(_, second)) => slots.overlap(first, second)
   }
-
-  // Only ranges can overlap in part.
-  step_covers(a, b) or step_covers(b, a)
 }
 
 pub fn ties(a: [Step], b: [Step]) -> Bool {
@@ -130,20 +128,16 @@ pub proof fn untied_shapes_nest(a: [Step], b: [Step], segments: [Segment]) {
   prove ties(a, b) == are_tied(a, b)
 }
 
-// Returns a path that fits both shapes, which have to overlap.
+// Returns a path that fits both shapes.
 pub fn shared_path(a: [Step], b: [Step]) -> List<Segment> {
-  claim if overlaps(a, b) { takes(a, result) and takes(b, result) }
-  claim if overlaps(a, b) and is_well_formed(a) and is_well_formed(b) { is_request(result) }
+  proved require overlaps(a, b)
+  claim takes(a, result) and takes(b, result)
+  claim if is_well_formed(a) and is_well_formed(b) { is_request(result) }
 
   var segments = List<Segment>()
   for at in 0..max(a.size, b.size) {
-    invariant if overlaps(a, b) {
-      every done in 0..min(at, a.size) { a[done].admits(segments[done]) }
-    }
-
-    invariant if overlaps(a, b) {
-      every done in 0..min(at, b.size) { b[done].admits(segments[done]) }
-    }
+    invariant every done in 0..min(at, a.size) { a[done].admits(segments[done]) }
+    invariant every done in 0..min(at, b.size) { b[done].admits(segments[done]) }
 
     segments.push(
       if at >= a.size {
@@ -160,15 +154,15 @@ pub fn shared_path(a: [Step], b: [Step]) -> List<Segment> {
 }
 
 fn shared_segment(a: Step, b: Step) -> Segment {
-  claim if steps_overlap(a, b) { a.admits(result) and b.admits(result) }
+  proved require steps_overlap(a, b)
+  claim a.admits(result) and b.admits(result)
   claim a == :fixed(result) or b == :fixed(result) or is_harmless(result) and result.size > 0
 
-  if (a, b)
-      is (:param(_, Slot { kind: :int(first), .. }), :param(_, Slot { kind: :int(second), .. })) {
-    return example_number(max(first.low, second.low), min(first.high, second.high))
+  match (a, b) {
+    (:fixed(segment), _) | (_, :fixed(segment)) => segment
+    (:param(_, first), :param(_, second)) =>
+      slots.shared_segment(first, second) else panic("the steps overlap")
   }
-
-  example(if step_covers(a, b) { b } else { a })
 }
 
 fn example(step: Step) -> Segment {
@@ -177,21 +171,6 @@ fn example(step: Step) -> Segment {
 
   match step {
     :fixed(segment) => segment
-    :param(_, slot) => slot.segment_for(match slot.kind {
-      :int(range) => example_number(range.low, range.high)
-      :uuid => copy "00000000-0000-0000-0000-000000000000".bytes
-      :text | :rest => ['x']
-    })
+    :param(_, slot) => slots.example(slot)
   }
-}
-
-// The number nearest to 1 is the easiest to read in a message.
-fn example_number(low: Int, high: Int) -> Segment {
-  claim if low <= high {
-    spelled_number(result) is some(number) and low <= number <= high
-  }
-
-  claim is_harmless(result) and result.size > 0
-
-  "{min(max(1, low), high)}".into_bytes()
 }
