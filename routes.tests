@@ -159,7 +159,11 @@ test "a refusal says what's wrong" {
 
 test "a malformed pattern's message is about its own problem" {
   cases = [
-    (`/{a}.json`, "whole segment"),
+    (`/{a.json`, "has to be escaped"),
+    (`/{a}.{b}`, "can't have two parameters"),
+    (`/{a:rest}.json`, "rest parameter can't have fixed text"),
+    (`/v1{a}`, "a digit directly beside"),
+    (`/{a}%2F`, "has a slash"),
     (`/{a-b}`, "needs a name"),
     (`/{a}/{a}`, "the same name"),
     (`/{a:float}`, "type has to be"),
@@ -411,4 +415,108 @@ test "a group is mounted whole or not at all" {
     PatternProblem { problem: :bad_prefix, .. }
   )
   expect site == before
+}
+
+const uuid = "123e4567-e89b-12d3-a456-426614174000"
+
+test "the most specific of the routes with fixed text beside a parameter wins, in every order" {
+  var left = routes_of([
+    `GET /r/{id:int}.csv csv`,
+    `GET /r/{id:int}.json`,
+    `GET /r/{name}.csv named`,
+    "GET /r/0.csv",
+    `GET /r/{file} file`,
+  ])
+  var router = Router.new()
+  while not left.is_empty() { router.add([left.remove(each(0..left.size))]) }
+  cases: List<(Str, Int, List<Param>)> = [
+    ("/r/7.csv", 0, [int("id", 7)]),
+    ("/r/7%2Ejson", 1, [int("id", 7)]),
+    ("/r/0.csv", 3, []),
+    ("/r/07.csv", 2, [text("name", "07")]),
+    ("/r/a.csv.csv", 2, [text("name", "a.csv")]),
+    ("/r/a%2Fb.csv", 2, [text("name", "a/b")]),
+    ("/r/.csv", 4, [text("file", ".csv")]),
+    ("/r/7.CSV", 4, [text("file", "7.CSV")]),
+  ]
+  for (target, handler, params) in cases {
+    expect router.handler("GET", target) == handler and router.params(target) == params
+  }
+
+  expect router.link("csv", [int("id", 7)]) == "/r/7.csv"
+  expect router.link("named", [text("name", "a b")]) == "/r/a%20b.csv"
+  expect router.link("named", [text("name", "7")]) fails :shadowed(`/r/{id:int}.csv`)
+  expect router.link("file", [text("file", "a.csv")]) fails :shadowed(`/r/{name}.csv`)
+}
+
+test "longer fixed text wins only the paths that it leaves a value in" {
+  router = router_of([`GET /d/{name}.gz gz`, `GET /d/{ref}.tar.gz`])
+  expect router.params("/d/v1.2.tar.gz") == [text("ref", "v1.2")]
+  expect router.params("/d/.tar.gz") == [text("name", ".tar")]
+  expect router.link("gz", [text("name", "a.tar")]) fails :shadowed(`/d/{ref}.tar.gz`)
+}
+
+test "routes with fixed text beside a parameter tie by the paths that they take" {
+  for (a, b, shared) in [
+    (`/v{n:1..3}`, `/v{n:3..9}`, "/v3"),
+    (`/v1.{minor:0..}`, `/v{major:0..}.0`, "/v1.0"),
+    (`/@{who}`, `/{page}.html`, "/@x.html"),
+    (`/a{x}`, `/{id:uuid}`, "/a1111111-1111-1111-1111-111111111111"),
+    (`/p-{n:1..9}`, `/p{n:-9..-1}`, "/p-1"),
+    (`/p-{n:0..9}`, `/p{n:int}`, "/p-1"),
+    (`/v.{x}`, `/v{x}`, "/v.x"),
+  ] {
+    expect refusal_of(["GET {a}", "GET {b}"]) == "GET {b} ties with {a}: both fit {shared}"
+    expect refusal_of(["GET {b}", "GET {a}"]) == "GET {a} ties with {b}: both fit {shared}"
+  }
+}
+
+test "routes that share no path, or of which one is more specific, live together" {
+  expect refusal_of([`GET /v{n:int}`, `GET /{page}.html`, `GET /{id:uuid}`, `GET /{n:int}`]) is none
+  router = router_of([`GET /p-{n:1..9}`, `GET /p{n:int}`])
+  expect router.handler("GET", "/p-3") == 0 and router.params("/p-3") == [int("n", 3)]
+  expect router.handler("GET", "/p-12") == 1 and router.params("/p-12") == [int("n", -12)]
+}
+
+test "a request whose value would be dots doesn't fit the route" {
+  var router = router_of([`GET /@{who} user`, `GET /a/{who}.png`])
+  expect router.params("/%40ann") == [text("who", "ann")]
+  expect router.params("/@...") == [text("who", "...")]
+  for target in ["/@", "/@..", "/@..%2Fsecret", "/a/...png", "/a/a%2F..png"] {
+    expect router.find("GET", target) == :not_found and router.find("POST", target) == :not_found
+  }
+
+  expect router.find("GET", "/@a%2F..") == :bad_path(:dot_segment)
+  expect router.find("POST", "/@ann") == :wrong_method(["GET"])
+  expect router.link("user", [text("who", "ann")]) == "/@ann"
+  expect router.link("user", [text("who", "ann@b.example")]) == "/@ann@b.example"
+  expect router.link("user", [text("who", "..")]) fails :bad_value("who")
+
+  router.add(routes_of([`GET /{owner}`]))
+  expect router.params("/@..") == [text("owner", "@..")]
+  expect router.link("user", [text("who", "..")]) fails :bad_value("who")
+}
+
+test "a link is refused if its value and the fixed text make a bad path" {
+  router = router_of([`GET /.{name} hidden`])
+  expect router.link("hidden", [text("name", "/a")]) fails :bad_path(:dot_segment)
+  expect router.link("hidden", [text("name", "a/")]) == "/.a%2F"
+}
+
+test "a prefix may have fixed text beside a parameter" {
+  var router = Router.new()
+  router.mount(`/api/v{version:1..}`, "", router_of([`POST /jobs/{id:uuid}:cancel cancel`]))
+  params = [int("version", 2), text("id", uuid)]
+  expect router.find("POST", "/api/v2/jobs/{uuid}:cancel") is :found(found)
+    and found.params == params
+  expect router.link("cancel", params) == "/api/v2/jobs/{uuid}:cancel"
+  expect router.find("GET", "/api/v2/jobs/{uuid}%3Acancel") == :wrong_method(["POST"])
+  expect router.find("POST", "/api/v0/jobs/{uuid}:cancel") == :not_found
+}
+
+test "an optional ending may have fixed text beside a parameter" {
+  router = router_of([`GET /blog[/page-{n:2..}] blog`])
+  expect router.link("blog", []) == "/blog"
+  expect router.link("blog", [int("n", 3)]) == "/blog/page-3"
+  expect router.link("blog", [int("n", 1)]) fails :bad_value("n")
 }

@@ -71,14 +71,18 @@ pub spec fn spells_steps(written: [List<u8>], shape: [Step]) -> Bool {
 pub spec fn spells_step(written: [u8], step: Step) -> Bool {
   opaque
   match step {
-    :fixed(segment) => written.percent_decoded(false) == some(segment)
-      and every c in written { c is not '{' | '}' | '[' | ']' | '?' | '#' }
-    :param(name, slot) => slot.is_bare()
-      and written.size >= 2
-      and written[0] == '{'
-      and written[written.size - 1] == '}'
-      and spells_param(written[1..written.size - 1], name, slot.kind)
+    :fixed(segment) => spells_fixed(written, segment)
+    :param(name, slot) => written.cut('{') is (before, some(opened))
+      and opened.cut('}') is (param, some(after))
+      and spells_fixed(before, slot.before())
+      and spells_param(param, name, slot.kind)
+      and spells_fixed(after, slot.after())
   }
+}
+
+pub spec fn spells_fixed(written: [u8], fixed: [u8]) -> Bool {
+  written.percent_decoded(false) == some(fixed)
+    and every c in written { c is not '{' | '}' | '[' | ']' | '?' | '#' }
 }
 
 pub proof fn spelling_has_one_meaning(written: [u8], a: Step, b: Step) {

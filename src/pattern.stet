@@ -9,15 +9,15 @@ import ./grammar {
 }
 import ./path { BadPath, is_harmless }
 import ./shape {
-  Kind, Range, Slot, Step, are_nested, ends_in_rest, has_param, is_open, is_well_formed, number_in,
-  spells_name,
+  Kind, Range, Slot, Step, are_nested, can_share_a_segment, can_surround, ends_in_rest, has_param,
+  is_open, is_well_formed, number_in, spells_name,
 }
 
 // Why a pattern is refused.
 pub type BadPattern =
   // No request could have this path.
   | bad_path(BadPath)
-  // A brace, a bracket, ? or # is in a fixed segment, or a parameter isn't a whole segment.
+  // A brace, a bracket, ? or # is in fixed text, or inside a parameter's braces.
   | stray_mark
   | bad_name
   | repeated_name
@@ -26,12 +26,18 @@ pub type BadPattern =
   | rest_not_last
   | bad_ending
   | bad_prefix
+  // They're in one segment.
+  | two_params
+  | text_beside_rest
+  | digit_beside_param
+  // Decoded by itself, it has a slash or a zero byte, or isn't UTF-8.
+  | bad_text_beside_param
 
 BadPattern is Shown {
   fn text(self) -> Text {
     match self {
       :bad_path(problem) => problem.reason
-      :stray_mark => "a parameter has to be a whole segment, and a fixed \{ } [ ] ? or # is escaped"
+      :stray_mark => "a \{ } [ ] ? or # has to be escaped, except for a parameter's own braces"
       :bad_name => "a parameter needs a name of letters, digits and underscores"
       :repeated_name => "two parameters have the same name"
       :unknown_type => "a parameter's type has to be text, int, uuid, rest or a range such as 1..12"
@@ -39,6 +45,11 @@ BadPattern is Shown {
       :rest_not_last => "nothing can come after a rest parameter"
       :bad_ending => "an optional ending begins with [/, and its ] is at the end of the pattern"
       :bad_prefix => "a prefix can't have a trailing slash, a rest or an optional ending"
+      :two_params => "a segment can't have two parameters"
+      :text_beside_rest => "a rest parameter can't have fixed text beside it"
+      :digit_beside_param => "a digit directly beside a parameter would read as part of its value"
+      :bad_text_beside_param =>
+        "the text beside a parameter has a slash or a zero byte, or isn't UTF-8 by itself"
     }
   }
 }
@@ -164,26 +175,65 @@ fn parse_step(written: Str) -> Step fails BadPattern {
   claim if succeeds and result is :fixed(segment) { is_harmless(segment) }
   claim if succeeds and result is :param(name, _) { spells_name(name) }
 
-  inside_braces = written.strip_prefix("\{")?.strip_suffix("}")
-  if (inside_braces else written).bytes.find_in(marks) is not none { fail BadPattern.stray_mark }
-  if inside_braces is some(param) { return parse_param(param) }
-  :fixed(path.decode_segment(written) catch problem { fail BadPattern.bad_path(problem) })
+  if not has_mark(written) {
+    return :fixed(path.decode_segment(written) catch problem { fail BadPattern.bad_path(problem) })
+  }
+
+  (before, some(opened)) = written.cut('{') else fail BadPattern.stray_mark
+  (param, some(after)) = opened.cut('}') else fail BadPattern.stray_mark
+  if has_mark(before) or has_mark(param) { fail BadPattern.stray_mark }
+  if has_mark(after) {
+    is_second = after.cut('{').1 is some(second) and second.has('}')
+    fail if is_second { BadPattern.two_params } else { BadPattern.stray_mark }
+  }
+
+  (name, kind) = parse_param(param)
+  :param(name, slot_between(decode_beside(before), kind, decode_beside(after)))
 }
 
-fn parse_param(written: Str) -> Step fails BadPattern {
+fn has_mark(written: [u8]) -> Bool { written.find_in(marks) is not none }
+
+// Decodes the fixed text on one side of a parameter. Unlike a segment, it may be just dots.
+fn decode_beside(written: [u8]) -> List<u8> fails BadPattern {
+  claim if succeeds { written.percent_decoded(false) == some(result) }
+  claim succeeds == (written.percent_decoded(false) is some(fixed) and can_share_a_segment(fixed))
+
+  if written.is_empty() { return [] }
+  fixed = written.percent_decode() else fail BadPattern.bad_path(:bad_escape)
+  if fixed.has('/') or fixed.has(0) or fixed.utf8() is none {
+    fail BadPattern.bad_text_beside_param
+  }
+
+  fixed
+}
+
+fn slot_between(take before: List<u8>, kind: Kind, take after: List<u8>) -> Slot fails BadPattern {
+  proved require can_share_a_segment(before), can_share_a_segment(after)
+  claim succeeds == can_surround(before, kind, after)
+  claim if succeeds {
+    result.before() == before and result.kind == kind and result.after() == after
+  }
+
+  if kind is :rest and before.size + after.size > 0 { fail BadPattern.text_beside_rest }
+  if before.last() is some('0'..='9') or after.first() is some('0'..='9') {
+    fail BadPattern.digit_beside_param
+  }
+
+  Slot(before, kind, after)
+}
+
+fn parse_param(written: Str) -> (Str, Kind) fails BadPattern {
   claim every name: Text, kind: Kind {
     if spells_param(written, name, kind) and spells_name(name) { succeeds }
   }
 
   claim (fails :bad_name) == not spells_name(written.cut(':').0)
-  claim if succeeds {
-    result is :param(name, slot) and slot.is_bare() and spells_param(written, name, slot.kind)
-  }
+  claim if succeeds { spells_param(written, result.0, result.1) }
 
   (name, kind) = written.cut(':')
   is_name = name.bytes.all(byte => byte.is_letter() or byte.is_digit() or byte == '_')
   if name.is_empty() or not is_name { fail BadPattern.bad_name }
-  :param(name, Slot([], parse_kind(kind else "text"), []))
+  (name, parse_kind(kind else "text"))
 }
 
 fn parse_kind(written: Str) -> Kind fails BadPattern {

@@ -66,6 +66,37 @@ test "a parameter's name has ASCII letters, digits and underscores, in any order
   }
 }
 
+test "a parameter may have fixed text beside it, which is compared once it's decoded" {
+  expect matches(`/{x}.mp4`, each("/a.mp4", "/a%2Emp4")) and not matches(`/{x}.mp4`, "/a.MP4")
+  expect matches(`/{who}@2x.png`, "/ann@2x.png")
+  expect matches(`/.{name}`, "/.git") and not matches(`/.{name}`, "/...")
+  expect matches(`/caf%C3%A9-{x}`, "/café-a")
+  expect matches(`/%7B{x}%7D`, "/%7Ba%7D")
+  expect matches(`/%252F{x}`, "/%252Fa") and not matches(`/%252F{x}`, "/%2Fa")
+}
+
+test "what can't be beside a parameter is refused" {
+  expect parse(each(`/{a}.{b}`, `/{a}{b}`)) fails :two_params
+  expect parse(each(`/{f:rest}.html`, `/a{f:rest}`)) fails :text_beside_rest
+  expect parse(
+    each(`/{n:int}0`, `/{n:int}%30`, `/v1{x}`, `/%39{id:uuid}`)
+  ) fails :digit_beside_param
+  expect parse(each(`/a%2F{x}`, `/{x}%00`, `/%C3{x}`, `/%C3{x}%A9`)) fails :bad_text_beside_param
+  expect parse(each(`/%{x}`, `/%4{x}a`, `/{x}%zz`)) fails :bad_path(:bad_escape)
+  expect parse(`/{id:int}[.json]`) fails :bad_ending
+  expect parse(`/a{x}/{x}b`) fails :repeated_name
+}
+
+test "any other ASCII character may be beside a parameter" {
+  byte = each(0..256)
+  pattern = each("/%{byte.hex(2)}\{x}", "/\{x}%{byte.hex(2)}")
+  match byte {
+    48..=57 => expect parse(pattern) fails :digit_beside_param
+    0 | 47 | 128..=255 => expect parse(pattern) fails :bad_text_beside_param
+    else => expect matches(pattern, pattern.replace(`{x}`, "a"))
+  }
+}
+
 test "a rest is one or more segments" {
   expect matches(`/a/{file:rest}`, each("/a/", "/a/b", "/a/b/c/"))
   expect not matches(`/a/{file:rest}`, each("/a", "/b/c"))
@@ -91,7 +122,9 @@ test "a malformed pattern is refused" {
   expect parse(each("//", "/a//b")) fails :bad_path(:doubled_slash)
   expect parse("/a/..") fails :bad_path(:dot_segment)
   expect parse("/100%") fails :bad_path(:bad_escape)
-  expect parse(each(`/{a`, `/a}`, `/{a}.json`, `/{a}{b}`, "/a?b", "/a#b")) fails :stray_mark
+  expect parse(
+    each(`/{a`, `/a}`, `/{a}}`, `/}{a}`, `/{a}{`, `/{a}?`, "/a?b", "/a#b")
+  ) fails :stray_mark
   expect parse(each(`/{}`, `/{:int}`, `/{a b}`)) fails :bad_name
   expect parse(`/{a}/{a:int}`) fails :repeated_name
   expect parse(each(`/{a:}`, `/{a:float}`)) fails :unknown_type

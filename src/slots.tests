@@ -1,10 +1,8 @@
 import ./pattern
 
 fn slot(segment: Str) -> Slot {
-  (before, some(rest)) = segment.cut('{') else panic("it has a parameter")
-  (param, some(after)) = rest.cut('}') else panic("its parameter is closed")
-  [[:param(_, bare)]] = pattern.parse("/\{{param}}") else panic("it's one parameter")
-  Slot(copy before.bytes, bare.kind, copy after.bytes)
+  [[:param(_, only)]] = pattern.parse("/{segment}") else panic("it's one parameter")
+  only
 }
 
 type Relation = narrower | same | wider | neither
