@@ -9,7 +9,7 @@ const uuid = "00000000-0000-0000-0000-000000000000"
 
 // Segments as a link writes them. There's one for each way to fit some pieces and not others.
 // The examples that a tie shows have to be among them too.
-const wide_words: List<Text> = ["a", "b%2Fc", "x", "-1", "1", "2", "3", "4", "9", uuid]
+const wide_words: List<Text> = ["a", "b%2Fc", "x", "-1", "1", "2", "3", "4", "9", uuid, "v1", "vx"]
 const deep_words: List<Text> = ["a", "x", "1", "2"]
 
 // The wide world has every piece. The deep one has fewer, and so can have longer patterns. `depth`
@@ -20,15 +20,17 @@ table World | depth: Int {
 }
 
 // What a pattern is made of.
-table Piece | written: Str | takes: Str {
-  a         | "a"          | "a"
-  slashed   | "b%2fc"      | "b%2Fc"
-  two       | "2"          | "2"
-  low       | "1..3"       | "1 2 3"
-  high      | "3..4"       | "3 4"
-  int       | "int"        | "-1 1 2 3 4 9"
-  id        | "uuid"       | uuid
-  text      | "text"       | "a b%2Fc x -1 1 2 3 4 9 00000000-0000-0000-0000-000000000000"
+table Piece | before: Str | written: Str | takes: Str {
+  a         | ""          | "a"          | "a"
+  slashed   | ""          | "b%2fc"      | "b%2Fc"
+  two       | ""          | "2"          | "2"
+  low       | ""          | "1..3"       | "1 2 3"
+  high      | ""          | "3..4"       | "3 4"
+  int       | ""          | "int"        | "-1 1 2 3 4 9"
+  id        | ""          | "uuid"       | uuid
+  text      | ""          | "text"       | "a b%2Fc x -1 1 2 3 4 9 00000000-0000-0000-0000-000000000000 v1 vx"
+  v_int     | "v"         | "int"        | "v1"
+  v_text    | "v"         | "text"       | "v1 vx"
 }
 
 fn Piece.is_fixed(self) -> Bool { self is :a | :slashed | :two }
@@ -39,6 +41,8 @@ table World.piece_for(self, piece: Piece) -> Piece {
   :deep | :high    => :two
   :deep | :low     => :int
   :deep | :id      => :text
+  :deep | :v_int   => :int
+  :deep | :v_text  => :text
   _     | _        => piece
 }
 
@@ -63,7 +67,7 @@ fn World.parts_of(self, pieces: [Piece], label: Str) -> List<Part> {
 }
 
 fn Part.written(self) -> Text {
-  if @piece.is_fixed() { @piece.written } else { "\{{@name}:{@piece.written}}" }
+  if @piece.is_fixed() { @piece.written } else { "{@piece.before}\{{@name}:{@piece.written}}" }
 }
 
 fn Sketch.plan(self, world: World, handler: Int, name: Str) -> Plan {
@@ -113,10 +117,11 @@ fn Plan.read(self, size: Int, path: Str) -> List<Param>? {
     piece = part.piece
     if not piece.takes.words().has(segments[at]) { return none }
     if piece.is_fixed() { continue }
-    value: Value = if piece is :id | :text {
-      :text(decoded(segments[at]))
+    word = segments[at][piece.before.size..]
+    value: Value = if piece is :id | :text | :v_text {
+      :text(decoded(word))
     } else {
-      :int(try segments[at].to_int())
+      :int(try word.to_int())
     }
 
     params.push(Param { name: part.name.bytes, value })
