@@ -6,12 +6,13 @@ typed parameters, and builds links from the same patterns. Sockets and handlers 
 ```sh
 stet release routes.stet --lib c -o dist/c
 cc -O2 -iquote dist/c hosts/c/demo.c dist/c/libroutes.a -pthread -o dist/demo
-printf 'GET /users/ann%%2Fposts\nPUT /users/ann/posts\nGET /find/me\n' | dist/demo
+printf 'GET /users/ann%%2Fposts\nPUT /users/ann/posts\nGET /find/me\nGET /reports/7.csv\n' | dist/demo
 ```
 ```text
 200 handler 2 who=<ann/posts>
 405 Allow: GET, POST
 404 no link: the path would go to /users/me
+200 handler 9 id=7
 ```
 
 ## Call it
@@ -94,6 +95,7 @@ int main(void) {
 | `/{month:1..12}`, `/{id:0..}` | An integer in the range, which includes its ends | int |
 | `/{id:uuid}` | A UUID with hyphens, in either case | text, as written |
 | `/{file:rest}` | One or more segments, at the end | segments |
+| `/{id:int}.csv`, `/v{n:1..}`, `/@{who}` | That fixed text, around a value that the parameter would take as a whole segment | as for its type |
 | `/log[/{year:int}[/{month:1..12}]]` | Optional endings, which nest | absent if left out |
 
 `/users` and `/users/` are different paths, and `/users[/]` takes both. `[/{all:rest}]` takes every
@@ -102,10 +104,17 @@ zero byte or bytes that aren't UTF-8. It's also bad if a decoded segment has `.`
 piece between its slashes or its ends, as `%2e%2e` and `..%2Fsecret` do. A link with such a value is
 refused, and a pattern or a prefix with such a fixed segment is malformed.
 
+A segment may have one parameter, and any but a rest may have **fixed text beside it**. That text is
+escaped as a fixed segment is, and may be just dots. It can't have an ASCII digit directly beside
+the parameter, a slash or a zero byte, and each side has to be UTF-8 by itself. `/@..` is a good
+path, but it doesn't fit `/@{who}`, since no value has `.` or `..` as a whole piece.
+
 A route is **more specific** than another with the same method if it takes only some of the other's
 paths, and no others. So `/a/7` beats `/a/{n:int}`, which beats `/a/{x}`. Two routes **tie** if they
 share a path and neither is more specific. Each choice of endings is compared by itself, so
-`/posts` ties with `/posts[/{page:int}]`.
+`/posts` ties with `/posts[/{page:int}]`. Only the paths count, however a route is written. So
+`/{ref}.tar.gz` beats `/{name}.gz`, `/p-{n:1..9}` beats `/p{n:int}`, and `/@{who}` ties with
+`/{page}.html`.
 ```text
 GET /users/{name}/posts ties with /users/me/{tab}: both fit /users/me/posts
 ```

@@ -5,7 +5,9 @@
 #include <stdlib.h>
 #include "literals.h"
 
-enum { HOME, MY_PROFILE, PROFILE, FIND_USER, ARCHIVE, FILES, LIST_POSTS, ADD_POST, SHOW_POST };
+enum {
+  HOME, MY_PROFILE, PROFILE, FIND_USER, ARCHIVE, FILES, LIST_POSTS, ADD_POST, SHOW_POST, REPORT
+};
 
 static const routes_Route site_routes[] = {
   ROUTE("GET", "/", HOME, "home"),
@@ -14,6 +16,7 @@ static const routes_Route site_routes[] = {
   ROUTE("GET", "/find/{who}", FIND_USER, ""),
   ROUTE("GET", "/archive/{year:int}[/{month:1..12}]", ARCHIVE, "archive"),
   ROUTE("GET", "/files/{file:rest}", FILES, "file"),
+  ROUTE("GET", "/reports/{id:int}.csv", REPORT, "report"),
 };
 
 static const routes_Route post_routes[] = {

@@ -12,6 +12,10 @@ GET /files/a%2Fb/c.txt           => 200 handler 5 file=<a/b><c.txt>
 GET /files/%2e%2e/secret         => 400
 GET /files/..%2F..%2Fsecret      => 400
 GET /files/a.php\0000.png        => 400
+GET /reports/7.csv               => 200 handler 9 id=7
+GET /reports/07.csv              => 404
+PUT /reports/7%2Ecsv             => 405 Allow: GET
+GET /find/ann%40b.example        => 303 Location: /users/ann@b.example
 GET /find/zoë                    => 303 Location: /users/zo%C3%AB
 GET /find/me                     => 404 no link: the path would go to /users/me
 GET                              => 400
