@@ -1,9 +1,11 @@
 // Holds routes of which no two tie, and picks the most specific one for a request.
 
 import ./grammar { pieces_of, spells_steps, written_steps }
-import ./path { Segment, reads_as }
+import ./path { Segment, is_request, reads_as }
 import ./shape { Step, fits, is_well_formed, takes }
-import ./specificity { AnyPath, are_tied, both_take, covers, is_more_specific, shared_path, ties }
+import ./specificity {
+  AnyPath, are_tied, both_take, covers, includes, is_more_specific, shared_path, ties,
+}
 import ./tree { Tree, may_overlap }
 
 pub data Route {
@@ -160,10 +162,15 @@ pub proof fn winner_is_narrowest(
 ) {
   require winner.wins(forms, method, segments), forms.has(loser), loser.serves(method, segments)
   claim every other: [Segment] {
-    if takes(winner.shape, other) { takes(loser.shape, other) }
+    if is_request(other) and takes(winner.shape, other) { takes(loser.shape, other) }
   }
 
-  prove covers(loser.shape, winner.shape)
+  prove every other: [Segment] {
+    if is_request(other) and takes(winner.shape, other) { takes(loser.shape, other) }
+  } by {
+    path = AnyPath { segments: other }
+    prove takes(loser.shape, path.segments)
+  }
 }
 
 pub fn Forms.new() -> Forms { Forms { all: [], tree: Tree.new() } }
@@ -271,6 +278,7 @@ fn Forms.fitting(self, segments: [Segment]) -> List<Size> {
 // Returns the most specific form that fits the request.
 pub fn Forms.best(self, method: [u8], segments: [Segment]) -> read Form? {
   from self
+  proved require is_request(segments)
   claim (result is not none) == any form in @all { form.serves(method, segments) }
   claim if result is some(form) { form.wins(@all, method, segments) }
 
@@ -278,7 +286,7 @@ pub fn Forms.best(self, method: [u8], segments: [Segment]) -> read Form? {
   ids = @fitting(segments)
   prove every a in ids, b in ids {
     if a != b and @all[a].route.method == @all[b].route.method {
-      covers(@all[a].shape, @all[b].shape) != covers(@all[b].shape, @all[a].shape)
+      includes(@all[a].shape, @all[b].shape) != includes(@all[b].shape, @all[a].shape)
     }
   } by {
     specificity.untied_shapes_nest(@all[min(a, b)].shape, @all[max(a, b)].shape, segments)
@@ -292,7 +300,7 @@ pub fn Forms.best(self, method: [u8], segments: [Segment]) -> read Form? {
 
     invariant every seen in ids[..at] {
       if @all[seen].route.method == method {
-        best is some(leader) and (seen == leader or covers(@all[seen].shape, @all[leader].shape))
+        best is some(leader) and (seen == leader or includes(@all[seen].shape, @all[leader].shape))
       }
     }
 
@@ -302,9 +310,11 @@ pub fn Forms.best(self, method: [u8], segments: [Segment]) -> read Form? {
     // Whatever covered the last leader covers the new one too.
     if best is some(rival) {
       prove every seen in ids[..at] {
-        if covers(@all[seen].shape, @all[rival].shape) { covers(@all[seen].shape, @all[id].shape) }
+        if includes(@all[seen].shape, @all[rival].shape) {
+          includes(@all[seen].shape, @all[id].shape)
+        }
       } by {
-        specificity.covers_is_transitive(@all[seen].shape, @all[rival].shape, @all[id].shape)
+        specificity.including_is_transitive(@all[seen].shape, @all[rival].shape, @all[id].shape)
       }
     }
 

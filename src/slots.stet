@@ -1,15 +1,32 @@
 // Compares two parameters by the segments that they take. Fixed text on one may fall inside the
 // other's value, as in p-{n:1..9} and p{n:int}, so a few telling segments are tried on both.
 
-import ./path { Segment, has_dots, is_harmless }
-import ./shape { Kind, Range, Slot }
+part proofs/values, proofs/numbers, proofs/covering
+
+import ./path { Segment, has_dot_piece, has_dots, is_harmless }
+import ./shape { Kind, Range, Slot, can_share_a_segment, spelled_number }
 
 const uuid_of_zeros: [u8] = "00000000-0000-0000-0000-000000000000"
 const uuid_of_ones: [u8] = "11111111-1111-1111-1111-111111111111"
 const digits = ascii_set("0123456789")
 
+// A segment of any length, for a claim to range over.
+pub spec data AnySegment { bytes: List<u8> }
+
+// Whether a request could have the segment anywhere in its path.
+pub spec fn is_ordinary(segment: [u8]) -> Bool { segment.size > 0 and is_harmless(segment) }
+
 // Whether `wide` takes every segment that `narrow` takes in a good path.
+pub spec fn includes(wide: Slot, narrow: Slot) -> Bool {
+  opaque
+  every segment: AnySegment {
+    if is_harmless(segment.bytes) and narrow.admits(segment.bytes) { wide.admits(segment.bytes) }
+  }
+}
+
 pub fn covers(wide: Slot, narrow: Slot) -> Bool {
+  claim result == includes(wide, narrow) by { covering_is_including(wide, narrow) }
+
   if wide.has_same_text(narrow) { return kind_covers(wide.kind, narrow.kind) }
   samples(narrow).all(segment => has_dots(segment) or wide.accepts(segment))
 }
@@ -26,6 +43,9 @@ fn kind_covers(wide: Kind, narrow: Kind) -> Bool {
 // Whatever takes these takes all of the slot's segments. Two values differ in their last byte, and
 // but for numbers in their first, so no fixed text can stand in for that part of the value.
 fn samples(slot: Slot) -> List<Segment> {
+  claim result.size == sample_values(slot.kind).size
+  claim every at, value in sample_values(slot.kind) { result[at] == around(slot, value) }
+
   values: List<List<u8>> = match slot.kind {
     :int(range) => [written(range.low), written(range.low + 1), written(range.high)]
     :uuid => [uuid_of_zeros, uuid_of_ones]
@@ -114,4 +134,8 @@ fn longer(a: [u8], b: [u8]) -> [u8] {
   if a.size >= b.size { a } else { b }
 }
 
-fn written(number: Int) -> List<u8> { "{number}".into_bytes() }
+fn written(number: Int) -> List<u8> {
+  claim result == signed_decimal(number)
+
+  "{number}".into_bytes()
+}

@@ -7,7 +7,7 @@ import ./path { Segment, is_harmless, is_request }
 import ./shape {
   Kind, Range, Slot, Step, ends_in_rest, is_open, is_well_formed, spelled_number, takes,
 }
-import ./slots
+import ./slots { AnySegment, is_ordinary }
 
 // A path of any length, for a claim to range over.
 pub spec data AnyPath { segments: List<Segment> }
@@ -36,16 +36,14 @@ pub spec fn are_tied(a: [Step], b: [Step]) -> Bool {
     and not is_more_specific(b, a)
 }
 
-// Whether every path that fits `narrow` also fits `wide`.
+// Whether every good path that fits `narrow` also fits `wide`.
 pub fn covers(wide: [Step], narrow: [Step]) -> Bool {
   claim if is_well_formed(narrow) { result == includes(wide, narrow) } by {
-    covering_is_including(wide, narrow)
+    if includes(wide, narrow) { including_is_covering(wide, narrow) }
+    if result { covering_is_including(wide, narrow) }
   }
 
   claim result == covers_step_by_step(wide, narrow)
-  claim every segments: [Segment] {
-    if result and takes(narrow, segments) { takes(wide, segments) }
-  }
 
   if narrow.size < wide.size { return false }
   if not is_open(wide) and (narrow.size > wide.size or is_open(narrow)) { return false }
@@ -56,14 +54,12 @@ pub fn covers(wide: [Step], narrow: [Step]) -> Bool {
   true
 }
 
-pub proof fn covers_is_transitive(a: [Step], b: [Step], c: [Step]) {
-  claim if covers(a, b) and covers(b, c) { covers(a, c) }
+pub proof fn including_is_transitive(a: [Step], b: [Step], c: [Step]) {
+  claim if includes(a, b) and includes(b, c) { includes(a, c) }
 }
 
 fn step_covers(wide: Step, narrow: Step) -> Bool {
-  claim every segment: Segment {
-    if result and narrow.admits(segment) { wide.admits(segment) }
-  }
+  claim result == step_includes(wide, narrow)
 
   match (wide, narrow) {
     (_, :fixed(segment)) => wide.accepts(segment)
@@ -120,12 +116,11 @@ pub fn ties(a: [Step], b: [Step]) -> Bool {
 }
 
 pub proof fn untied_shapes_nest(a: [Step], b: [Step], segments: [Segment]) {
-  require is_well_formed(a), is_well_formed(b)
-  claim if takes(a, segments) and takes(b, segments) and not are_tied(a, b) {
-    covers(a, b) != covers(b, a)
-  }
+  claim if both_take(a, b, segments) and not are_tied(a, b) { includes(a, b) != includes(b, a) }
 
-  prove ties(a, b) == are_tied(a, b)
+  path = AnyPath { segments }
+  prove if both_take(a, b, segments) { both_take(a, b, path.segments) }
+  unfold are_tied(a, b)
 }
 
 // Returns a path that fits both shapes.
