@@ -226,7 +226,7 @@ fn Forms.first_to_clash(self, added: [Form]) -> Size? {
     prove every id in 0..@all.size {
       if clash(@all[id], later) { ids.has(id) }
     } by {
-      prove later.clashes(@all[id]) == clash(@all[id], later)
+      tied_shapes_are_neighbors(@all[id].shape, later.shape)
     }
 
     for seen, id in ids {
@@ -242,9 +242,18 @@ fn Forms.first_to_clash(self, added: [Form]) -> Size? {
   first
 }
 
+proof fn tied_shapes_are_neighbors(a: [Step], b: [Step]) {
+  claim if are_tied(a, b) or are_tied(b, a) { may_overlap(b, a) }
+
+  unfold are_tied(a, b)
+  unfold are_tied(b, a)
+}
+
 fn Form.clashes(self, other: Form) -> Bool {
   claim result == clash(self, other) and result == clash(other, self)
-  claim if result { may_overlap(@shape, other.shape) }
+  claim if result { may_overlap(@shape, other.shape) } by {
+    tied_shapes_are_neighbors(other.shape, @shape)
+  }
 
   @route.method == other.route.method and ties(@shape, other.shape)
 }

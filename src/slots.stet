@@ -1,7 +1,7 @@
 // Compares two parameters by the segments that they take. Fixed text on one may fall inside the
 // other's value, as in p-{n:1..9} and p{n:int}, so a few telling segments are tried on both.
 
-part proofs/values, proofs/numbers, proofs/covering
+part proofs/values, proofs/numbers, proofs/covering, proofs/sharing
 
 import ./path { Segment, has_dot_piece, has_dots, is_harmless }
 import ./shape { Kind, Range, Slot, can_share_a_segment, spelled_number }
@@ -56,8 +56,16 @@ fn samples(slot: Slot) -> List<Segment> {
   values.map(value => slot.segment_for(value))
 }
 
-// Whether some segment fits both.
+pub spec fn share_a_segment(a: Slot, b: Slot) -> Bool {
+  opaque
+  any segment: AnySegment { a.admits(segment.bytes) and b.admits(segment.bytes) }
+}
+
 pub fn overlap(a: Slot, b: Slot) -> Bool {
+  claim result == share_a_segment(a, b) by {
+    if a.has_same_text(b) { kinds_decide_sharing(a, b) }
+  }
+
   if a.has_same_text(b) { kinds_overlap(a.kind, b.kind) } else { shared_segment(a, b) is not none }
 }
 
@@ -72,6 +80,15 @@ fn kinds_overlap(a: Kind, b: Kind) -> Bool {
 
 // Returns a segment that fits both, if there is one.
 pub fn shared_segment(a: Slot, b: Slot) -> Segment? {
+  claim (result is not none) == share_a_segment(a, b) by {
+    sharing_is_meeting(a, b)
+    if result is some(segment) { segment_is_shared(a, b, segment) }
+  }
+
+  claim if result is some(segment) {
+    is_ordinary(segment) and a.admits(segment) and b.admits(segment)
+  }
+
   if not have_like_ends(a, b) { return none }
 
   // The examples come first, since they're the easiest to read in a message.
@@ -86,6 +103,14 @@ fn have_like_ends(a: Slot, b: Slot) -> Bool {
 }
 
 pub fn example(slot: Slot) -> Segment {
+  claim is_ordinary(result) and slot.admits(result) by {
+    match slot.kind {
+      :int(range) => numbered_fits(slot, min(max(1, range.low), range.high))
+      :uuid => plain_value_fits(slot, uuid_of_zeros)
+      :text | :rest => plain_value_fits(slot, "x")
+    }
+  }
+
   slot.segment_for(match slot.kind {
     :int(range) => written(min(max(1, range.low), range.high))
     :uuid => copy uuid_of_zeros
@@ -95,12 +120,35 @@ pub fn example(slot: Slot) -> Segment {
 
 // If two slots share a segment, they share one that one of them proposes to the other.
 fn proposals(slot: Slot, other: Slot) -> List<Segment> {
+  claim if is_met(slot, other) {
+    any segment in result { both_admit(slot, other, segment) }
+  }
+
+  claim every segment in result {
+    if slot.admits(segment) { is_ordinary(segment) }
+  } by {
+    if slot.kind is :int(_) | :uuid {
+      typed_segment_is_ordinary(slot, segment)
+    } else {
+      widest_is_ordinary(slot, other)
+    }
+  }
+
   match slot.kind {
     // A number is either in the other's fixed text or in its value. There an end of a range will
     // do, unless the value is a UUID, whose own proposal has the number of digits that it needs.
     :int(range) => {
       numbers = [written(range.low), written(range.high)] + numbers_in_text(slot, other)
-      numbers.map(number => slot.segment_for(number))
+      segments = numbers.map(number => slot.segment_for(number))
+      prove every number: Int {
+        if is_in(number, slot) and numbers.has(signed_decimal(number)) {
+          segments.has(numbered(slot, number)) and slot.admits(numbered(slot, number))
+        }
+      } by {
+        numbered_fits(slot, number)
+      }
+
+      segments
     }
     :uuid => [overlaid(slot.segment_for(copy uuid_of_ones), other) else return []]
     :text | :rest => [
@@ -111,6 +159,18 @@ fn proposals(slot: Slot, other: Slot) -> List<Segment> {
 
 // What the other's fixed text has where the slot's number would be. A - may or may not be its sign.
 fn numbers_in_text(slot: Slot, other: Slot) -> List<List<u8>> {
+  claim every number: Int {
+    if other.surrounds(numbered(slot, number)) and not is_in_value(slot, number, other) {
+      result.has(signed_decimal(number))
+    }
+  } by {
+    if other.after().size > slot.after().size {
+      number_is_in_text_after(slot, number, other)
+    } else {
+      number_is_in_text_before(slot, number, other)
+    }
+  }
+
   var numbers = List<List<u8>>()
   if other.before().strip_prefix(slot.before()) is some(text) and not text.is_empty() {
     numbers.push(copy text[..text.skip(1, digits)])

@@ -28,12 +28,14 @@ pub spec fn both_take(a: [Step], b: [Step], segments: [Segment]) -> Bool {
   is_request(segments) and takes(a, segments) and takes(b, segments)
 }
 
+pub spec fn share_a_path(a: [Step], b: [Step]) -> Bool {
+  any path: AnyPath { both_take(a, b, path.segments) }
+}
+
 // Whether some request fits both shapes, and neither is more specific than the other.
 pub spec fn are_tied(a: [Step], b: [Step]) -> Bool {
   opaque
-  (any path: AnyPath { both_take(a, b, path.segments) })
-    and not is_more_specific(a, b)
-    and not is_more_specific(b, a)
+  share_a_path(a, b) and not is_more_specific(a, b) and not is_more_specific(b, a)
 }
 
 // Whether every good path that fits `narrow` also fits `wide`.
@@ -69,18 +71,8 @@ fn step_covers(wide: Step, narrow: Step) -> Bool {
 }
 
 // Whether some path fits both shapes.
-pub fn overlaps(a: [Step], b: [Step]) -> Bool {
-  claim if result {
-    (a.size >= b.size or is_open(a)) and (b.size >= a.size or is_open(b))
-  }
-
-  claim if result {
-    every at in 0..min(a.size, b.size) { steps_overlap(a[at], b[at]) }
-  }
-
-  claim every path: AnyPath {
-    if takes(a, path.segments) and takes(b, path.segments) { result }
-  }
+fn overlaps(a: [Step], b: [Step]) -> Bool {
+  claim result == overlaps_step_by_step(a, b)
 
   if a.size < b.size and not is_open(a) { return false }
   if b.size < a.size and not is_open(b) { return false }
@@ -92,9 +84,7 @@ pub fn overlaps(a: [Step], b: [Step]) -> Bool {
 }
 
 fn steps_overlap(a: Step, b: Step) -> Bool {
-  claim every segment: Segment {
-    if a.admits(segment) and b.admits(segment) { result }
-  }
+  claim result == steps_share(a, b)
 
   match (a, b) {
     (:fixed(segment), _) => b.accepts(segment)
@@ -106,10 +96,8 @@ fn steps_overlap(a: Step, b: Step) -> Bool {
 pub fn ties(a: [Step], b: [Step]) -> Bool {
   claim if is_well_formed(a) and is_well_formed(b) { result == are_tied(a, b) } by {
     unfold are_tied(a, b)
-    if overlaps(a, b) {
-      path = AnyPath { segments: shared_path(a, b) }
-      prove both_take(a, b, path.segments)
-    }
+    sharing_is_overlapping(a, b)
+    if overlaps_step_by_step(a, b) { overlapping_is_sharing(a, b) }
   }
 
   overlaps(a, b) and covers(a, b) == covers(b, a)
@@ -125,10 +113,11 @@ pub proof fn untied_shapes_nest(a: [Step], b: [Step], segments: [Segment]) {
 
 // Returns a path that fits both shapes.
 pub fn shared_path(a: [Step], b: [Step]) -> List<Segment> {
-  proved require overlaps(a, b)
+  proved require share_a_path(a, b)
   claim takes(a, result) and takes(b, result)
   claim if is_well_formed(a) and is_well_formed(b) { is_request(result) }
 
+  proof sharing_is_overlapping(a, b)
   var segments = List<Segment>()
   for at in 0..max(a.size, b.size) {
     invariant every done in 0..min(at, a.size) { a[done].admits(segments[done]) }
@@ -149,7 +138,7 @@ pub fn shared_path(a: [Step], b: [Step]) -> List<Segment> {
 }
 
 fn shared_segment(a: Step, b: Step) -> Segment {
-  proved require steps_overlap(a, b)
+  proved require steps_share(a, b)
   claim a.admits(result) and b.admits(result)
   claim a == :fixed(result) or b == :fixed(result) or is_harmless(result) and result.size > 0
 

@@ -94,3 +94,95 @@ proof fn covering_is_including(wide: [Step], narrow: [Step]) {
     }
   }
 }
+
+spec fn overlaps_step_by_step(a: [Step], b: [Step]) -> Bool {
+  (a.size >= b.size or ends_in_rest(a))
+    and (b.size >= a.size or ends_in_rest(b))
+    and every at in 0..min(a.size, b.size) { steps_share(a[at], b[at]) }
+}
+
+spec fn steps_share(a: Step, b: Step) -> Bool {
+  match (a, b) {
+    (:fixed(segment), _) => b.admits(segment)
+    (_, :fixed(segment)) => a.admits(segment)
+    (:param(_, first), :param(_, second)) => slots.share_a_segment(first, second)
+  }
+}
+
+proof fn sharing_is_overlapping(a: [Step], b: [Step]) {
+  claim if share_a_path(a, b) { overlaps_step_by_step(a, b) }
+
+  prove every path: AnyPath {
+    if both_take(a, b, path.segments) { overlaps_step_by_step(a, b) }
+  } by {
+    prove every at in 0..min(a.size, b.size) { steps_share(a[at], b[at]) } by {
+      segment = AnySegment { bytes: path.segments[at] }
+      prove a[at].admits(segment.bytes) and b[at].admits(segment.bytes)
+    }
+  }
+}
+
+// Whether the segment can be at this place in a request for both shapes.
+spec fn suits_both(a: [Step], b: [Step], at: Int, segment: [u8]) -> Bool {
+  at >= 0
+    and (at >= a.size or a[at].admits(segment))
+    and (at >= b.size or b[at].admits(segment))
+    and is_harmless(segment)
+    and (segment.size > 0 or 0 < at and at == max(a.size, b.size) - 1)
+}
+
+spec fn begins_both(a: [Step], b: [Step], segments: [Segment], size: Int) -> Bool {
+  segments.size == size and every at in 0..size { suits_both(a, b, at, segments[at]) }
+}
+
+proof fn segment_suits_both(a: [Step], b: [Step], at: Int) {
+  require is_well_formed(a),
+    is_well_formed(b),
+    overlaps_step_by_step(a, b),
+    0 <= at < max(a.size, b.size)
+  claim any segment: AnySegment { suits_both(a, b, at, segment.bytes) }
+
+  if at < min(a.size, b.size) and (a[at], b[at]) is (:param(_, first), :param(_, second)) {
+    slots.shared_can_be_ordinary(first, second)
+  } else {
+    step = if at >= b.size or at < a.size and a[at] is :fixed(_) { a[at] } else { b[at] }
+    segment = AnySegment { bytes: sample(step, true) }
+    prove suits_both(a, b, at, segment.bytes)
+  }
+}
+
+proof fn path_begins_both(a: [Step], b: [Step], size: Int) {
+  require is_well_formed(a),
+    is_well_formed(b),
+    overlaps_step_by_step(a, b),
+    0 <= size <= max(a.size, b.size)
+  decreases size
+  claim any path: AnyPath { begins_both(a, b, path.segments, size) }
+
+  if size == 0 {
+    path = AnyPath { segments: [] }
+    prove begins_both(a, b, path.segments, size)
+  } else {
+    path_begins_both(a, b, size - 1)
+    segment_suits_both(a, b, size - 1)
+    prove every shorter: AnyPath, segment: AnySegment {
+      if begins_both(a, b, shorter.segments, size - 1)
+          and suits_both(a, b, size - 1, segment.bytes) {
+        any path: AnyPath { begins_both(a, b, path.segments, size) }
+      }
+    } by {
+      longer = AnyPath { segments: shorter.segments + [segment.bytes] }
+      prove begins_both(a, b, longer.segments, size)
+    }
+  }
+}
+
+proof fn overlapping_is_sharing(a: [Step], b: [Step]) {
+  require is_well_formed(a), is_well_formed(b), overlaps_step_by_step(a, b)
+  claim share_a_path(a, b)
+
+  path_begins_both(a, b, max(a.size, b.size))
+  prove every path: AnyPath {
+    if begins_both(a, b, path.segments, max(a.size, b.size)) { both_take(a, b, path.segments) }
+  }
+}
