@@ -266,7 +266,7 @@ export fn Router.find(self, method: [u8], target: [u8]) -> Outcome {
   claim if path.decode(target) returns segments { is_right(result, @forms.all, method, segments) }
   claim if path.decode(target) fails problem { result == :bad_path(problem) }
   claim if result is :found(found) {
-    every param in found.params { param.value.is_free_of_dot_pieces() }
+    every param in found.params { param.value.is_harmless() }
   }
 
   segments = path.decode(target) catch problem { return :bad_path(problem) }

@@ -1,7 +1,9 @@
 // Reads a route's parameters from a path's segments, and writes segments from them.
 
-import ./path { BadPath, Segment, has_dot_piece, kept_in_links }
-import ./shape { Slot, Step, are_nested, has_param, is_well_formed, number_in, takes }
+import ./path { BadPath, Segment, has_dot_piece, is_harmless, is_request, kept_in_links }
+import ./shape {
+  Slot, Step, are_nested, has_param, is_well_formed, number_in, takes, value_could_be_a_segment,
+}
 
 // Text is decoded, and has no zero byte in it or after it.
 pub type Value =
@@ -12,12 +14,13 @@ pub type Value =
   // For a rest. They aren't joined, since an escaped slash would then look like a real one.
   | segments(List<Segment>)
 
-// Whether a handler that joins the value under a folder would find no . or .. in that file name.
-pub spec fn Value.is_free_of_dot_pieces(self) -> Bool {
+// Whether a good path could have the value as whole segments. So a handler that joins it under a
+// folder would find no . or .. in that file name, and no zero byte or broken character.
+pub spec fn Value.is_harmless(self) -> Bool {
   match self {
     :int(_) => true
-    :text(segment) => not has_dot_piece(segment)
-    :segments(segments) => every segment in segments { not has_dot_piece(segment) }
+    :text(segment) => segment.size > 0 and is_harmless(segment)
+    :segments(segments) => every segment in segments { is_harmless(segment) }
   }
 }
 
@@ -55,10 +58,14 @@ spec fn is_value_of(value: Value, slot: Slot, remaining: [Segment]) -> Bool {
 pub fn read_params(shape: [Step], segments: [Segment]) -> List<Param> {
   proved require takes(shape, segments)
   claim are_params_of(result, shape, segments)
+  claim if is_request(segments) {
+    every param in result { param.value.is_harmless() }
+  }
 
   var params = List<Param>()
   for at, step in shape {
     :param(name, slot) = step else continue
+    proof if is_request(segments) { value_could_be_a_segment(slot, segments[at]) }
     written = slot.value_in(segments[at])
     value: Value = match slot.kind {
       :int(_) => :int(number_in(written) else panic("the path fits the shape"))

@@ -71,6 +71,25 @@ pub spec fn Slot.admits(self, segment: [u8]) -> Bool {
     and (@middle_of(segment).size == segment.size or not has_dot_piece(@middle_of(segment)))
 }
 
+// So in a good path, a segment fits just if what's between the fixed text could be a request's
+// whole segment, and one of the parameter's type.
+pub proof fn value_could_be_a_segment(slot: Slot, segment: [u8]) {
+  require is_harmless(segment)
+
+  spec value = slot.middle_of(segment)
+  claim slot.admits(segment)
+    == (segment == slot.before() + value + slot.after()
+      and is_harmless(value)
+      and slot.kind.admits(value))
+
+  if slot.surrounds(segment) {
+    end = segment.size - slot.after().size
+    utf8_match(segment, slot.before(), 0)
+    utf8_match(segment, slot.after(), end)
+    utf8_part(segment, slot.before().size, end)
+  }
+}
+
 // Whether the segment has the fixed text at its two ends, with no overlap.
 pub spec fn Slot.surrounds(self, segment: [u8]) -> Bool {
   @before().size + @after().size <= segment.size
