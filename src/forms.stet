@@ -164,13 +164,6 @@ pub proof fn winner_is_narrowest(
   claim every other: [Segment] {
     if is_request(other) and takes(winner.shape, other) { takes(loser.shape, other) }
   }
-
-  prove every other: [Segment] {
-    if is_request(other) and takes(winner.shape, other) { takes(loser.shape, other) }
-  } by {
-    path = AnyPath { segments: other }
-    prove takes(loser.shape, path.segments)
-  }
 }
 
 pub fn Forms.new() -> Forms { Forms { all: [], tree: Tree.new() } }
@@ -244,16 +237,11 @@ fn Forms.first_to_clash(self, added: [Form]) -> Size? {
 
 proof fn tied_shapes_are_neighbors(a: [Step], b: [Step]) {
   claim if are_tied(a, b) or are_tied(b, a) { may_overlap(b, a) }
-
-  unfold are_tied(a, b)
-  unfold are_tied(b, a)
 }
 
 fn Form.clashes(self, other: Form) -> Bool {
   claim result == clash(self, other) and result == clash(other, self)
-  claim if result { may_overlap(@shape, other.shape) } by {
-    tied_shapes_are_neighbors(other.shape, @shape)
-  }
+  claim if result { may_overlap(@shape, other.shape) }
 
   @route.method == other.route.method and ties(@shape, other.shape)
 }

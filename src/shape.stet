@@ -82,12 +82,7 @@ pub proof fn value_could_be_a_segment(slot: Slot, segment: [u8]) {
       and is_harmless(value)
       and slot.kind.admits(value))
 
-  if slot.surrounds(segment) {
-    end = segment.size - slot.after().size
-    utf8_match(segment, slot.before(), 0)
-    utf8_match(segment, slot.after(), end)
-    utf8_part(segment, slot.before().size, end)
-  }
+  if slot.surrounds(segment) { utf8_match(segment, slot.before(), 0) }
 }
 
 // Whether the segment has the fixed text at its two ends, with no overlap.

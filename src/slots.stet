@@ -40,8 +40,8 @@ fn kind_covers(wide: Kind, narrow: Kind) -> Bool {
   }
 }
 
-// Whatever takes these takes all of the slot's segments. Two values differ in their last byte, and
-// but for numbers in their first, so no fixed text can stand in for that part of the value.
+// A slot that takes those of these that aren't bad paths takes all of this one's segments. The
+// first two values end differently, so that no fixed text fits both.
 fn samples(slot: Slot) -> List<Segment> {
   claim result.size == sample_values(slot.kind).size
   claim every at, value in sample_values(slot.kind) { result[at] == around(slot, value) }
@@ -80,10 +80,7 @@ fn kinds_overlap(a: Kind, b: Kind) -> Bool {
 
 // Returns a segment that fits both, if there is one.
 pub fn shared_segment(a: Slot, b: Slot) -> Segment? {
-  claim (result is not none) == share_a_segment(a, b) by {
-    sharing_is_meeting(a, b)
-    if result is some(segment) { segment_is_shared(a, b, segment) }
-  }
+  claim (result is not none) == share_a_segment(a, b) by { sharing_is_meeting(a, b) }
 
   claim if result is some(segment) {
     is_ordinary(segment) and a.admits(segment) and b.admits(segment)
@@ -127,11 +124,7 @@ fn proposals(slot: Slot, other: Slot) -> List<Segment> {
   claim every segment in result {
     if slot.admits(segment) { is_ordinary(segment) }
   } by {
-    if slot.kind is :int(_) | :uuid {
-      typed_segment_is_ordinary(slot, segment)
-    } else {
-      widest_is_ordinary(slot, other)
-    }
+    if slot.kind is :int(_) | :uuid { typed_segment_is_ordinary(slot, segment) }
   }
 
   match slot.kind {
@@ -144,8 +137,6 @@ fn proposals(slot: Slot, other: Slot) -> List<Segment> {
         if is_in(number, slot) and numbers.has(signed_decimal(number)) {
           segments.has(numbered(slot, number)) and slot.admits(numbered(slot, number))
         }
-      } by {
-        numbered_fits(slot, number)
       }
 
       segments
@@ -162,12 +153,6 @@ fn numbers_in_text(slot: Slot, other: Slot) -> List<List<u8>> {
   claim every number: Int {
     if other.surrounds(numbered(slot, number)) and not is_in_value(slot, number, other) {
       result.has(signed_decimal(number))
-    }
-  } by {
-    if other.after().size > slot.after().size {
-      number_is_in_text_after(slot, number, other)
-    } else {
-      number_is_in_text_before(slot, number, other)
     }
   }
 

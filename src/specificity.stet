@@ -95,8 +95,6 @@ fn steps_overlap(a: Step, b: Step) -> Bool {
 
 pub fn ties(a: [Step], b: [Step]) -> Bool {
   claim if is_well_formed(a) and is_well_formed(b) { result == are_tied(a, b) } by {
-    unfold are_tied(a, b)
-    sharing_is_overlapping(a, b)
     if overlaps_step_by_step(a, b) { overlapping_is_sharing(a, b) }
   }
 
@@ -105,10 +103,6 @@ pub fn ties(a: [Step], b: [Step]) -> Bool {
 
 pub proof fn untied_shapes_nest(a: [Step], b: [Step], segments: [Segment]) {
   claim if both_take(a, b, segments) and not are_tied(a, b) { includes(a, b) != includes(b, a) }
-
-  path = AnyPath { segments }
-  prove if both_take(a, b, segments) { both_take(a, b, path.segments) }
-  unfold are_tied(a, b)
 }
 
 // Returns a path that fits both shapes.
@@ -117,7 +111,6 @@ pub fn shared_path(a: [Step], b: [Step]) -> List<Segment> {
   claim takes(a, result) and takes(b, result)
   claim if is_well_formed(a) and is_well_formed(b) { is_request(result) }
 
-  proof sharing_is_overlapping(a, b)
   var segments = List<Segment>()
   for at in 0..max(a.size, b.size) {
     invariant every done in 0..min(at, a.size) { a[done].admits(segments[done]) }

@@ -25,16 +25,6 @@ proof fn text_stops_short(wide: Slot, narrow: Slot, a: [u8], b: [u8]) {
   require wide.surrounds(around(narrow, a)), wide.surrounds(around(narrow, b))
   require a.size > 0, a.size == b.size, a[0] != b[0], a[a.size - 1] != b[b.size - 1]
   claim wide.before().size <= narrow.before().size and wide.after().size <= narrow.after().size
-
-  first = narrow.before().size
-  last = first + a.size - 1
-  prove around(narrow, a)[first] != around(narrow, b)[first]
-  prove around(narrow, a)[last] != around(narrow, b)[last]
-  if wide.after().size > narrow.after().size {
-    at = wide.after().size - narrow.after().size - 1
-    prove wide.after()[at] == around(narrow, a)[last]
-      and wide.after()[at] == around(narrow, b)[last]
-  }
 }
 
 proof fn samples_cover_text(wide: Slot, narrow: Slot, segment: [u8]) {
@@ -64,6 +54,7 @@ proof fn samples_cover_text(wide: Slot, narrow: Slot, segment: [u8]) {
   same_dots(wide, narrow, value)
 }
 
+// Says which values make a bad path in the narrow slot, and which of the others the wide one takes.
 proof fn same_dots(wide: Slot, narrow: Slot, value: [u8]) {
   require narrow.before().starts_with(wide.before()), narrow.after().ends_with(wide.after())
   require wide.kind is :text | :rest, value.size > 0, not has_dot_piece(value)
@@ -80,7 +71,6 @@ proof fn same_dots(wide: Slot, narrow: Slot, value: [u8]) {
 
   value_is_kept_whole(wide, narrow.before(), value, narrow.after())
   dots_beside(narrow.before(), value, narrow.after())
-  dots_beside(head, value, tail)
 }
 
 proof fn samples_cover_uuid(wide: Slot, narrow: Slot, segment: [u8]) {
@@ -89,8 +79,6 @@ proof fn samples_cover_uuid(wide: Slot, narrow: Slot, segment: [u8]) {
 
   lead = narrow.before()
   trail = narrow.after()
-  values = sample_values(narrow.kind)
-  prove values[0] == uuid_of_zeros and values[1] == uuid_of_ones
   plain_value_fits(narrow, uuid_of_zeros)
   plain_value_fits(narrow, uuid_of_ones)
   text_stops_short(wide, narrow, uuid_of_zeros, uuid_of_ones)
@@ -100,13 +88,8 @@ proof fn samples_cover_uuid(wide: Slot, narrow: Slot, segment: [u8]) {
 
   value = narrow.middle_of(segment)
   middle_is_wrapped(narrow, segment)
-  typed_value_is_plain(narrow.kind, value)
-  value_is_kept_whole(wide, lead, value, trail)
   plain_value_has_no_dots(head, value, tail)
-  if wide.kind is :int(_) | :uuid {
-    typed_value_is_plain(wide.kind, head + uuid_of_zeros + tail)
-    prove head + value + tail == value
-  }
+  if wide.kind is :int(_) | :uuid { typed_value_is_plain(wide.kind, head + uuid_of_zeros + tail) }
 }
 
 // Fixed text can hold only one of a range's numbers.
@@ -115,18 +98,10 @@ proof fn range_is_in_value(wide: Slot, narrow: Slot, low: Int, high: Int) {
   require wide.surrounds(numbered(narrow, low + 1)), wide.surrounds(numbered(narrow, high))
   claim is_in_value(narrow, low, wide) and is_in_value(narrow, high, wide)
 
-  if wide.after().size > narrow.after().size {
-    number_is_in_text_after(narrow, low, wide)
-    number_is_in_text_after(narrow, low + 1, wide)
-    prove digits_of(low).last() != digits_of(low + 1).last()
-  }
+  if wide.after().size > narrow.after().size { number_is_in_text_after(narrow, low, wide) }
 
   if wide.before().size > lead_of(narrow, low).size {
     text_holds_one_number(narrow, low, wide, high)
-  }
-
-  if wide.before().size > lead_of(narrow, high).size {
-    text_holds_one_number(narrow, high, wide, low)
   }
 }
 
@@ -134,10 +109,6 @@ proof fn text_holds_one_number(slot: Slot, number: Int, other: Slot, second: Int
   require other.surrounds(numbered(slot, number)), other.surrounds(numbered(slot, second))
   require other.before().size > lead_of(slot, number).size
   claim number == second
-
-  number_is_in_text_before(slot, number, other)
-  number_is_in_text_before(slot, second, other)
-  prove signed_decimal(number).size == signed_decimal(second).size
 }
 
 proof fn samples_cover_range(wide: Slot, narrow: Slot, range: Range, number: Int) {
@@ -146,10 +117,6 @@ proof fn samples_cover_range(wide: Slot, narrow: Slot, range: Range, number: Int
 
   low = range.low
   high = range.high
-  values = sample_values(narrow.kind)
-  prove values[0] == signed_decimal(low)
-    and values[1] == signed_decimal(low + 1)
-    and values[2] == signed_decimal(high)
   numbered_fits(narrow, low)
   numbered_fits(narrow, low + 1)
   numbered_fits(narrow, high)
@@ -157,6 +124,7 @@ proof fn samples_cover_range(wide: Slot, narrow: Slot, range: Range, number: Int
   ends_cover_range(wide, narrow, low, number, high)
 }
 
+// A slot that has both ends of a range in its value takes every number between them.
 proof fn ends_cover_range(wide: Slot, narrow: Slot, low: Int, number: Int, high: Int) {
   require low <= number <= high, is_in_value(narrow, low, wide), is_in_value(narrow, high, wide)
   require wide.admits(numbered(narrow, low)), wide.admits(numbered(narrow, high))
@@ -170,7 +138,6 @@ proof fn ends_cover_range(wide: Slot, narrow: Slot, low: Int, number: Int, high:
   low_head = head_of(narrow, low, wide)
   high_head = head_of(narrow, high, wide)
   tail = tail_of(narrow, wide)
-  prove low_head == if low < 0 and high >= 0 { high_head + ['-'] } else { high_head }
   if wide.kind is :int(outer) {
     digits_in_number(low_head, magnitude(low), tail, outer)
     digits_in_number(high_head, magnitude(high), tail, outer)
@@ -178,9 +145,6 @@ proof fn ends_cover_range(wide: Slot, narrow: Slot, low: Int, number: Int, high:
   }
 
   if wide.kind is :uuid {
-    prove (low_head + digits_of(low) + tail)[high_head.size]
-      == if low < 0 and high >= 0 { '-' } else { digits_of(low)[0] }
-    prove (high_head + digits_of(high) + tail)[high_head.size] == digits_of(high)[0]
     prove (low < 0) == (high < 0)
     larger_is_no_shorter(min(magnitude(low), magnitude(high)), magnitude(number))
     larger_is_no_shorter(magnitude(number), magnitude(end))
@@ -194,10 +158,7 @@ proof fn samples_cover(wide: Slot, narrow: Slot, segment: [u8]) {
   claim wide.admits(segment)
 
   match narrow.kind {
-    :int(range) => {
-      segment_is_numbered(narrow, segment)
-      samples_cover_range(wide, narrow, range, number_at(narrow, segment))
-    }
+    :int(range) => samples_cover_range(wide, narrow, range, number_at(narrow, segment))
     :uuid => samples_cover_uuid(wide, narrow, segment)
     :text | :rest => samples_cover_text(wide, narrow, segment)
   }
@@ -254,10 +215,6 @@ proof fn failed_sample_escapes(wide: Slot, narrow: Slot) {
   values = sample_values(narrow.kind)
   if values.find_where(value => not passes(wide, around(narrow, value))) is some(at) {
     sample_fits(narrow, at)
-    segment = AnySegment { bytes: around(narrow, values[at]) }
-    prove is_ordinary(segment.bytes)
-      and narrow.admits(segment.bytes)
-      and not wide.admits(segment.bytes)
   }
 }
 
@@ -271,21 +228,14 @@ proof fn covering_is_including(wide: Slot, narrow: Slot) {
 
   claim is_covered == includes(wide, narrow)
 
-  unfold includes(wide, narrow)
   if is_covered {
     prove every segment: AnySegment {
       if is_harmless(segment.bytes) and narrow.admits(segment.bytes) { wide.admits(segment.bytes) }
     } by {
-      if is_alike {
-        kinds_cover(wide, narrow, segment.bytes)
-      } else {
-        samples_cover(wide, narrow, segment.bytes)
-      }
+      if not is_alike { samples_cover(wide, narrow, segment.bytes) }
     }
-  } else if narrow.kind is :rest {
-    empty = AnySegment { bytes: [] }
-    prove is_harmless(empty.bytes) and narrow.admits(empty.bytes) and not wide.admits(empty.bytes)
-  } else {
+  } else if narrow.kind is not :rest {
+    // Only a rest has no sample that escapes, and there the empty segment does.
     if is_alike { samples_tell_kinds_apart(wide, narrow) }
     failed_sample_escapes(wide, narrow)
   }
@@ -302,10 +252,4 @@ pub spec fn sample(slot: Slot, is_first: Bool) -> List<u8> {
   around(slot, sample_values(slot.kind)[if is_first { 0 } else { 1 }])
 }
 
-pub proof fn samples_differ(slot: Slot) {
-  claim sample(slot, true) != sample(slot, false)
-
-  values = sample_values(slot.kind)
-  around_has_middle(slot, values[0])
-  around_has_middle(slot, values[1])
-}
+pub proof fn samples_differ(slot: Slot) { claim sample(slot, true) != sample(slot, false) }

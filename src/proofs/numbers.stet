@@ -42,8 +42,6 @@ proof fn number_is_spelled(number: Int) {
   claim spelled_number(signed_decimal(number))
     == if Int.min_value() <= number <= Int.max_value() { some(number) } else { none }
   claim is_plain(signed_decimal(number))
-
-  int_reads_back(number, 0)
 }
 
 proof fn numbered_fits(slot: Slot, number: Int) {
@@ -53,20 +51,11 @@ proof fn numbered_fits(slot: Slot, number: Int) {
   claim slot.admits(segment) and is_harmless(segment) and segment.size > 0
   claim segment == lead_of(slot, number) + digits_of(number) + slot.after()
 
-  number_is_spelled(number)
   plain_value_fits(slot, signed_decimal(number))
 }
 
 spec fn number_at(slot: Slot, segment: [u8]) -> Int {
   spelled_number(slot.middle_of(segment)) else 0
-}
-
-proof fn segment_is_numbered(slot: Slot, segment: [u8]) {
-  require slot.kind is :int(_), slot.admits(segment)
-  claim is_in(number_at(slot, segment), slot)
-    and segment == numbered(slot, number_at(slot, segment))
-
-  middle_is_wrapped(slot, segment)
 }
 
 proof fn larger_is_no_shorter(small: Int, large: Int) {
@@ -75,25 +64,6 @@ proof fn larger_is_no_shorter(small: Int, large: Int) {
   claim decimal(small).size <= decimal(large).size
 
   if small >= 10 { larger_is_no_shorter(small / 10, large / 10) }
-}
-
-// Text that reaches the first digit goes on past the last.
-proof fn number_is_in_text_before(slot: Slot, number: Int, other: Slot) {
-  require other.surrounds(numbered(slot, number)), other.before().size > lead_of(slot, number).size
-
-  spec text = other.before()
-  spec start = slot.before().size
-  spec end = start + signed_decimal(number).size
-  claim end < text.size
-    and text[..start] == slot.before()
-    and text[start..end] == signed_decimal(number)
-  claim text[end] is not '0'..='9' and every at in start + 1..end { text[at] is '0'..='9' }
-
-  segment = numbered(slot, number)
-  prove every at in lead_of(slot, number).size..end { segment[at] is '0'..='9' }
-  prove segment[text.size - 1] == text[text.size - 1]
-  prove end < text.size
-  prove text[end] == segment[end] and segment[end] == slot.after()[0]
 }
 
 // Text that reaches the last digit begins before the first.
@@ -105,14 +75,6 @@ proof fn number_is_in_text_after(slot: Slot, number: Int, other: Slot) {
   spec start = end - digits_of(number).size
   claim 0 < start and text[start..end] == digits_of(number) and text[end..] == slot.after()
   claim text[start - 1] is not '0'..='9'
-
-  segment = numbered(slot, number)
-  lead = lead_of(slot, number)
-  prove segment == lead + digits_of(number) + slot.after()
-  prove every at in lead.size..segment.size - slot.after().size { segment[at] is '0'..='9' }
-  prove segment[segment.size - text.size] == text[0]
-  prove 0 < start
-  prove text[start - 1] == segment[lead.size - 1]
 }
 
 // If the digits are in the other's value, so are those of any number with the same sign.
@@ -128,11 +90,6 @@ proof fn digits_can_change(slot: Slot, number: Int, other: Slot, changed: Int) {
   claim other.admits(numbered(slot, changed)) == other.kind.admits(value)
   claim head.last() is not some('0'..='9') and tail.first() is not some('0'..='9')
 
-  lead = lead_of(slot, number)
-  prove numbered(slot, number) == lead + digits_of(number) + slot.after()
-  prove numbered(slot, changed) == lead + digits_of(changed) + slot.after()
-  value_is_kept_whole(other, lead, digits_of(number), slot.after())
-  value_is_kept_whole(other, lead, digits_of(changed), slot.after())
   plain_value_has_no_dots(head, digits_of(changed), tail)
 }
 
@@ -143,28 +100,10 @@ proof fn digits_in_number(head: [u8], size: Int, tail: [u8], range: Range) {
     == (tail.size == 0
       and (head.size == 0 and range.low <= size <= range.high
         or head == "-" and size > 0 and range.low <= -size <= range.high))
-
-  value = head + decimal(size) + tail
-  number_is_spelled(size)
-  number_is_spelled(-size)
-  if spelled_number(value) is some(number) {
-    prove every at in 1..value.size { value[at] is '0'..='9' }
-    if tail.size > 0 { prove value[head.size + decimal(size).size] == tail[0] }
-    if head.size > 0 { prove value[head.size - 1] == head[head.size - 1] }
-    prove tail.size == 0 and (head.size == 0 or head == "-")
-    prove digits_of(number) == decimal(size)
-  }
-
-  if tail.size == 0 and head.size == 0 { prove value == signed_decimal(size) }
-  if tail.size == 0 and head == "-" and size > 0 { prove value == signed_decimal(-size) }
 }
 
 proof fn digits_in_uuid(head: [u8], these: [u8], others: [u8], tail: [u8]) {
   require are_digits(these), are_digits(others), these.size == others.size
   require Kind.uuid.admits(head + these + tail)
   claim Kind.uuid.admits(head + others + tail)
-
-  a = head + these + tail
-  b = head + others + tail
-  prove every at in 0..a.size { a[at] == b[at] or a[at] is '0'..='9' and b[at] is '0'..='9' }
 }

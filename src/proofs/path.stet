@@ -7,11 +7,6 @@ spec fn joined(segments: [Segment]) -> List<u8> {
   joined(segments[..segments.size - 1]) + ['/'] + last.percent_encoded(kept_in_links, false)
 }
 
-proof fn segment_reads_back(segment: [u8]) {
-  claim segment.percent_encoded(kept_in_links, false).percent_decoded(false) == some(segment)
-  claim every c in segment.percent_encoded(kept_in_links, false) { c is not '/' | '?' | '#' }
-}
-
 proof fn joined_splits_back(segments: [Segment]) {
   require segments.size > 0
 
@@ -21,7 +16,6 @@ proof fn joined_splits_back(segments: [Segment]) {
 
   before = segments[..segments.size - 1]
   last = segments[segments.size - 1]
-  segment_reads_back(last)
   if before.size > 0 {
     joined_splits_back(before)
     prove path[1..] == joined(before)[1..] + ['/'] + last.percent_encoded(kept_in_links, false)

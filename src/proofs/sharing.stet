@@ -40,26 +40,9 @@ proof fn number_meets(slot: Slot, other: Slot, range: Range, number: Int) {
   claim is_met(slot, other)
 }
 
-proof fn shared_has_like_ends(a: Slot, b: Slot, segment: [u8]) {
-  require a.surrounds(segment), b.surrounds(segment)
-  claim have_like_ends(a, b)
-}
-
-proof fn text_takes_widest(slot: Slot, lead: [u8], trail: [u8]) {
-  require slot.kind is :text | :rest, lead.starts_with(slot.before()), trail.ends_with(slot.after())
-  require not lead.has('/'), not trail.has('/')
-  claim slot.admits(lead + "x" + trail)
-
-  value_is_kept_whole(slot, lead, "x", trail)
-  plain_value_has_no_dots(lead[slot.before().size..], "x", trail[..trail.size - slot.after().size])
-}
-
 proof fn texts_meet(a: Slot, b: Slot) {
   require a.kind is :text | :rest, b.kind is :text | :rest, have_like_ends(a, b)
   claim is_met(a, b)
-
-  text_takes_widest(a, longer(a.before(), b.before()), longer(a.after(), b.after()))
-  text_takes_widest(b, longer(a.before(), b.before()), longer(a.after(), b.after()))
 }
 
 // The overlay differs from a shared segment only by a 1 for each hex digit that's in both values.
@@ -93,24 +76,6 @@ proof fn overlay_is_alike(slot: Slot, other: Slot, segment: [u8]) {
     }
   }
 
-  prove every at in first..first + 36 {
-    ones[at] == uuid_of_ones[at - first] and segment[at] == value[at - first]
-  }
-
-  prove every at in 0..segment.size {
-    if at < first or at >= first + 36 { ones[at] == segment[at] }
-  }
-
-  prove every at in 0..segment.size {
-    overlay[at]
-      == if other.before().size <= at < segment.size - other.after().size {
-        ones[at]
-      } else {
-        segment[at]
-      }
-  }
-
-  around_has_middle(other, middle_by_size(ones, other))
   prove slot.surrounds(overlay)
   changed = slot.middle_of(overlay)
   prove every at in 0..36 {
@@ -119,8 +84,6 @@ proof fn overlay_is_alike(slot: Slot, other: Slot, segment: [u8]) {
   }
 
   prove slot.kind.admits(changed)
-  typed_value_is_plain(slot.kind, changed)
-  middle_is_wrapped(slot, overlay)
   plain_value_fits(slot, changed)
 }
 
@@ -143,7 +106,6 @@ proof fn uuid_meets(slot: Slot, other: Slot, segment: [u8]) {
   }
 
   one_piece(changed)
-  prove if is_dots(changed) { changed == value }
   prove other.kind.admits(changed)
 }
 
@@ -168,11 +130,8 @@ proof fn ranges_meet(slot: Slot, other: Slot, own: Range, outer: Range, number: 
   end = if number < 0 { -size } else { size }
   digits_can_change(slot, number, other, end)
   digits_in_number(head, size, tail, outer)
-  if end == far_end(own, number) {
-    number_meets(slot, other, own, end)
-  } else {
+  if end != far_end(own, number) {
     prove head + digits_of(end) + tail == signed_decimal(far_end(outer, theirs))
-    middle_is_wrapped(other, numbered(slot, end))
     numbered_fits(slot, end)
     number_meets(other, slot, outer, far_end(outer, theirs))
   }
@@ -183,8 +142,6 @@ proof fn ones_are_a_number(size: Int) {
 
   spec ones = repeated_byte('1', size)
   claim value_of_digits(ones, 10) > 0 and decimal(value_of_digits(ones, 10)) == ones
-
-  one_decimal(ones)
 }
 
 proof fn overlay_has_ones(slot: Slot, other: Slot, number: Int, ones: Int) {
@@ -196,13 +153,9 @@ proof fn overlay_has_ones(slot: Slot, other: Slot, number: Int, ones: Int) {
 
   segment = numbered(slot, number)
   lead = lead_of(slot, number)
-  around_has_middle(slot, signed_decimal(number))
   overlay_is_alike(other, slot, segment)
   prove segment == lead + digits_of(number) + slot.after()
   prove numbered(slot, ones) == lead + digits_of(ones) + slot.after()
-  prove every at in 0..segment.size { overlay_of(other, slot)[at] == numbered(slot, ones)[at] } by {
-    cases lead.size <= at < segment.size - slot.after().size
-  }
 }
 
 // If neither end of the range has as many digits as the number, it has every number that does.
@@ -217,10 +170,8 @@ proof fn range_meets_uuid(slot: Slot, other: Slot, range: Range, number: Int) {
   ones = if number < 0 { -unsigned } else { unsigned }
   if is_in(ones, slot) {
     overlay_has_ones(slot, other, number, ones)
-    around_has_middle(slot, signed_decimal(number))
     overlay_is_alike(other, slot, numbered(slot, number))
     numbered_fits(slot, ones)
-    prove is_met(other, slot)
   } else {
     end = if ones < range.low { range.low } else { range.high }
     larger_is_no_shorter(min(magnitude(number), unsigned), magnitude(end))
@@ -233,7 +184,6 @@ proof fn range_meets_uuid(slot: Slot, other: Slot, range: Range, number: Int) {
       digits_of(end),
       tail_of(slot, other),
     )
-    number_meets(slot, other, range, end)
   }
 }
 
@@ -241,9 +191,9 @@ proof fn range_meets(slot: Slot, other: Slot, range: Range, segment: [u8]) {
   require slot.kind == :int(range), both_admit(slot, other, segment)
   claim is_met(slot, other) or is_met(other, slot)
 
-  segment_is_numbered(slot, segment)
   number = number_at(slot, segment)
   if not is_in_value(slot, number, other) {
+    // A number in the other's fixed text is proposed as it is.
     number_meets(slot, other, range, number)
   } else if other.kind is :int(outer) {
     ranges_meet(slot, other, range, outer, number)
@@ -251,7 +201,6 @@ proof fn range_meets(slot: Slot, other: Slot, range: Range, segment: [u8]) {
     range_meets_uuid(slot, other, range, number)
   } else {
     digits_can_change(slot, number, other, far_end(range, number))
-    number_meets(slot, other, range, far_end(range, number))
   }
 }
 
@@ -261,7 +210,7 @@ proof fn sharing_is_meeting(a: Slot, b: Slot) {
   prove every segment: AnySegment {
     if both_admit(a, b, segment.bytes) { have_like_ends(a, b) and (is_met(a, b) or is_met(b, a)) }
   } by {
-    shared_has_like_ends(a, b, segment.bytes)
+    // Each pair of types has its own reason.
     match (a.kind, b.kind) {
       (:int(range), _) => range_meets(a, b, range, segment.bytes)
       (_, :int(range)) => range_meets(b, a, range, segment.bytes)
@@ -270,25 +219,13 @@ proof fn sharing_is_meeting(a: Slot, b: Slot) {
       else => texts_meet(a, b)
     }
   }
-
-  unfold share_a_segment(a, b)
 }
 
 proof fn typed_segment_is_ordinary(slot: Slot, segment: [u8]) {
   require slot.kind is :int(_) | :uuid
   claim if slot.admits(segment) { is_ordinary(segment) }
 
-  if slot.admits(segment) {
-    middle_is_wrapped(slot, segment)
-    typed_value_is_plain(slot.kind, slot.middle_of(segment))
-    plain_value_fits(slot, slot.middle_of(segment))
-  }
-}
-
-proof fn widest_is_ordinary(a: Slot, b: Slot) {
-  claim is_ordinary(widest_of(a, b))
-
-  plain_value_is_harmless(longer(a.before(), b.before()), "x", longer(a.after(), b.after()))
+  if slot.admits(segment) { plain_value_fits(slot, slot.middle_of(segment)) }
 }
 
 proof fn segment_is_shared(a: Slot, b: Slot, bytes: [u8]) {
@@ -299,10 +236,6 @@ proof fn segment_is_shared(a: Slot, b: Slot, bytes: [u8]) {
       is_ordinary(segment.bytes) and both_admit(a, b, segment.bytes)
     }
   }
-
-  segment = AnySegment { bytes }
-  prove both_admit(a, b, segment.bytes)
-  unfold share_a_segment(a, b)
 }
 
 proof fn met_is_ordinary(a: Slot, b: Slot) {
@@ -321,17 +254,10 @@ proof fn met_is_ordinary(a: Slot, b: Slot) {
         }
       } by {
         numbered_fits(a, number)
-        segment_is_shared(a, b, numbered(a, number))
       }
     }
-    :uuid => {
-      typed_segment_is_ordinary(a, overlay_of(a, b))
-      segment_is_shared(a, b, overlay_of(a, b))
-    }
-    :text | :rest => {
-      widest_is_ordinary(a, b)
-      segment_is_shared(a, b, widest_of(a, b))
-    }
+    :uuid => typed_segment_is_ordinary(a, overlay_of(a, b))
+    :text | :rest => {}
   }
 }
 

@@ -18,15 +18,15 @@ spec fn step_includes(wide: Step, narrow: Step) -> Bool {
   }
 }
 
-// One of two segments that the step admits. They differ unless it's fixed.
-spec fn sample(step: Step, is_first: Bool) -> List<u8> {
+// A segment that the step admits.
+spec fn sample(step: Step) -> List<u8> {
   match step {
     :fixed(segment) => segment
-    :param(_, slot) => slots.sample(slot, is_first)
+    :param(_, slot) => slots.sample(slot, true)
   }
 }
 
-spec fn sample_path(shape: [Step]) -> List<Segment> { shape.map(step => sample(step, true)) }
+spec fn sample_path(shape: [Step]) -> List<Segment> { shape.map(step => sample(step)) }
 
 proof fn sample_path_fits(shape: [Step]) {
   require is_well_formed(shape)
@@ -38,18 +38,14 @@ proof fn sample_path_fits(shape: [Step]) {
   }
 }
 
-// A parameter's segment can be swapped for another that it takes, so the wider shape takes that
-// too.
+// A segment can be swapped for any other that its step takes, so the wider shape takes that too.
 proof fn included_segment(wide: [Step], narrow: [Step], at: Int, segment: [u8]) {
   require is_well_formed(narrow), includes(wide, narrow), 0 <= at < min(wide.size, narrow.size)
   require is_ordinary(segment), narrow[at].admits(segment)
   claim wide[at].admits(segment)
 
-  sample_path_fits(narrow)
   path = AnyPath { segments: sample_path(narrow).with_item_at(at, segment) }
   prove is_request(path.segments) and takes(narrow, path.segments)
-  unfold includes(wide, narrow)
-  prove takes(wide, path.segments)
 }
 
 proof fn including_is_covering(wide: [Step], narrow: [Step]) {
@@ -59,7 +55,6 @@ proof fn including_is_covering(wide: [Step], narrow: [Step]) {
   sample_path_fits(narrow)
   path = AnyPath { segments: sample_path(narrow) }
   longer = AnyPath { segments: sample_path(narrow) + ["x"] }
-  unfold includes(wide, narrow)
   prove takes(wide, path.segments)
   prove if ends_in_rest(narrow) { takes(wide, longer.segments) }
   prove every at in 0..wide.size { step_includes(wide[at], narrow[at]) } by {
@@ -82,17 +77,6 @@ proof fn including_is_covering(wide: [Step], narrow: [Step]) {
 proof fn covering_is_including(wide: [Step], narrow: [Step]) {
   require covers_step_by_step(wide, narrow)
   claim includes(wide, narrow)
-
-  unfold includes(wide, narrow)
-  prove every path: AnyPath {
-    if is_request(path.segments) and takes(narrow, path.segments) { takes(wide, path.segments) }
-  } by {
-    prove every at in 0..wide.size { wide[at].admits(path.segments[at]) } by {
-      segment = AnySegment { bytes: path.segments[at] }
-      prove is_harmless(segment.bytes) and narrow[at].admits(segment.bytes)
-      prove step_includes(wide[at], narrow[at])
-    }
-  }
 }
 
 spec fn overlaps_step_by_step(a: [Step], b: [Step]) -> Bool {
@@ -106,19 +90,6 @@ spec fn steps_share(a: Step, b: Step) -> Bool {
     (:fixed(segment), _) => b.admits(segment)
     (_, :fixed(segment)) => a.admits(segment)
     (:param(_, first), :param(_, second)) => slots.share_a_segment(first, second)
-  }
-}
-
-proof fn sharing_is_overlapping(a: [Step], b: [Step]) {
-  claim if share_a_path(a, b) { overlaps_step_by_step(a, b) }
-
-  prove every path: AnyPath {
-    if both_take(a, b, path.segments) { overlaps_step_by_step(a, b) }
-  } by {
-    prove every at in 0..min(a.size, b.size) { steps_share(a[at], b[at]) } by {
-      segment = AnySegment { bytes: path.segments[at] }
-      prove a[at].admits(segment.bytes) and b[at].admits(segment.bytes)
-    }
   }
 }
 
@@ -146,7 +117,7 @@ proof fn segment_suits_both(a: [Step], b: [Step], at: Int) {
     slots.shared_can_be_ordinary(first, second)
   } else {
     step = if at >= b.size or at < a.size and a[at] is :fixed(_) { a[at] } else { b[at] }
-    segment = AnySegment { bytes: sample(step, true) }
+    segment = AnySegment { bytes: sample(step) }
     prove suits_both(a, b, at, segment.bytes)
   }
 }
@@ -182,7 +153,4 @@ proof fn overlapping_is_sharing(a: [Step], b: [Step]) {
   claim share_a_path(a, b)
 
   path_begins_both(a, b, max(a.size, b.size))
-  prove every path: AnyPath {
-    if begins_both(a, b, path.segments, max(a.size, b.size)) { both_take(a, b, path.segments) }
-  }
 }

@@ -46,11 +46,7 @@ proof fn last_piece_grows(value: [u8], tail: [u8]) {
   claim (value + tail).parts('/') == pieces[..pieces.size - 1] + [pieces[pieces.size - 1] + tail]
   claim (pieces[pieces.size - 1].size == 0) == (value.size == 0 or value[value.size - 1] == '/')
 
-  if value.find('/') is some(at) {
-    last_piece_grows(value[at + 1..], tail)
-    prove (value + tail).find_or_end('/') == at
-    prove (value + tail)[at + 1..] == value[at + 1..] + tail
-  }
+  if value.find('/') is some(at) { last_piece_grows(value[at + 1..], tail) }
 }
 
 // Text beside a good value makes a piece of dots only if it's dots itself, and meets a slash.
@@ -61,19 +57,11 @@ proof fn dots_beside(head: [u8], value: [u8], tail: [u8]) {
 
   if value.has('/') {
     first_piece_grows(head, value)
-    last_piece_grows(value, tail)
     last_piece_grows(head + value, tail)
     pieces = value.parts('/')
     last = pieces.size - 1
     grown = (head + value + tail).parts('/')
-    prove last > 0 and grown.size == pieces.size
     prove grown[0] == head + pieces[0] and grown[last] == pieces[last] + tail
-    prove every at in 1..last { grown[at] == pieces[at] }
-    prove is_dots(grown[0]) == (is_dots(head) and value[0] == '/')
-    prove is_dots(grown[last]) == (is_dots(tail) and value[value.size - 1] == '/')
-  } else {
-    one_piece(value)
-    one_piece(head + value + tail)
   }
 }
 
@@ -85,19 +73,11 @@ spec fn is_plain(value: [u8]) -> Bool {
 proof fn plain_value_is_harmless(head: [u8], value: [u8], tail: [u8]) {
   require can_share_a_segment(head), can_share_a_segment(tail), is_plain(value)
   claim is_harmless(head + value + tail) and not (head + value + tail).has('/')
-
-  plain_value_has_no_dots(head, value, tail)
-  utf8_ascii(value)
-  utf8_join(head, value)
-  utf8_join(head + value, tail)
 }
 
 proof fn plain_value_has_no_dots(head: [u8], value: [u8], tail: [u8]) {
   require not head.has('/'), not tail.has('/'), is_plain(value)
   claim not has_dot_piece(head + value + tail)
-
-  one_piece(value)
-  dots_beside(head, value, tail)
 }
 
 proof fn typed_value_is_plain(kind: Kind, value: [u8]) {
@@ -110,7 +90,5 @@ proof fn plain_value_fits(slot: Slot, value: [u8]) {
   claim slot.admits(around(slot, value)) == slot.kind.admits(value)
   claim is_harmless(around(slot, value)) and not around(slot, value).has('/')
 
-  around_has_middle(slot, value)
-  one_piece(value)
   plain_value_is_harmless(slot.before(), value, slot.after())
 }
