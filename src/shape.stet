@@ -185,18 +185,26 @@ pub fn Kind.accepts(self, segment: [u8]) -> Bool {
 }
 
 // Whether the parameter is a whole segment.
-pub fn Slot.is_bare(self) -> Bool { @frame is none }
+pub fn Slot.is_bare(self) -> Bool {
+  claim result == (@before().size == 0 and @after().size == 0)
+
+  @frame is none
+}
 
 pub fn Slot.has_same_text(self, other: Slot) -> Bool {
   claim result == (@before() == other.before() and @after() == other.after())
 
-  @frame == other.frame
+  if @is_bare() { other.is_bare() } else { @frame == other.frame }
 }
 
-pub fn Slot.accepts(self, segment: [u8]) -> Bool {
+// It's inline so that a bare parameter pays for no more than its type.
+pub inline fn Slot.accepts(self, segment: [u8]) -> Bool {
   claim result == @admits(segment)
 
-  if @is_bare() { return @kind.accepts(segment) }
+  if @is_bare() { @kind.accepts(segment) } else { @accepts_between_text(segment) }
+}
+
+fn Slot.accepts_between_text(self, segment: [u8]) -> Bool {
   value = segment.strip_prefix(@before())?.strip_suffix(@after()) else return false
   @kind.accepts(value) and not has_dots(value)
 }
