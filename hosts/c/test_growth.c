@@ -16,6 +16,7 @@ static const char *const layouts[][2] = {
   {"/site%d/posts/{id:int}", "/site%d/files/{file:rest}"},
   {"/{lang}/docs/page%d", "/{lang}/{version:int}/page%d"},
   {"/shop%d[/{page:int}[/]]", "/blog%d[/{all:rest}]"},
+  {"/api/v{n:1..}/page%d", "/site%d/{id:int}.csv"},
 };
 
 typedef enum { SINGLY, AT_ONCE, MOUNTED, REFUSED, WAY_COUNT } Way;

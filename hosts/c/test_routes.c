@@ -8,7 +8,7 @@
 
 #define EQUALS(s, expected) ((s).size == strlen(expected) && !memcmp((s).data, expected, (s).size))
 
-enum { ME = 10, USER, POST, DELETE_POST, FILES };
+enum { ME = 10, USER, POST, DELETE_POST, FILES, PICTURE };
 
 static const routes_Route site[] = {
   ROUTE("GET", "/users/{who}", USER, "user"),
@@ -16,6 +16,7 @@ static const routes_Route site[] = {
   ROUTE("GET", "/users/{who}/posts/{id:int}", POST, "post"),
   ROUTE("DELETE", "/users/{who}/posts/{id:int}", DELETE_POST, ""),
   ROUTE("GET", "/files/{file:rest}", FILES, "file"),
+  ROUTE("GET", "/@{who}.png", PICTURE, "picture"),
 };
 
 static void test_values(const routes_Router *router) {
@@ -181,6 +182,7 @@ static void try_as_value(const routes_Router *router, routes_Bytes odd) {
   routes_Param who = TEXT_PARAM("who", ""), file = TEXT_PARAM("file", "");
   who.value.text = value;
   try_link(router, "user", who);
+  try_link(router, "picture", who);
   file.value = (routes_Value){.kind = routes_Value_segments, .segments = {&value, 1, 0}};
   try_link(router, "file", file);
 }
