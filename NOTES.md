@@ -35,13 +35,12 @@ None.
 - A route's method has to be an HTTP token. There's no route for "any method".
 - The methods that would have worked are in ASCII order, each once.
 - Names are unique in a router, and handler numbers needn't be.
-- A segment has at most one parameter. Its name has ASCII letters, digits and underscores, and is
-  unique in its pattern, including any prefix.
+- A parameter's name has ASCII letters, digits and underscores, and is unique in its pattern,
+  including any prefix.
 - A range has at least two numbers.
 - A prefix has no trailing slash, rest or optional ending. `/` mounts a group at the root.
 - A trailing slash gives a rest an empty last segment. A `+` in a path is a plus.
-- A link escapes all but ASCII letters, digits and `- . _ ~ @ :`. So do the path that a tie shows,
-  and a name in a refusal's message.
+- The path that a tie shows, and a name in a refusal's message, are escaped as a link is.
 - A link's text with `.` or `..` as a whole piece is a bad value if its parameter has fixed text
   beside it, and a bad path if the parameter is a whole segment.
 - A link never tries a longer ending. With `/u/{who}[/]` and `/u/me`, the link for `me` is refused,

@@ -63,7 +63,7 @@ int main(void) {
 | `add(routes)` | Adds all of the routes, or none. |
 | `mount(prefix, name_prefix, group)` | Adds a copy of another router's routes under a prefix, which may have parameters. The group's `/` becomes the prefix itself. |
 | `find(method, path)` | Gives `found`, `wrong_method` with the methods that would have worked, `not_found` or `bad_path`. Pass the path still escaped. All from a `?` or `#` on is ignored. |
-| `link(name, params)` | Builds a path, with only the optional endings that the parameters need. |
+| `link(name, params)` | Builds a path, with only the optional endings that the parameters need. It escapes all but ASCII letters, digits and `- . _ ~ @ :`. |
 
 - Strings have a size, and no zero byte after them. An outcome borrows from its router, so finish
   with it before you change or free that.
@@ -127,15 +127,18 @@ says ([grammar.stet](src/grammar.stet)) and which requests fit it ([shape.stet](
   each name, and keeps their methods and handlers.
 - **Refusing.** `add` and `mount` are refused exactly when there's a bad method, pattern or prefix,
   a repeated name or a tie. The refusal names one that's really there, and changes nothing.
-- **Ties.** A tie names two routes with the same method, where neither is more specific. Its path,
-  sent as a request, is accepted and fits both. No route before the earlier one has a tie.
+- **Ties.** Two routes with the same method tie exactly when they share a good path and neither is
+  more specific, whatever fixed text is beside their parameters. A tie's path, sent as a request, is
+  accepted and fits both. No route before the earlier one has a tie.
 - **Paths.** A path is split only at its real slashes, and each segment is decoded once. `find`
   gives `bad_path` for exactly the bad paths that are listed above, with a reason that's true. What
   comes after a `?` or `#` isn't checked.
 - **Matching.** A request with a good path is found whenever a route fits it. The winner is more
   specific than every other route that fits, whatever order they were added in.
 - **Values.** A match has the winner's handler, name and pattern, and just its parameters, in order,
-  each with the value that the path has in its place. None has `.` or `..` as a whole piece.
+  each with the value that the path has in its place. The fixed text before, the value and the fixed
+  text after make up exactly the decoded segment. The value is one that the parameter would take as
+  a whole segment, so none has `.` or `..` as a whole piece.
 - **Methods.** If only the method is wrong, you get exactly the methods that would have worked, in
   ASCII order and each once.
 - **Links.** A link is built whenever its shortest path matches back to the same route and values,
@@ -161,6 +164,8 @@ check.
 [A model](tests/model.tests) that lists every path in two small worlds checks matches, ties and
 links on generated routes, which are added singly, added in batches and mounted. Its patterns have
 up to two segments of any type, or four of a few types, before a rest or a trailing slash.
+[Another](tests/segment_model.tests) tries every pair of 810 routes of one segment, whose fixed text
+can pass for part of a number, a UUID or a piece of dots.
 
 ## Speed
 [bench.c](hosts/c/bench.c) takes under 1 µs to find a five-segment path among 10,000 routes, and
@@ -170,3 +175,7 @@ second, since a new route is only compared with those whose fixed segments it co
 Adding is slow if thousands of routes differ only in their ranges, or have a parameter where
 thousands of others each have their own fixed segment. 10,000 like `/{lang}/page1` and 10,000 like
 `/page1` take a few seconds, and twice as many take four times as long.
+
+Fixed text beside a parameter isn't indexed, so routes that differ only in that are tried one by
+one. 10,000 like `/p1-{x}` take over a second to add, and 0.15 ms to find. It's slower still if they
+come near to sharing a path: 1,000 like `/a1-{n:int}` and 1,000 like `/{n:int}.b1` take two seconds.
