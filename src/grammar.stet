@@ -68,6 +68,7 @@ pub spec fn spells_steps(written: [List<u8>], shape: [Step]) -> Bool {
   written.size == shape.size and every at, step in shape { spells_step(written[at], step) }
 }
 
+// What may be beside a parameter is in Slot's own claim, so other text spells no step.
 pub spec fn spells_step(written: [u8], step: Step) -> Bool {
   opaque
   match step {
