@@ -10,7 +10,7 @@ printf 'GET /users/ann%%2Fposts\nPUT /users/ann/posts\nGET /find/me\nGET /report
 ```
 ```text
 200 handler 2 who=<ann/posts>
-405 Allow: GET, POST
+405 Allow: GET, HEAD, POST
 404 no link: the path would go to /users/me
 200 handler 9 id=7
 ```

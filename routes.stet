@@ -3,7 +3,7 @@
 // A panic would end the daemon that calls this.
 must not panic
 
-import ./src/forms { Form, Forms, Route, Tie, are_forms_of, choices_of }
+import ./src/forms { Form, Forms, Route, Tie, answering_method, are_forms_of, choices_of }
 import ./src/grammar { is_joined, is_pattern, is_prefix, spells_shapes }
 import ./src/params {
   BadLink, Param, are_params_of, are_same, is_fault_of, is_shortest_path, read_params, write_params,
@@ -227,7 +227,8 @@ pub data Match {
 
 pub type Outcome =
   | found(Match)
-  // The methods that would have worked, in ASCII order, for a 405's Allow header.
+  // The methods that would have worked, in ASCII order, for a 405's Allow header. HEAD is among
+  // them whenever GET is.
   | wrong_method(List<Str>)
   | not_found
   // For a 400.
@@ -236,7 +237,7 @@ pub type Outcome =
 spec fn is_right(outcome: Outcome, forms: [Form], method: [u8], segments: [Segment]) -> Bool {
   match outcome {
     :found(found) => any form in forms {
-      form.wins(forms, method, segments)
+      form.wins(forms, answering_method(forms, method, segments), segments)
         and found.handler == form.route.handler
         and found.name == form.route.name
         and found.pattern == form.route.pattern
@@ -244,21 +245,21 @@ spec fn is_right(outcome: Outcome, forms: [Form], method: [u8], segments: [Segme
     }
     :wrong_method(methods) => methods.size > 0
       and (every at in 1..methods.size { methods[at - 1] < methods[at] })
-      and (every form in forms { not form.serves(method, segments) })
-      and (every form in forms {
-        if takes(form.shape, segments) { methods.has(form.route.method) }
+      and (every form in forms { not form.can_answer(method, segments) })
+      and (every form in forms, other: Str {
+        if form.can_answer(other, segments) { methods.has(other) }
       })
       and (every other in methods {
-        any form in forms { form.serves(other, segments) }
+        any form in forms { form.can_answer(other, segments) }
       })
     :not_found => every form in forms { not takes(form.shape, segments) }
     :bad_path(_) => false
   }
 }
 
-// Finds the most specific route for a request. Pass the path as it arrived, with its escapes. Any
-// query is ignored. The outcome borrows strings from the router, so finish with it before you
-// change or free the router.
+// Finds the most specific route for a request. A HEAD request that no HEAD route fits gets the
+// match that GET would. Pass the path as it arrived, with its escapes. Any query is ignored. The
+// outcome borrows strings from the router, so finish with it before you change or free the router.
 export fn Router.find(self, method: [u8], target: [u8]) -> Outcome {
   from self
   claim terminates
@@ -270,7 +271,7 @@ export fn Router.find(self, method: [u8], target: [u8]) -> Outcome {
   }
 
   segments = path.decode(target) catch problem { return :bad_path(problem) }
-  if @forms.best(method, segments) is some(form) {
+  if @forms.choose(method, segments) is some(form) {
     return :found(Match {
       handler: form.route.handler,
       name: form.route.name,

@@ -17,12 +17,19 @@ fn router_of(lines: [Str]) -> Router {
   router
 }
 
+// The test that calls this runs once for each order of adding the routes.
+fn router_in_each_order(lines: [Str]) -> Router {
+  var left = routes_of(lines), router = Router.new()
+  while not left.is_empty() { router.add([left.remove(each(0..left.size))]) }
+  router
+}
+
 fn Router.handler(self, method: Str, target: Str) -> Int? {
   if @find(method, target) is :found(found) { found.handler } else { none }
 }
 
-fn Router.params(self, target: Str) -> List<Param>? {
-  if @find("GET", target) is :found(found) { found.params } else { none }
+fn Router.params(self, target: Str, method: Str = "GET") -> List<Param>? {
+  if @find(method, target) is :found(found) { found.params } else { none }
 }
 
 fn refusal_of(lines: [Str]) -> Text? {
@@ -47,9 +54,7 @@ test "parameters come back decoded and typed" {
 }
 
 test "the most specific route wins, in every order" {
-  var left = routes_of([`GET /a/7`, `GET /a/{n:1..12}`, `GET /a/{x}`, `GET /{all:rest}`])
-  var router = Router.new()
-  while not left.is_empty() { router.add([left.remove(each(0..left.size))]) }
+  router = router_in_each_order([`GET /a/7`, `GET /a/{n:1..12}`, `GET /a/{x}`, `GET /{all:rest}`])
   for (target, handler) in [("/a/7", 0), ("/a/8", 1), ("/a/13", 2), ("/a/07", 2), ("/a/7/", 3)] {
     expect router.handler("GET", target) == handler
   }
@@ -77,8 +82,9 @@ test "each form of a route competes by itself" {
 
 test "a wrong method gets the methods of every route that fits" {
   router = router_of(["PUT /a/me", "GET /a/me", `GET /a/{x}`, `DELETE /a/{x}`, `POST /a/{n:int}`])
-  expect router.find(each("POST", "HEAD", "get", ""), "/a/me")
-    == :wrong_method(["DELETE", "GET", "PUT"])
+  expect router.find(each("POST", "head", "get", ""), "/a/me")
+    == :wrong_method(["DELETE", "GET", "HEAD", "PUT"])
+  expect router.handler("HEAD", "/a/me") == 1
   expect router.handler("DELETE", "/a/me") == 3
   expect router.find("GET", "/b") == :not_found
 }
@@ -397,7 +403,7 @@ test "a mounted route competes like any other" {
   site.mount("/api", "", router_of(["PUT /", "POST /", `GET [/{who}] user`]))
   expect site.handler("GET", "/api/me") == 0 and site.handler("GET", "/api/ann") == 2
   expect site.link("user", [text("who", "me")]) fails :shadowed("/api/me")
-  expect site.find("PATCH", "/api") == :wrong_method(["GET", "POST", "PUT"])
+  expect site.find("PATCH", "/api") == :wrong_method(["GET", "HEAD", "POST", "PUT"])
 }
 
 test "a group is mounted whole or not at all" {
@@ -420,15 +426,13 @@ test "a group is mounted whole or not at all" {
 const uuid = "123e4567-e89b-12d3-a456-426614174000"
 
 test "the most specific of the routes with fixed text beside a parameter wins, in every order" {
-  var left = routes_of([
+  router = router_in_each_order([
     `GET /r/{id:int}.csv csv`,
     `GET /r/{id:int}.json`,
     `GET /r/{name}.csv named`,
     "GET /r/0.csv",
     `GET /r/{file} file`,
   ])
-  var router = Router.new()
-  while not left.is_empty() { router.add([left.remove(each(0..left.size))]) }
   cases: List<(Str, Int, List<Param>)> = [
     ("/r/7.csv", 0, [int("id", 7)]),
     ("/r/7%2Ejson", 1, [int("id", 7)]),
@@ -487,7 +491,7 @@ test "a request whose value would be dots doesn't fit the route" {
   }
 
   expect router.find("GET", "/@a%2F..") == :bad_path(:dot_segment)
-  expect router.find("POST", "/@ann") == :wrong_method(["GET"])
+  expect router.find("POST", "/@ann") == :wrong_method(["GET", "HEAD"])
   expect router.link("user", [text("who", "ann")]) == "/@ann"
   expect router.link("user", [text("who", "ann@b.example")]) == "/@ann@b.example"
   expect router.link("user", [text("who", "..")]) fails :bad_value("who")
@@ -519,4 +523,87 @@ test "an optional ending may have fixed text beside a parameter" {
   expect router.link("blog", []) == "/blog"
   expect router.link("blog", [int("n", 3)]) == "/blog/page-3"
   expect router.link("blog", [int("n", 1)]) fails :bad_value("n")
+}
+
+test "a HEAD request that no HEAD route fits gets GET's match" {
+  router = router_in_each_order([`GET /users/{who} user`, "GET /users/me"])
+  expect router.handler("HEAD", "/users/me") == 1
+  expect router.find("HEAD", "/users/a%2Fb?x=1") == :found(Match {
+    handler: 0,
+    name: "user",
+    pattern: `/users/{who}`,
+    params: [text("who", "a/b")],
+  })
+
+  expect router.find("HEAD", "/users") == :not_found
+  expect router.find("HEAD", "/users/%2e%2e") == :bad_path(:dot_segment)
+}
+
+test "a HEAD route takes only the HEAD requests that fit it" {
+  router = router_in_each_order([`GET /files/{name}`, `HEAD /files/{name}.zip`])
+  for (method, target, handler, name) in [
+    ("HEAD", "/files/a.zip", 1, "a"),
+    ("HEAD", "/files/a.txt", 0, "a.txt"),
+    ("HEAD", "/files/...zip", 0, "...zip"),
+    ("GET", "/files/a.zip", 0, "a.zip"),
+  ] {
+    expect router.handler(method, target) == handler
+    expect router.params(target, method) == [text("name", name)]
+  }
+}
+
+test "a HEAD route beats a more specific GET route" {
+  router = router_in_each_order([`HEAD /d/{file:rest}`, "GET /d/readme"])
+  expect router.handler("HEAD", "/d/readme") == 0 and router.handler("GET", "/d/readme") == 1
+}
+
+test "a HEAD route and a GET route don't tie" {
+  router =
+    router_in_each_order([`GET /u/{who}/posts`, `HEAD /u/me/{tab}`, "GET /ping", "HEAD /ping"])
+  expect router.handler("HEAD", "/u/me/posts") == 1
+  expect router.params("/u/me/posts", "HEAD") == [text("tab", "posts")]
+  expect router.handler("HEAD", "/u/ann/posts") == 0
+  expect router.params("/u/ann/posts", "HEAD") == [text("who", "ann")]
+  expect router.handler("HEAD", "/ping") == 3
+}
+
+test "a mounted GET route answers HEAD, with or without its ending" {
+  var router = Router.new()
+  router.mount(`/teams/{team}`, "team.", router_of([`GET /log[/{year:int}] log`]))
+  cases: List<(Str, List<Param>)> = [
+    ("/teams/red/log", [text("team", "red")]),
+    ("/teams/red/log/2027", [text("team", "red"), int("year", 2027)]),
+  ]
+  for (target, params) in cases {
+    expect router.find("HEAD", target) is :found(found)
+      and found.name == "team.log"
+      and found.params == params
+    expect router.link("team.log", params) == target
+  }
+}
+
+test "no other method's route answers HEAD" {
+  router = router_of(["POST /login", "get /old"])
+  expect router.find("HEAD", "/login") == :wrong_method(["POST"])
+  expect router.find("HEAD", "/old") == :wrong_method(["get"])
+}
+
+test "a HEAD route answers no other method" {
+  expect router_of(["HEAD /alive"]).find(each("GET", "head"), "/alive") == :wrong_method(["HEAD"])
+}
+
+test "HEAD is allowed wherever GET is, once and in order" {
+  router = router_in_each_order([`GET /{x}`, "HEAD /both", `GETS /{x}`, `LINK /{x}`])
+  expect router.find(each("POST", "Head", "HEADS", "HEA"), each("/both", "/one"))
+    == :wrong_method(["GET", "GETS", "HEAD", "LINK"])
+}
+
+test "a link is matched back under its own route's method" {
+  router = router_of([`GET /u/{who} user`, "HEAD /u/me", `HEAD /{all:rest} size`, "GET /"])
+  expect router.link("user", [text("who", "me")]) == "/u/me"
+  expect router.link("size", [rest("all", ["u", "ann"])]) == "/u/ann"
+  expect router.link("size", [rest("all", ["u", "me"])]) fails :shadowed("/u/me")
+
+  // This path is /, which fits no HEAD route.
+  expect router.link("size", [rest("all", [""])]) fails :shadowed("/")
 }

@@ -9,7 +9,7 @@ import ./specificity {
 import ./tree { Tree, may_overlap }
 
 pub data Route {
-  // Such as GET. It's compared exactly.
+  // Such as GET. It's compared exactly, but a GET route also answers HEAD where no HEAD route fits.
   method: Text,
   // Such as /users/{id:int}.
   pattern: Text,
@@ -128,6 +128,17 @@ spec fn is_index(tree: Tree, forms: [Form]) -> Bool {
 
 pub spec fn Form.serves(self, method: [u8], segments: [Segment]) -> Bool {
   @route.method == method and takes(@shape, segments)
+}
+
+// Whether the form could answer the request, under its own method or as a GET route does for HEAD.
+pub spec fn Form.can_answer(self, method: [u8], segments: [Segment]) -> Bool {
+  @serves(method, segments) or method == "HEAD" and @serves("GET", segments)
+}
+
+// The method whose forms compete for the request.
+pub spec fn answering_method(forms: [Form], method: [u8], segments: [Segment]) -> [u8] {
+  is_served = any form in forms { form.serves(method, segments) }
+  if method == "HEAD" and not is_served { "GET" } else { method }
 }
 
 // Whether the form serves the request, and is more specific than each other one that does. This
@@ -272,8 +283,22 @@ fn Forms.fitting(self, segments: [Segment]) -> List<Size> {
   ids
 }
 
-// Returns the most specific form that fits the request.
-pub fn Forms.best(self, method: [u8], segments: [Segment]) -> read Form? {
+// Returns the form that the request goes to. A HEAD request that no HEAD form fits goes where GET
+// would.
+pub fn Forms.choose(self, method: [u8], segments: [Segment]) -> read Form? {
+  from self
+  proved require is_request(segments)
+  claim (result is not none) == any form in @all { form.can_answer(method, segments) }
+  claim if result is some(form) {
+    form.wins(@all, answering_method(@all, method, segments), segments)
+  }
+
+  if @best(method, segments) is some(form) { return form }
+  if method == "HEAD" { @best("GET", segments) } else { none }
+}
+
+// Returns the most specific of the method's own forms that fits the path.
+fn Forms.best(self, method: [u8], segments: [Segment]) -> read Form? {
   from self
   proved require is_request(segments)
   claim (result is not none) == any form in @all { form.serves(method, segments) }
@@ -321,15 +346,15 @@ pub fn Forms.best(self, method: [u8], segments: [Segment]) -> read Form? {
   @all[try best]
 }
 
-// Returns each method that has a route for the path, in ASCII order.
+// Returns each method that would be answered for the path, in ASCII order.
 pub fn Forms.methods(self, segments: [Segment]) -> List<Str> {
   from self
   claim every method in result {
-    any form in @all { form.serves(method, segments) }
+    any form in @all { form.can_answer(method, segments) }
   }
 
-  claim every form in @all {
-    if takes(form.shape, segments) { result.has(form.route.method) }
+  claim every form in @all, method: Str {
+    if form.can_answer(method, segments) { result.has(method) }
   }
 
   claim every at in 1..result.size { result[at - 1] < result[at] }
@@ -341,6 +366,7 @@ pub fn Forms.methods(self, segments: [Segment]) -> List<Str> {
     methods.push_unique(@all[id].route.method)
   }
 
+  if methods.has("GET") { methods.push_unique("HEAD") }
   methods.sort()
   methods
 }

@@ -90,7 +90,7 @@ pub type BadLink =
   | bad_value(Text)
   // A request for the link would be refused, as it would if a value were "..".
   | bad_path(BadPath)
-  // A more specific route would get the request. This holds its pattern.
+  // Another route would get the request. This holds its pattern.
   | shadowed(Text)
   // The path wouldn't give the values back. A rest of one empty segment at the root is just /.
   | values_lost

@@ -44,7 +44,7 @@ for byte in $(seq 0 255); do
     *) response=404 ;;
   esac
   printf 'GET /archive/7\\0%03ox => %s\n' "$byte" "$response"
-  printf 'GET\\0%03oX / => 405 Allow: GET\n' "$byte"
+  printf 'GET\\0%03oX / => 405 Allow: GET, HEAD\n' "$byte"
 done > dist/raw_bytes.txt
 play dist/raw_bytes.txt
 

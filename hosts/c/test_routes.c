@@ -39,8 +39,9 @@ static void test_values(const routes_Router *router) {
 
 static void test_misses(const routes_Router *router) {
   routes_Outcome got = routes_Router_find(router, BYTES("\xff"), BYTES("/users/ann/posts/1"));
-  assert(got.kind == routes_Outcome_wrong_method && got.wrong_method.size == 2);
+  assert(got.kind == routes_Outcome_wrong_method && got.wrong_method.size == 3);
   assert(EQUALS(got.wrong_method.data[0], "DELETE") && EQUALS(got.wrong_method.data[1], "GET"));
+  assert(EQUALS(got.wrong_method.data[2], "HEAD"));
   routes_drop_Outcome(&got);
 
   got = routes_Router_find(router, BYTES("GET"), BYTES("/users/ann/posts/one"));
