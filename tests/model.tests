@@ -46,7 +46,13 @@ table World.piece_for(self, piece: Piece) -> Piece {
   _     | _        => piece
 }
 
-type Method = get | put
+// They're in ASCII order, as the methods that would have worked are.
+table Method | written: Str {
+  get        | "GET"
+  head       | "HEAD"
+  put        | "PUT"
+}
+
 type Tail = nothing | slash | rest
 type Pieces = List<Piece> where it.size <= 2
 
@@ -100,7 +106,7 @@ fn Plan.route(self) -> Route {
 
   pattern.add("]".repeat(segments.size - @required))
   if pattern.is_empty() { pattern = "/" }
-  Route { method: @method.name, pattern, handler: @handler, name: @name }
+  Route { method: @method.written, pattern, handler: @handler, name: @name }
 }
 
 fn decoded(word: Str) -> List<u8> { word.replace("%2F", "/").into_bytes() }
@@ -193,6 +199,14 @@ fn winner(model: [Choice], method: Method, path: Str) -> read Choice? {
   best
 }
 
+// If no HEAD route fits a HEAD request, it goes where GET would.
+fn destination(model: [Choice], method: Method, path: Str) -> read Choice? {
+  from model
+
+  has_head_route = model.any(choice => choice.method == :head and choice.paths.has(path))
+  winner(model, if method == :head and not has_head_route { :get } else { method }, path)
+}
+
 // A router, and what the model says that it holds.
 type Site {
   world: World,
@@ -247,18 +261,18 @@ fn Site.mount(edit self, prefix: [Part], name_prefix: Str, group: Site) {
 
 fn Site.check_requests(self) {
   for path in @world.paths() {
-    allowed = Method.all.filter(method => winner(@model, method, path) is not none)
+    allowed = Method.all.filter(method => destination(@model, method, path) is not none)
     for method in Method.all {
-      match @router.find(method.name, path) {
+      match @router.find(method.written, path) {
         :found(found) => {
-          expect winner(@model, method, path) is some(best)
+          expect destination(@model, method, path) is some(best)
             and found.handler == best.route.handler
             and found.name == best.route.name
             and found.pattern == best.route.pattern
             and best.paths.get(path) == found.params
         }
         :wrong_method(methods) => {
-          expect not allowed.has(method) and methods == allowed.map(other => other.name)
+          expect not allowed.has(method) and methods == allowed.map(other => other.written)
         }
         other => expect allowed.is_empty() and other == :not_found
       }
@@ -278,7 +292,7 @@ fn Site.check_links(self) {
         continue
       }
 
-      best = winner(@model, choice.method, path) else panic("the choice itself fits")
+      best = destination(@model, choice.method, path) else panic("the choice itself fits")
       if best.route == choice.route {
         expect @router.link(choice.route.name, params) == path
       } else {
@@ -293,7 +307,9 @@ fn Site.check_opposite_order(self) {
   var backward = Router.new()
   for plan in reverse @plans { backward.add([plan.route()]) }
   for path in @world.paths() {
-    expect @router.find("get", path) == backward.find("get", path)
+    for method in ["GET", "HEAD"] {
+      expect @router.find(method, path) == backward.find(method, path)
+    }
   }
 }
 
