@@ -234,21 +234,26 @@ pub type Outcome =
   // For a 400.
   | bad_path(BadPath)
 
+spec fn is_match_of(found: Match, form: Form, segments: [Segment]) -> Bool {
+  found.handler == form.route.handler
+    and found.name == form.route.name
+    and found.pattern == form.route.pattern
+    and are_params_of(found.params, form.shape, segments)
+}
+
 spec fn is_right(outcome: Outcome, forms: [Form], method: [u8], segments: [Segment]) -> Bool {
   match outcome {
     :found(found) => any form in forms {
       form.wins(forms, answering_method(forms, method, segments), segments)
-        and found.handler == form.route.handler
-        and found.name == form.route.name
-        and found.pattern == form.route.pattern
-        and are_params_of(found.params, form.shape, segments)
+        and is_match_of(found, form, segments)
     }
     :wrong_method(methods) => methods.size > 0
       and (every at in 1..methods.size { methods[at - 1] < methods[at] })
       and (every form in forms { not form.can_answer(method, segments) })
-      and (every form in forms, other: Str {
-        if form.can_answer(other, segments) { methods.has(other) }
+      and (every form in forms {
+        if takes(form.shape, segments) { methods.has(form.route.method) }
       })
+      and (if methods.has("GET") { methods.has("HEAD") })
       and (every other in methods {
         any form in forms { form.can_answer(other, segments) }
       })
@@ -282,6 +287,39 @@ export fn Router.find(self, method: [u8], target: [u8]) -> Outcome {
 
   methods = @forms.methods(segments)
   if methods.is_empty() { :not_found } else { :wrong_method(methods) }
+}
+
+// A monitor that sends HEAD is told of the very page that a browser gets, unless a HEAD route fits.
+pub proof fn head_follows_get(router: Router, target: [u8]) {
+  spec head = router.find("HEAD", target)
+  spec get = router.find("GET", target)
+  claim if path.decode(target) returns segments
+      and every form in router.forms.all { not form.serves("HEAD", segments) } {
+    (head is :found(_)) == (get is :found(_)) and if get is :found(_) { head == get }
+  }
+}
+
+// A client that's told which methods to use is never misled, and misses none.
+pub proof fn allowed_methods_work(router: Router, refused: [u8], other: Str, target: [u8]) {
+  claim if router.find(refused, target) is :wrong_method(methods) {
+    methods.has(other) == (router.find(other, target) is :found(_))
+  }
+}
+
+// A request that a route of its own method fits goes to the most specific of those, whatever other
+// methods' routes there are. No method but HEAD is found in any other way.
+pub proof fn own_method_comes_first(router: Router, method: [u8], target: [u8]) {
+  spec all = router.forms.all
+  claim if path.decode(target) returns segments
+      and (method != "HEAD" or any form in all { form.serves(method, segments) }) {
+    if router.find(method, target) is :found(found) {
+      any form in all {
+        form.wins(all, method, segments) and is_match_of(found, form, segments)
+      }
+    } else {
+      every form in all { not form.serves(method, segments) }
+    }
+  }
 }
 
 spec fn Router.called(self, name: [u8]) -> Compiled? { @named.get(try name.utf8()) }

@@ -353,9 +353,11 @@ pub fn Forms.methods(self, segments: [Segment]) -> List<Str> {
     any form in @all { form.can_answer(method, segments) }
   }
 
-  claim every form in @all, method: Str {
-    if form.can_answer(method, segments) { result.has(method) }
+  claim every form in @all {
+    if takes(form.shape, segments) { result.has(form.route.method) }
   }
+
+  claim if result.has("GET") { result.has("HEAD") }
 
   claim every at in 1..result.size { result[at - 1] < result[at] }
 
