@@ -45,6 +45,7 @@ for byte in $(seq 0 255); do
   esac
   printf 'GET /archive/7\\0%03ox => %s\n' "$byte" "$response"
   printf 'GET\\0%03oX / => 405 Allow: GET, HEAD\n' "$byte"
+  printf 'HEAD\\0%03o / => 405 Allow: GET, HEAD\n' "$byte"
 done > dist/raw_bytes.txt
 play dist/raw_bytes.txt
 

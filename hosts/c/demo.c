@@ -6,7 +6,8 @@
 #include "literals.h"
 
 enum {
-  HOME, MY_PROFILE, PROFILE, FIND_USER, ARCHIVE, FILES, LIST_POSTS, ADD_POST, SHOW_POST, REPORT
+  HOME, MY_PROFILE, PROFILE, FIND_USER, ARCHIVE, FILES, LIST_POSTS, ADD_POST, SHOW_POST, REPORT,
+  FILE_SIZE
 };
 
 static const routes_Route site_routes[] = {
@@ -16,6 +17,7 @@ static const routes_Route site_routes[] = {
   ROUTE("GET", "/find/{who}", FIND_USER, ""),
   ROUTE("GET", "/archive/{year:int}[/{month:1..12}]", ARCHIVE, "archive"),
   ROUTE("GET", "/files/{file:rest}", FILES, "file"),
+  ROUTE("HEAD", "/files/{file:rest}", FILE_SIZE, ""),  // Elsewhere, the GET routes answer HEAD.
   ROUTE("GET", "/reports/{id:int}.csv", REPORT, "report"),
 };
 
@@ -46,7 +48,7 @@ static void print_value(routes_U8List value) {
   putchar('>');
 }
 
-// A real daemon would switch on the handler here.
+// A real daemon would switch on the handler here, and leave the body out if the method is HEAD.
 static void describe(const routes_Match *match) {
   printf("200 handler %" PRId64, match->handler);
   for (size_t i = 0; i < match->params.size; i++) {

@@ -19,3 +19,8 @@ GET /find/ann%40b.example        => 303 Location: /users/ann@b.example
 GET /find/zoë                    => 303 Location: /users/zo%C3%AB
 GET /find/me                     => 404 no link: the path would go to /users/me
 GET                              => 400
+HEAD /users/ann/posts/7?draft=1  => 200 handler 8 who=<ann> id=7
+HEAD /files/a/b.zip              => 200 handler 10 file=<a><b.zip>
+HEAD /users                      => 404
+HEAD /users/%2e%2e               => 400
+head /files/a/b.zip              => 405 Allow: GET, HEAD

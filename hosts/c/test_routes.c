@@ -19,8 +19,8 @@ static const routes_Route site[] = {
   ROUTE("GET", "/@{who}.png", PICTURE, "picture"),
 };
 
-static void test_values(const routes_Router *router) {
-  routes_Outcome got = routes_Router_find(router, BYTES("GET"), BYTES("/users/a%2Fb/posts/-7?x"));
+static void test_values(const routes_Router *router, const char *method) {
+  routes_Outcome got = routes_Router_find(router, BYTES(method), BYTES("/users/a%2Fb/posts/-7?x"));
   assert(got.kind == routes_Outcome_found && got.found.handler == POST);
   assert(got.found.params.size == 2);
   const routes_Param *who = &got.found.params.data[0], *id = who + 1;
@@ -29,7 +29,7 @@ static void test_values(const routes_Router *router) {
   assert(EQUALS(id->name, "id") && id->value.kind == routes_Value_int && id->value.int_ == -7);
   routes_drop_Outcome(&got);
 
-  got = routes_Router_find(router, BYTES("GET"), BYTES("/files/a%2fb/c"));
+  got = routes_Router_find(router, BYTES(method), BYTES("/files/a%2fb/c"));
   assert(got.kind == routes_Outcome_found && got.found.handler == FILES);
   const routes_Value *file = &got.found.params.data[0].value;
   assert(file->kind == routes_Value_segments && file->segments.size == 2);
@@ -240,7 +240,8 @@ static void test_group_outlives_its_source(const routes_Router *group) {
 
 static void *use_router(void *router) {
   for (int round = 0; round < 2000; round++) {
-    test_values(router);
+    test_values(router, "GET");
+    test_values(router, "HEAD");
     test_misses(router);
     test_links(router);
   }
@@ -261,7 +262,8 @@ int main(void) {
   assert(routes_Router_add(&router, ROUTES(site)).kind == routes_NothingOrRefusal_ok);
 
   test_tie(&router);
-  test_values(&router);
+  test_values(&router, "GET");
+  test_values(&router, "HEAD");
   test_misses(&router);
   test_links(&router);
   test_no_bytes_abort_a_request_or_a_link(&router);
