@@ -86,6 +86,14 @@ int main(void) {
   - A name that you don't mean to serve, such as `.git` or a symbolic link that leaves your folder.
   - A line break or another control character, so escape it for a header or a log.
 
+## HEAD
+A HEAD request that no HEAD route fits gets just the match that GET would, so leave the body out
+yourself. For the same reason, `wrong_method` lists HEAD whenever it lists GET.
+
+You can still add HEAD routes. If any fits the path, the most specific of those wins, even where a
+GET route is more specific, and it never ties with a GET route. A HEAD route doesn't answer GET, and
+both methods have to be in capitals.
+
 ## Patterns
 | Write | It takes | Its value |
 |-|-|-|
@@ -133,16 +141,19 @@ says ([grammar.stet](src/grammar.stet)) and which requests fit it ([shape.stet](
 - **Paths.** A path is split only at its real slashes, and each segment is decoded once. `find`
   gives `bad_path` for exactly the bad paths that are listed above, with a reason that's true. What
   comes after a `?` or `#` isn't checked.
-- **Matching.** A request with a good path is found whenever a route fits it. The winner is more
-  specific than every other route that fits, whatever order they were added in.
+- **Matching.** A request with a good path is found whenever a route of its method fits it. The
+  winner is more specific than every other such route, whatever order they were added in. No method
+  but HEAD is found in any other way.
+- **HEAD.** A HEAD request that no HEAD route fits is found exactly when GET is found for that path,
+  and has the same match.
 - **Values.** A match has the winner's handler, name and pattern, and just its parameters, in order,
   each with the value that the path has in its place. The fixed text before, the value and the fixed
   text after make up exactly the decoded segment. The value is one that the parameter would take as
   a whole segment, so none has `.` or `..` as a whole piece.
 - **Methods.** If only the method is wrong, you get exactly the methods that would have worked, in
-  ASCII order and each once.
+  ASCII order and each once. So HEAD is there whenever GET is.
 - **Links.** A link is built whenever its shortest path matches back to the same route and values,
-  and it's that path. A longer ending is never tried.
+  under the route's own method, and it's that path. A longer ending is never tried.
 - **Refused links.** The reason is true. The route's name is unknown exactly when no route has it. A
   parameter that's named is really unknown, repeated, missing or not of its type. Any other reason
   is what a request for the shortest path would get.
@@ -162,15 +173,17 @@ check.
 - How the time to add routes grows, by [test/growth.sh](test/growth.sh).
 
 [A model](tests/model.tests) that lists every path in two small worlds checks matches, ties and
-links on generated routes, which are added singly, added in batches and mounted. Its patterns have
-up to two segments of any type, or four of a few types, before a rest or a trailing slash.
+links on generated GET, HEAD and PUT routes, which are added singly, added in batches and mounted.
+Its patterns have up to two segments of any type, or four of a few types, before a rest or a
+trailing slash.
 [Another](tests/segment_model.tests) tries every pair of 810 routes of one segment, whose fixed text
 can pass for part of a number, a UUID or a piece of dots.
 
 ## Speed
 [bench.c](hosts/c/bench.c) takes under 1 µs to find a five-segment path among 10,000 routes, and
 about 1.5 µs to build its link. Adding 10,000 routes takes about 25 ms, and 200,000 take half a
-second, since a new route is only compared with those whose fixed segments it could take.
+second, since a new route is only compared with those whose fixed segments it could take. A HEAD
+request that goes to a GET route is looked up twice, though its path is only decoded once.
 
 Adding is slow if thousands of routes differ only in their ranges, or have a parameter where
 thousands of others each have their own fixed segment. 10,000 like `/{lang}/page1` and 10,000 like
