@@ -130,6 +130,7 @@ GET /users/{name}/posts ties with /users/me/{tab}: both fit /users/me/posts
 ## What's proved
 Here each choice of a route's endings counts as a route. The claims are in terms of what a pattern
 says ([grammar.stet](src/grammar.stet)) and which requests fit it ([shape.stet](src/shape.stet)).
+They're about the Stet source, not the C interface, and take Stet's standard library on trust.
 - **Adding.** A router holds just the routes that it was given, each read as its pattern says.
   `mount` puts the prefix's segments before each of the group's routes and the name prefix before
   each name, and keeps their methods and handlers.
@@ -137,13 +138,13 @@ says ([grammar.stet](src/grammar.stet)) and which requests fit it ([shape.stet](
   a repeated name or a tie. The refusal names one that's really there, and changes nothing.
 - **Ties.** Two routes with the same method tie exactly when they share a good path and neither is
   more specific, whatever fixed text is beside their parameters. A tie's path, sent as a request, is
-  accepted and fits both. No route before the earlier one has a tie.
+  accepted and fits both. Of all the routes that tie, the refusal names the one that was added first.
 - **Paths.** A path is split only at its real slashes, and each segment is decoded once. `find`
   gives `bad_path` for exactly the bad paths that are listed above, with a reason that's true. What
   comes after a `?` or `#` isn't checked.
 - **Matching.** A request with a good path is found whenever a route of its method fits it. The
-  winner is more specific than every other such route, whatever order they were added in. No method
-  but HEAD is found in any other way.
+  winner is more specific than every other such route, whatever order they were added in. Only a HEAD
+  request can go to another method's route.
 - **HEAD.** A HEAD request that no HEAD route fits is found exactly when GET is found for that path,
   and has the same match.
 - **Values.** A match has the winner's handler, name and pattern, and just its parameters, in order,
@@ -152,12 +153,14 @@ says ([grammar.stet](src/grammar.stet)) and which requests fit it ([shape.stet](
   a whole segment, so none has `.` or `..` as a whole piece.
 - **Methods.** If only the method is wrong, you get exactly the methods that would have worked, in
   ASCII order and each once. So HEAD is there whenever GET is.
-- **Links.** A link is built whenever its shortest path matches back to the same route and values,
-  under the route's own method, and it's that path. A longer ending is never tried.
+- **Links.** A link is the route's shortest path that holds all of your values, so a longer ending
+  is never tried. It's built whenever that path, under the route's own method, matches back to the
+  same route and values.
 - **Refused links.** The reason is true. The route's name is unknown exactly when no route has it. A
-  parameter that's named is really unknown, repeated, missing or not of its type. Any other reason
-  is what a request for the shortest path would get.
-- Given valid arguments, no call panics but for the aborts listed above, and `find` always ends.
+  parameter that's blamed is really unknown, repeated or missing, or has a value that it wouldn't
+  take. Any other reason says what would become of a request for the link.
+- **Crashes.** Once a call is past the C interface, it can't abort unless memory runs out, and `find`
+  always ends. The other aborts listed above come from that interface, which is only tested.
 
 **Checked on every call:** `link` matches its own answer, and refuses it unless the same route and
 values come back, with the routes that the router has then. It's proved that no link gets past that
@@ -168,8 +171,7 @@ check.
 - Which problem is reported for a malformed pattern, the exact text of a mounted pattern, and the
   wording of messages.
 - The C interface, including that it takes any bytes for a request or a link, and sharing a router
-  between threads. The proofs are about the Stet source, and take the claims of Stet's standard
-  library as given. [test/hosts.sh](test/hosts.sh) runs the C callers under sanitizers.
+  between threads. [test/hosts.sh](test/hosts.sh) runs the C callers under sanitizers.
 - How the time to add routes grows, by [test/growth.sh](test/growth.sh).
 
 [A model](tests/model.tests) that lists every path in two small worlds checks matches, ties and
