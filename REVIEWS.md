@@ -39,3 +39,47 @@ Each of these follows the rules as they're written, but could hurt a user.
    escaped, but that's so only for `link`. Adding two routes whose name is `a b`, a line feed and `c`
    gives "two routes are called" and that name raw, on two lines. It matters only if route names come
    from outside. Should the note say "a refused link's message", or should `add` escape names too?
+
+## 2027-01-06, a second review, at 9b6cead
+**No bug found.**
+
+### What was tried
+All of it called the release build through its C interface, and went where the first review didn't.
+- Sanitizers can't see the library's own reads, so each string was put against a page that can't be
+  read, at either end, and overwritten after the call. 30 odd pieces, such as a cut escape or a cut
+  character, went at every offset of requests, values, patterns, names and prefixes of up to 200
+  characters. Every string of three bytes and every four-byte character went into a request and a
+  link. All 69 million calls behaved, and valgrind found nothing in a sample of 250,000.
+- Refusals that were read after their routers were freed, a router that was built before `main` and
+  then moved, and a static and a shared link.
+- Eight threads that made the process's first calls at once, mounted one group and freed each
+  other's routers. That ran 1,500 times, and once under helgrind.
+- Many of the cases in the owner's last three tickets, the ends of a 64-bit integer, and patterns as
+  other routers write them.
+- The time to find, with one table and different paths of the same length.
+
+### For the owner to decide
+None of these breaks a rule as it's written. The first review's six points are still open.
+1. **A stranger can make `find` slow, if many routes differ only in their ranges.** Add 5,000 routes
+   from GET `/n/{n:0..9}` to GET `/n/{n:49990..49999}`. GET `/n/` with 8,000 letters after it takes
+   0.2 ms, but with 8,000 digits it takes 130 ms, and with a million it takes 16 s. HEAD takes half
+   as long again. With 256 such routes those two take 7 ms and 0.8 s, and with 16 they take 0.4 ms
+   and 50 ms. Likewise, with 200 routes like `/@{w}/{f}.e1`, 8 KB of `%2F` in `w` takes 6 ms. The
+   answers are right. But of ranges, README.md says only that they're slow to add, and it asks for a
+   limit on a request's length only to save memory. Should a long number cost no more than a word?
+2. **A trailing slash gets past a narrower route.** With GET `/docs/{f:rest}` and GET
+   `/docs/secret.txt`, `/docs/secret.txt/` goes to the first, with the segments `secret.txt` and an
+   empty one. A handler that skips empty segments then serves the file that the second route guards.
+   And `/docs/private` gets past `/docs/private/{f:rest}`, which matters if the first lists folders.
+   Refusing escaped slashes, as the first review's point 1 asks, would stop neither. Should README.md
+   say that a narrower route is no way to guard what a broader one can serve?
+3. **A pattern in another router's syntax is accepted as fixed text.** `/users/:id`, `/static/*` and
+   `/items/<id>` are added with no warning, and `/users/7`, `/static/a` and `/items/7` are not found.
+   So is a pattern with a stray space or carriage return at its end, as from a file: after adding
+   `/p/{id:int}` with a space, `/p/7` is not found. Should a raw space or control character be malformed?
+4. **A match doesn't say which fixed ending it had.** With GET `/feed[/all]`, `/feed` and `/feed/all`
+   have the same match, and its link is `/feed`. That suits `[/]`, but a daemon that redirects to a
+   match's link drops `/all`. Should README.md say to use two routes where the ending matters?
+5. **There's an abort that README.md doesn't list.** With `getentropy` made to fail, as it may in a
+   daemon's sandbox, adding the ninth route like `/page1/{x}` printed "routes: Entropy" and aborted.
+   Eight routes never called it, so a small trial wouldn't show this. No `find` or `link` called it.
