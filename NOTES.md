@@ -31,8 +31,6 @@ None.
 - Methods are compared exactly. So `head` gets no GET route, and HEAD gets no `get` route.
 - Any HEAD route that fits a HEAD request beats every GET route, and the two methods never tie. A
   HEAD route doesn't answer GET.
-- A UUID has more than one spelling. A request in capitals gets past a fixed route for that UUID in
-  lower case, and reaches `/{id:uuid}`.
 - The method is chosen before specificity, so `DELETE /users/me` goes to `DELETE /users/{who}` even
   if there's a `GET /users/me`.
 - If a route ties with several, the refusal names the one that was added first. If one call has

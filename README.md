@@ -85,6 +85,17 @@ int main(void) {
   - An escape, since `..%252Fx` gives `..%2Fx`. So never decode a value again.
   - A name that you don't mean to serve, such as `.git` or a symbolic link that leaves your folder.
   - A line break or another control character, so escape it for a header or a log.
+- **A narrower route is no access check.** The router can't know which paths your handler takes for
+  the same thing, so the handler has to check whatever it finally serves. Say that you have
+  `/docs/{f:rest}` and `/d/{id:uuid}`, and ask for a login only at the routes on the left. Each
+  request on the right gets past that, and goes to the broader route:
+
+  | The route that asks for a login | A request that gets past it |
+  |-|-|
+  | `/docs/private/{f:rest}` | `/docs/private%2Fkey`, which has the one segment `private/key` |
+  | `/docs/private/{f:rest}` | `/docs/private`, since a rest needs a segment |
+  | `/docs/secret.txt` | `/docs/secret.txt/`, which has `secret.txt` and an empty segment |
+  | `/d/123e4567-e89b-12d3-a456-426614174000` | `/d/123E4567-E89B-12D3-A456-426614174000`, the same UUID in capitals |
 
 ## HEAD
 A HEAD request that no HEAD route fits gets just the match that GET would, so leave the body out

@@ -60,6 +60,28 @@ test "the most specific route wins, in every order" {
   }
 }
 
+test "a narrower route doesn't get the other spellings of what it serves" {
+  router = router_of([
+    `GET /docs/{f:rest}`,
+    `GET /docs/private/{f:rest}`,
+    "GET /docs/secret.txt",
+    `GET /d/{id:uuid}`,
+    "GET /d/{uuid}",
+  ])
+  cases: List<(Text, Int, List<Param>)> = [
+    ("/docs/private/key", 1, [rest("f", ["key"])]),
+    ("/docs/private%2Fkey", 0, [rest("f", ["private/key"])]),
+    ("/docs/private", 0, [rest("f", ["private"])]),
+    ("/docs/secret.txt", 2, []),
+    ("/docs/secret.txt/", 0, [rest("f", ["secret.txt", ""])]),
+    ("/d/{uuid}", 4, []),
+    ("/d/{uuid.upper_ascii()}", 3, [text("id", uuid.upper_ascii())]),
+  ]
+  for (target, handler, params) in cases {
+    expect router.handler("GET", target) == handler and router.params(target) == params
+  }
+}
+
 test "a route that begins well but doesn't fit hides no other" {
   router = router_of(["GET /users/me/settings", `GET /users/{name}/posts`])
   expect router.handler("GET", "/users/me/posts") == 1
