@@ -1,0 +1,139 @@
+// Checks that a long segment isn't paid for again for each route that's tried. It compares two
+// times on the same machine, so it doesn't depend on that machine's speed.
+#undef NDEBUG
+#include <assert.h>
+#include <stdio.h>
+#include <stdlib.h>
+#include <time.h>
+#include "literals.h"
+
+enum { MOST_TIMES_SLOWER = 3, TRIES = 5, PATTERN_ROOM = 80 };
+
+static int failures;
+
+// Writes the pattern of a table's route.
+typedef void Table(char *pattern, int at);
+
+static void ranges(char *pattern, int at) { sprintf(pattern, "/n/{n:%d..%d}", 10 * at, 10 * at + 9); }
+static void endings(char *pattern, int at) { sprintf(pattern, "/@{w}/{f}.e%d", at + 1); }
+
+// A route's handler is its position, and the first is called "first".
+static void build(routes_Router *router, Table *table, int count) {
+  routes_Router_new(router);
+  for (int at = 0; at < count; at++) {
+    char pattern[PATTERN_ROOM];
+    table(pattern, at);
+    routes_Route route = ROUTE("GET", "", at, "first");
+    route.pattern = (routes_Text){pattern, strlen(pattern), 0};
+    if (at > 0) route.name.size = 0;
+    assert(routes_Router_add(router, (routes_RouteSlice){&route, 1}).kind ==
+           routes_NothingOrRefusal_ok);
+  }
+}
+
+// Returns `count` copies of `filler` between the two ends. The caller frees it.
+static char *repeated(const char *before, const char *filler, size_t count, const char *after) {
+  char *text = malloc(strlen(before) + count * strlen(filler) + strlen(after) + 1);
+  assert(text);
+  char *end = stpcpy(text, before);
+  while (count--) end = stpcpy(end, filler);
+  strcpy(end, after);
+  return text;
+}
+
+static double milliseconds(void) {
+  struct timespec now;
+  clock_gettime(CLOCK_THREAD_CPUTIME_ID, &now);
+  return now.tv_sec * 1e3 + now.tv_nsec / 1e6;
+}
+
+// Each time is the least of a few tries, since a busy machine only ever adds to it.
+static double time_find(const routes_Router *router, const char *method, const char *path) {
+  routes_Bytes target = BYTES(path);
+  double least = 0;
+  for (int i = 0; i < TRIES; i++) {
+    double start = milliseconds();
+    routes_Outcome got = routes_Router_find(router, BYTES(method), target);
+    double spent = milliseconds() - start;
+    if (i == 0 || spent < least) least = spent;
+    assert(got.kind != routes_Outcome_bad_path);
+    routes_drop_Outcome(&got);
+  }
+  return least;
+}
+
+static double time_link(const routes_Router *router, routes_ParamSlice params) {
+  double least = 0;
+  for (int i = 0; i < TRIES; i++) {
+    double start = milliseconds();
+    routes_TextOrBadLink link = routes_Router_link(router, BYTES("first"), params);
+    double spent = milliseconds() - start;
+    if (i == 0 || spent < least) least = spent;
+    assert(link.kind == routes_TextOrBadLink_ok);
+    routes_drop_Text(&link.ok);
+  }
+  return least;
+}
+
+static void compare(const char *call, const char *path, double spent, double fair) {
+  if (spent <= MOST_TIMES_SLOWER * fair) return;
+  printf("%s %.32s...: %.2f ms, where %.2f ms is fair\n", call, path, spent, fair);
+  failures++;
+}
+
+static const char *const methods[] = {"GET", "HEAD", "PUT"};
+
+static void test_digits_cost_what_letters_do(void) {
+  routes_Router router;
+  build(&router, ranges, 5000);
+  routes_Outcome got = routes_Router_find(&router, BYTES("GET"), BYTES("/n/49999"));
+  assert(got.kind == routes_Outcome_found && got.found.handler == 4999);
+  routes_drop_Outcome(&got);
+
+  char *letters = repeated("/n/", "a", 1000000, "");
+  for (int is_negative = 0; is_negative < 2; is_negative++) {
+    char *digits = repeated(is_negative ? "/n/-" : "/n/", "1", 1000000, "");
+    for (size_t i = 0; i < COUNT(methods); i++) {
+      got = routes_Router_find(&router, BYTES(methods[i]), BYTES(digits));
+      assert(got.kind == routes_Outcome_not_found);
+      compare(methods[i], digits, time_find(&router, methods[i], digits),
+              time_find(&router, methods[i], letters));
+    }
+    free(digits);
+  }
+
+  free(letters);
+  routes_drop_Router(&router);
+}
+
+static void test_slashes_cost_what_they_do_with_one_route(void) {
+  routes_Router many, one;
+  build(&many, endings, 2000);
+  build(&one, endings, 1);
+  char *path = repeated("/@", "%2F", 300000, "/a.e1"), *slashes = repeated("", "/", 300000, "");
+
+  routes_Outcome got = routes_Router_find(&many, BYTES("GET"), BYTES(path));
+  assert(got.kind == routes_Outcome_found && got.found.handler == 0 && got.found.params.size == 2);
+  routes_U8List w = got.found.params.data[0].value.text, f = got.found.params.data[1].value.text;
+  assert(w.size == 300000 && !memcmp(w.data, slashes, w.size) && f.size == 1 && f.data[0] == 'a');
+  routes_drop_Outcome(&got);
+  compare("GET", path, time_find(&many, "GET", path), time_find(&one, "GET", path));
+
+  routes_Param params[] = {TEXT_PARAM("w", slashes), TEXT_PARAM("f", "a")};
+  compare("link", path, time_link(&many, PARAMS(params)), time_link(&one, PARAMS(params)));
+
+  got = routes_Router_find(&many, BYTES("GET"), BYTES("/@..%2Fa/a.e1"));
+  assert(got.kind == routes_Outcome_not_found);
+
+  free(slashes);
+  free(path);
+  routes_drop_Router(&one);
+  routes_drop_Router(&many);
+}
+
+int main(void) {
+  setbuf(stdout, NULL);
+  test_digits_cost_what_letters_do();
+  test_slashes_cost_what_they_do_with_one_route();
+  return failures > 0;
+}
