@@ -1,5 +1,6 @@
 // A shape is a list of steps, which says what each segment of a path has to be.
 
+import cost
 import ./path { Segment, has_dot_piece, has_dots, is_harmless }
 
 // Both ends are included. There are at least two numbers, since one would be a fixed segment.
@@ -246,8 +247,21 @@ pub fn is_open(shape: [Step]) -> Bool {
   shape.last() is some(:param(_, slot)) and slot.kind is :rest
 }
 
+// Enough work to check the longest number or a UUID, in the prover's steps.
+const cost_of_a_value = 100
+
+spec fn Step.fixed_size(self) -> Int {
+  match self {
+    :fixed(wanted) => wanted.size
+    :param(_, slot) => slot.before().size + slot.after().size
+  }
+}
+
 pub fn fits(shape: [Step], segments: [Segment]) -> Bool {
   claim result == takes(shape, segments)
+
+  // A request may try thousands of shapes, so the work for each mustn't depend on the request.
+  claim cost.steps() <= shape.sum(step => 1 + cost_of_a_value + step.fixed_size())
 
   if segments.size < shape.size { return false }
   if segments.size > shape.size and not is_open(shape) { return false }

@@ -14,7 +14,10 @@ static int failures;
 // Writes the pattern of a table's route.
 typedef void Table(char *pattern, int at);
 
-static void ranges(char *pattern, int at) { sprintf(pattern, "/n/{n:%d..%d}", 10 * at, 10 * at + 9); }
+static void ranges(char *pattern, int at) {
+  sprintf(pattern, "/n/{n:%d..%d}", 10 * at, 10 * at + 9);
+}
+
 static void endings(char *pattern, int at) { sprintf(pattern, "/@{w}/{f}.e%d", at + 1); }
 
 // A route's handler is its position, and the first is called "first".
@@ -62,15 +65,19 @@ static double time_find(const routes_Router *router, const char *method, const c
   return least;
 }
 
-static double time_link(const routes_Router *router, routes_ParamSlice params) {
+static double time_link(const routes_Router *router, const char *name, routes_ParamSlice params) {
   double least = 0;
   for (int i = 0; i < TRIES; i++) {
     double start = milliseconds();
-    routes_TextOrBadLink link = routes_Router_link(router, BYTES("first"), params);
+    routes_TextOrBadLink link = routes_Router_link(router, BYTES(name), params);
     double spent = milliseconds() - start;
     if (i == 0 || spent < least) least = spent;
-    assert(link.kind == routes_TextOrBadLink_ok);
-    routes_drop_Text(&link.ok);
+    if (link.kind == routes_TextOrBadLink_ok) {
+      routes_drop_Text(&link.ok);
+    } else {
+      assert(link.failed.kind == routes_BadLink_shadowed);
+      routes_drop_BadLink(&link.failed);
+    }
   }
   return least;
 }
@@ -120,7 +127,12 @@ static void test_slashes_cost_what_they_do_with_one_route(void) {
   compare("GET", path, time_find(&many, "GET", path), time_find(&one, "GET", path));
 
   routes_Param params[] = {TEXT_PARAM("w", slashes), TEXT_PARAM("f", "a")};
-  compare("link", path, time_link(&many, PARAMS(params)), time_link(&one, PARAMS(params)));
+  routes_TextOrBadLink link = routes_Router_link(&many, BYTES("first"), PARAMS(params));
+  assert(link.kind == routes_TextOrBadLink_ok && link.ok.size == strlen(path));
+  assert(!memcmp(link.ok.data, path, link.ok.size));
+  routes_drop_Text(&link.ok);
+  compare("link", path, time_link(&many, "first", PARAMS(params)),
+          time_link(&one, "first", PARAMS(params)));
 
   got = routes_Router_find(&many, BYTES("GET"), BYTES("/@..%2Fa/a.e1"));
   assert(got.kind == routes_Outcome_not_found);
@@ -131,9 +143,88 @@ static void test_slashes_cost_what_they_do_with_one_route(void) {
   routes_drop_Router(&many);
 }
 
+static const char *slot;
+
+// Every route begins with the same slot, so a request's first segment is offered to each of them.
+static void slots(char *pattern, int at) {
+  sprintf(pattern, "/%s/{n:%d..%d}", slot, 10 * at, 10 * at + 9);
+}
+
+// A path that begins with eight of /a goes down 256 branches of the index at once.
+static void branches(char *pattern, int at) {
+  for (int bit = 0; bit < 8; bit++) {
+    pattern += sprintf(pattern, at >> bit & 1 ? "/a" : "/{p%d}", bit);
+  }
+  sprintf(pattern, "/page%d/{n:int}", at);
+}
+
+static const routes_Route catch_all[] = {ROUTE("GET", "/{all:rest}", -1, "all")};
+
+// The time for the link to any path, which is then matched against the router's other routes.
+static double time_link_to(const routes_Router *router, const char *path) {
+  routes_Router reader;
+  routes_Router_new(&reader);
+  assert(routes_Router_add(&reader, ROUTES(catch_all)).kind == routes_NothingOrRefusal_ok);
+  routes_Outcome got = routes_Router_find(&reader, BYTES("GET"), BYTES(path));
+  assert(got.kind == routes_Outcome_found);
+  routes_ParamSlice params = {got.found.params.data, got.found.params.size};
+  double spent = time_link(router, "all", params);
+  routes_drop_Outcome(&got);
+  routes_drop_Router(&reader);
+  return spent;
+}
+
+// Whatever a long path is made of, its time with many routes is about that with one route, plus
+// that of a short path with many.
+static void test_length_and_routes_add_up(Table *table, const char *before, const char *after) {
+  static const char *const fillers[] = {"a", "1", "0", "-", ".", "%2F", "...%2F", "%C3%A9", "1/1"};
+  routes_Router many, one;
+  build(&many, table, 2560);
+  build(&one, table, 1);
+  assert(routes_Router_add(&many, ROUTES(catch_all)).kind == routes_NothingOrRefusal_ok);
+  assert(routes_Router_add(&one, ROUTES(catch_all)).kind == routes_NothingOrRefusal_ok);
+
+  for (size_t i = 0; i < COUNT(fillers); i++) {
+    char *path = repeated(before, fillers[i], 100000 / strlen(fillers[i]), after);
+    char *brief = repeated(before, fillers[i], 3, after);
+    for (size_t m = 0; m < COUNT(methods); m++) {
+      compare(methods[m], path, time_find(&many, methods[m], path),
+              time_find(&one, methods[m], path) + time_find(&many, methods[m], brief));
+    }
+    compare("link", path, time_link_to(&many, path),
+            time_link_to(&one, path) + time_link_to(&many, brief));
+    free(brief);
+    free(path);
+  }
+
+  routes_drop_Router(&one);
+  routes_drop_Router(&many);
+}
+
+static void test_each_kind_of_table(void) {
+  static const struct { const char *slot, *before, *after; } kinds[] = {
+    {"{w}", "/", "/5"},
+    {"v{w}", "/v", "/5"},
+    {"{w}.x", "/", ".x/5"},
+    {"v{w}.x", "/v", ".x/5"},
+    {"{w:int}", "/", "/5"},
+    {"{w:..-1}", "/-", "/5"},
+    {"v{w:int}.x", "/v", ".x/5"},
+    {"{w:uuid}", "/", "/5"},
+    {"v{w:uuid}.x", "/v", ".x/5"},
+  };
+  for (size_t i = 0; i < COUNT(kinds); i++) {
+    slot = kinds[i].slot;
+    test_length_and_routes_add_up(slots, kinds[i].before, kinds[i].after);
+  }
+
+  test_length_and_routes_add_up(branches, "/a/a/a/a/a/a/a/a/", "/5");
+}
+
 int main(void) {
   setbuf(stdout, NULL);
   test_digits_cost_what_letters_do();
   test_slashes_cost_what_they_do_with_one_route();
+  test_each_kind_of_table();
   return failures > 0;
 }
