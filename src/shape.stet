@@ -149,10 +149,18 @@ pub spec fn spells_name(name: [u8]) -> Bool {
   name.size > 0 and every c in name { c is 'a'..='z' | 'A'..='Z' | '0'..='9' | '_' }
 }
 
+// Enough work to check the longest number or a UUID, in the prover's steps.
+const cost_of_a_value = 100
+
+const longest_number = "-9223372036854775808".size
+
 // Reads a number only as a link would write it. If 07 or +7 were 7 too, they would get past a
 // fixed /7 and reach the route for other numbers.
 pub fn number_in(segment: [u8]) -> Int? {
   claim result == spelled_number(segment)
+  claim cost.steps() <= cost_of_a_value
+
+  if segment.size > longest_number { return none }
 
   proof one_decimal(segment)
   proof if segment.size > 0 { one_decimal(segment[1..]) }
@@ -176,6 +184,7 @@ fn is_uuid(segment: [u8]) -> Bool {
 
 pub fn Kind.accepts(self, segment: [u8]) -> Bool {
   claim result == @admits(segment)
+  claim cost.steps() <= cost_of_a_value
 
   match self {
     :int(range) => number_in(segment) is some(number) and range.low <= number <= range.high
@@ -246,9 +255,6 @@ pub fn is_open(shape: [Step]) -> Bool {
 
   shape.last() is some(:param(_, slot)) and slot.kind is :rest
 }
-
-// Enough work to check the longest number or a UUID, in the prover's steps.
-const cost_of_a_value = 100
 
 spec fn Step.fixed_size(self) -> Int {
   match self {
