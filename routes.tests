@@ -177,6 +177,19 @@ test "a request, a link, a pattern and a prefix are refused for just the same do
   }
 }
 
+test "fixed text hides no dots of a value, wherever they are in it" {
+  (before, after) = each(("@", ""), ("", ".png"), ("@", ".png"))
+  router = router_of(["GET /{before}\{x}{after}"])
+  for (written, value) in dotted_segments(5) {
+    found = router.params("/{before}{written}{after}")
+    if "/{value}/".contains("/./") or "/{value}/".contains("/../") {
+      expect found is none
+    } else {
+      expect found == [text("x", value)]
+    }
+  }
+}
+
 test "a refusal says what's wrong" {
   expect refusal_of([`GET /users/me/{tab}`, `GET /users/{name}/posts`])
     == `GET /users/{name}/posts ties with /users/me/{tab}: both fit /users/me/posts`

@@ -273,6 +273,7 @@ fn refuse_tie(earlier: Form, added: [Form]) fails Tie {
 
 // Returns the positions of the forms that the path fits, under any method.
 fn Forms.fitting(self, segments: [Segment]) -> List<Size> {
+  proved require is_request(segments)
   claim every id in result { id < @all.size and takes(@all[id].shape, segments) }
   claim every id in 0..@all.size {
     if takes(@all[id].shape, segments) { result.has(id) }
@@ -349,6 +350,7 @@ fn Forms.best(self, method: [u8], segments: [Segment]) -> read Form? {
 // Returns each method that would be answered for the path, in ASCII order.
 pub fn Forms.methods(self, segments: [Segment]) -> List<Str> {
   from self
+  proved require is_request(segments)
   claim every method in result {
     any form in @all { form.can_answer(method, segments) }
   }

@@ -130,6 +130,13 @@ pub fn has_dots(segment: [u8]) -> Bool {
   segment.split('/').any(piece => piece == "." or piece == "..")
 }
 
+// Whether its first or its last piece is . or .., which takes only a few bytes to tell.
+pub fn has_dots_at_an_end(text: [u8]) -> Bool {
+  text is ['.'] | ['.', '.'] | ['.', '/', ..] | ['.', '.', '/', ..]
+    or text.ends_with("/.")
+    or text.ends_with("/..")
+}
+
 // The path that a link has for these segments, whether or not a request could have them.
 pub spec fn spelling_of(segments: [Segment]) -> List<u8> {
   if segments.size == 0 { "/" } else { joined(segments) }

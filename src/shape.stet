@@ -1,7 +1,7 @@
 // A shape is a list of steps, which says what each segment of a path has to be.
 
 import cost
-import ./path { Segment, has_dot_piece, has_dots, is_harmless }
+import ./path { Segment, has_dot_piece, has_dots, has_dots_at_an_end, is_harmless }
 
 // Both ends are included. There are at least two numbers, since one would be a fixed segment.
 pub data Range { low: Int, high: Int } where low < high
@@ -219,6 +219,18 @@ fn Slot.accepts_between_text(self, segment: [u8]) -> Bool {
   @kind.accepts(value) and not has_dots(value)
 }
 
+// Gives the same answer as `accepts` for a segment of a good path, without reading all of it.
+inline fn Slot.accepts_in_request(self, segment: [u8]) -> Bool {
+  proved require not has_dot_piece(segment)
+  claim result == @admits(segment)
+  claim cost.steps() <= cost_of_a_value + @before().size + @after().size
+
+  if @is_bare() { return @kind.accepts(segment) }
+  value = segment.strip_prefix(@before())?.strip_suffix(@after()) else return false
+  proof path.only_ends_gain_dots(@before(), value, @after())
+  @kind.accepts(value) and not has_dots_at_an_end(value)
+}
+
 pub fn Slot.value_in(self, segment: [u8]) -> [u8] {
   from segment
   proved require @surrounds(segment)
@@ -264,6 +276,7 @@ spec fn Step.fixed_size(self) -> Int {
 }
 
 pub fn fits(shape: [Step], segments: [Segment]) -> Bool {
+  proved require every segment in segments { not has_dot_piece(segment) }
   claim result == takes(shape, segments)
 
   // A request may try thousands of shapes, so the work for each mustn't depend on the request.
@@ -272,7 +285,12 @@ pub fn fits(shape: [Step], segments: [Segment]) -> Bool {
   if segments.size < shape.size { return false }
   if segments.size > shape.size and not is_open(shape) { return false }
   for at, step in shape {
-    if not step.accepts(segments[at]) { return false }
+    is_taken = match step {
+      :fixed(wanted) => segments[at] == wanted
+      :param(_, slot) => slot.accepts_in_request(segments[at])
+    }
+
+    if not is_taken { return false }
   }
 
   true
