@@ -11,7 +11,13 @@ pub type Tree { nodes: List<Node> }
   claim is_linked(@nodes)
 
 // Parameters of every type share one child, and `ids` has the shapes that end here.
-type Node { fixed: Map<Segment, Size> = Map(), param: Size? = none, ids: List<Size> = [] }
+type Node {
+  fixed: Map<Segment, Size> = Map(),
+  longest_fixed: Size = 0,
+  param: Size? = none,
+  ids: List<Size> = [],
+}
+  claim every segment, _ in @fixed { segment.size <= @longest_fixed }
 
 // Whether the id is at the node that the shape leads to.
 pub spec fn Tree.lists(self, shape: [Step], id: Int) -> Bool {
@@ -37,6 +43,18 @@ fn Node.child(self, step: Step) -> Size? {
     :fixed(segment) => @fixed.get(segment)
     :param(_, _) => @param
   }
+}
+
+// A request may reach many nodes at once, so a long segment mustn't be hashed at each of them.
+fn Node.fixed_child(self, segment: [u8]) -> Size? {
+  claim result == @fixed.get(segment)
+
+  if segment.size > @longest_fixed { none } else { @fixed.get(segment) }
+}
+
+fn Node.add_fixed_child(edit self, segment: Segment, child: Size) {
+  @longest_fixed = max(@longest_fixed, segment.size)
+  @fixed[segment] = child
 }
 
 pub fn Tree.insert(edit self, shape: [Step], id: Size) {
@@ -73,7 +91,7 @@ fn Tree.make_child(edit self, parent: Size, step: Step) -> Size {
   child = @nodes.size
   @nodes.push(Node {})
   match step {
-    :fixed(segment) => @nodes[parent].fixed[segment] = child
+    :fixed(segment) => @nodes[parent].add_fixed_child(segment, child)
     :param(_, _) => @nodes[parent].param = child
   }
 
@@ -228,7 +246,7 @@ fn Tree.list_children(self, level: [Size], segment: [u8], edit next: List<Size>)
 
   next.clear()
   for at in level {
-    if @nodes[at].fixed.get(segment) is some(child) { next.push(child) }
+    if @nodes[at].fixed_child(segment) is some(child) { next.push(child) }
     if @nodes[at].param is some(child) { next.push(child) }
   }
 }

@@ -12,6 +12,18 @@ test "only the shapes whose fixed segments agree are candidates" {
   expect tree.candidates(path.decode("/a/d/e/f")).sorted() == [0, 5]
 }
 
+test "a fixed segment is found among longer and shorter ones" {
+  sizes = [3, 1, 300, 2, 40, 7, 5, 299, 4, 6]
+  var tree = Tree.new()
+  for id, size in sizes { tree.insert(pattern.parse("/" + "a".repeat(size))[0], id) }
+
+  for id, size in sizes {
+    expect tree.candidates(path.decode("/" + "a".repeat(size))) == [id]
+  }
+
+  expect tree.candidates(path.decode("/" + "a".repeat(each(8, 301)))).is_empty()
+}
+
 test "only the shapes whose fixed segments agree are neighbors" {
   var tree = Tree.new()
   for id, written in ["/", "/a/b", "/a/c", `/{x}/b`, `/a/{r:rest}`, "/b/c", "/a/b/c/d"] {
