@@ -221,13 +221,12 @@ fn Slot.accepts_between_text(self, segment: [u8]) -> Bool {
 
 // Gives the same answer as `accepts` for a segment of a good path, without reading all of it.
 inline fn Slot.accepts_in_request(self, segment: [u8]) -> Bool {
-  proved require not has_dot_piece(segment)
-  claim result == @admits(segment)
+  claim if not has_dot_piece(segment) { result == @admits(segment) }
   claim cost.steps() <= cost_of_a_value + @before().size + @after().size
 
   if @is_bare() { return @kind.accepts(segment) }
   value = segment.strip_prefix(@before())?.strip_suffix(@after()) else return false
-  proof path.only_ends_gain_dots(@before(), value, @after())
+  proof if not has_dot_piece(segment) { path.only_ends_gain_dots(@before(), value, @after()) }
   @kind.accepts(value) and not has_dots_at_an_end(value)
 }
 
@@ -276,8 +275,8 @@ spec fn Step.fixed_size(self) -> Int {
 }
 
 pub fn fits(shape: [Step], segments: [Segment]) -> Bool {
-  proved require every segment in segments { not has_dot_piece(segment) }
-  claim result == takes(shape, segments)
+  spec has_no_dots = every segment in segments { not has_dot_piece(segment) }
+  claim if has_no_dots { result == takes(shape, segments) }
 
   // A request may try thousands of shapes, so the work for each mustn't depend on the request.
   claim cost.steps() <= shape.sum(step => 1 + cost_of_a_value + step.fixed_size())
