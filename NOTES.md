@@ -18,6 +18,8 @@ None.
    decoded segment, and the value is one that the parameter would take as a whole segment.
 8. A HEAD request that no HEAD route fits is found exactly when GET is found for that path, and has
    the same match.
+9. A request's length and the number of routes that are tried never multiply in the time to answer
+   it, or to build a link. Trying a route may cost as much as its own pattern is long, and no more.
 
 ## Other rules
 - A route is more specific only if its paths are a strict subset of the other's. The leftmost fixed

@@ -170,6 +170,8 @@ They're about the Stet source, not the C interface, and take Stet's standard lib
 - **Refused links.** The reason is true. The route's name is unknown exactly when no route has it. A
   parameter that's blamed is really unknown, repeated or missing, or has a value that it wouldn't
   take. Any other reason says what would become of a request for the link.
+- **Long segments.** The work to test a decoded path against one route is limited by that route's
+  pattern, however long the path is. That's a count of steps, and a whole call's time is only tested.
 - **Crashes.** Once a call is past the C interface, it can't abort unless memory runs out, and `find`
   always ends. The other aborts listed above come from that interface, which is only tested.
 
@@ -183,7 +185,8 @@ check.
   wording of messages.
 - The C interface, including that it takes any bytes for a request or a link, and sharing a router
   between threads. [test/hosts.sh](test/hosts.sh) runs the C callers under sanitizers.
-- How the time to add routes grows, by [test/growth.sh](test/growth.sh).
+- How the time to add routes grows, and that a path's length and the number of routes don't multiply
+  in the time for `find` or `link`, by [test/growth.sh](test/growth.sh).
 
 [A model](tests/model.tests) that lists every path in two small worlds checks matches, ties and
 links on generated GET, HEAD and PUT routes, which are added singly, added in batches and mounted.
@@ -197,6 +200,10 @@ can pass for part of a number, a UUID or a piece of dots.
 about 1.5 µs to build its link. Adding 10,000 routes takes about 25 ms, and 200,000 take half a
 second, since a new route is only compared with those whose fixed segments it could take. A HEAD
 request that goes to a GET route is looked up twice, though its path is only decoded once.
+
+A long segment is paid for when it's decoded, and not again for each route, which reads only about
+as much of it as its own fixed text, and a number or a UUID. Among 5,000 routes that differ only in
+their ranges, a million digits take under 1 ms, as a million letters do.
 
 Adding is slow if thousands of routes differ only in their ranges, or have a parameter where
 thousands of others each have their own fixed segment. 10,000 like `/{lang}/page1` and 10,000 like
