@@ -221,6 +221,34 @@ test "a malformed pattern's message is about its own problem" {
     and refusal_message(refusal).contains("a prefix can't")
 }
 
+test "a raw space or control character in a pattern has to be escaped" {
+  var router = router_of(["GET /"])
+  before = router
+  written = each(`/p/{id:int} `, "/about\r", "/a b", "/a\tb", "/a\u{7f}", "/p[/x y]", "/p[/x]\r")
+  expect router.add([Route { method: "GET", pattern: written, handler: 1 }]) fails refusal
+    and refusal is :bad_pattern(_)
+    and refusal_message(refusal).contains("has to be escaped")
+  expect router == before
+}
+
+test "a raw space in a prefix has to be escaped" {
+  var router = Router.new()
+  expect router.mount("/t ", "", router_of(["GET /a"])) fails refusal
+    and refusal is :bad_pattern(_)
+    and refusal_message(refusal).contains("has to be escaped")
+  expect router == Router.new()
+}
+
+test "an escaped space, a colon and a star are fixed text" {
+  router = router_of(["GET /a%20b", `GET /my%20{x} mine`, "GET /users/:id", "GET /static/*"])
+  expect router.handler("GET", each("/a%20b", "/a b")) == 0
+  expect router.handler("GET", "/my%20cat") == 1
+  expect router.params("/my%20cat") == [text("x", "cat")]
+  expect router.link("mine", [text("x", "a b")]) == "/my%20a%20b"
+  expect router.handler("GET", "/users/:id") == 2 and router.handler("GET", "/static/*") == 3
+  expect router.find("GET", each("/users/7", "/static/a")) == :not_found
+}
+
 test "a route that ties with several is shown with the one that was added first" {
   // The later route's longer form is the one that ties with the first route.
   lines = [`GET /a/{x}`, "GET /a", `GET /a[/{y}]`]
