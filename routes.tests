@@ -239,6 +239,31 @@ test "a raw space in a prefix has to be escaped" {
   expect router == Router.new()
 }
 
+test "a raw space or control character is refused wherever it is in a pattern or a prefix" {
+  byte = u8(each(each(1..33), 127))
+  good = each("/", `/a%41/v{n:1..9}.x/{w}`, `[/{id:int}[/{f:rest}]]`)
+  var router = Router.new()
+  for at in 0..=good.size {
+    written = "{good[..at]}{Char(byte)}{good[at..]}"
+    expect router.add([Route { method: "GET", pattern: written, handler: 0 }]) fails added
+      and added is :bad_pattern(bad)
+      and bad.pattern == written
+      and refusal_message(added).contains("a space or a control character has to be escaped")
+      and router.mount(written, "", Router.new()) fails mounted
+      and mounted == added
+  }
+}
+
+test "a pattern may have any such character escaped, and a request or a link's value has it raw" {
+  byte = u8(each(each(1..33), 127))
+  (raw, escaped) = ("{Char(byte)}", "%{Int(byte).hex(2).upper_ascii()}")
+  var router = Router.new()
+  router.mount("/a{escaped}", "", router_of(["GET /{escaped}\{x} page"]))
+  link = "/a{escaped}/{escaped}b{escaped}"
+  expect router.params(each(link, "/a{raw}/{raw}b{raw}")) == [text("x", "b{raw}")]
+  expect router.link("page", [text("x", "b{raw}")]) == link
+}
+
 test "an escaped space, a colon and a star are fixed text" {
   router = router_of(["GET /a%20b", `GET /my%20{x} mine`, "GET /users/:id", "GET /static/*"])
   expect router.handler("GET", each("/a%20b", "/a b")) == 0

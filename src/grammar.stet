@@ -21,7 +21,15 @@ pub spec data AnyShape { steps: List<Step> }
 
 // Whether the pattern has to be accepted.
 pub spec fn is_pattern(pattern: [u8]) -> Bool {
-  is_laid_out(pattern) and can_follow([], written_steps(pattern, pieces_of(pattern).size - 1))
+  not has_raw_blank(pattern)
+    and is_laid_out(pattern)
+    and can_follow([], written_steps(pattern, pieces_of(pattern).size - 1))
+}
+
+// Whether it has a space or an ASCII control character that should have been escaped. A zero byte
+// isn't one of those, since it spells no step even when it's escaped.
+spec fn has_raw_blank(pattern: [u8]) -> Bool {
+  any c in pattern { c is 1..=32 | 127 }
 }
 
 // Whether each ending is closed, and each piece begins with a slash. Before an ending, the root is

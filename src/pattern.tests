@@ -117,6 +117,13 @@ test "a malformed ending is refused" {
   expect parse(`/{a:rest}[/b]`) fails :rest_not_last
 }
 
+test "a zero byte is refused for the same reason whether it's raw or escaped" {
+  zero = each("\u{0}", "%00")
+  expect parse("/a{zero}") fails :bad_path(:zero_byte)
+  expect parse("/\{x}{zero}") fails :bad_text_beside_param
+  expect parse("/\{x{zero}}") fails :bad_name
+}
+
 test "a malformed pattern is refused" {
   expect parse(each("", "a")) fails :bad_path(:no_leading_slash)
   expect parse(each("//", "/a//b")) fails :bad_path(:doubled_slash)
