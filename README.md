@@ -123,6 +123,13 @@ zero byte or bytes that aren't UTF-8. It's also bad if a decoded segment has `.`
 piece between its slashes or its ends, as `%2e%2e` and `..%2Fsecret` do. A link with such a value is
 refused, and a pattern or a prefix with such a fixed segment is malformed.
 
+A pattern or a prefix is also malformed if it has **a raw space or ASCII control character** anywhere,
+so trim a line that you read from a file. Escape one that you mean, as in `/a%20b`. A request or a
+link's value may have it raw. A zero byte is refused either way.
+
+Only braces make a parameter. `/users/:id` and `/static/*` are **fixed text**, and don't take
+`/users/7` or `/static/a`. Write `/users/{id}` and `/static/{file:rest}`.
+
 A segment may have one parameter, and any but a rest may have **fixed text beside it**. That text is
 escaped as a fixed segment is, and may be just dots. It can't have an ASCII digit directly beside
 the parameter, a slash or a zero byte, and each side has to be UTF-8 by itself. `/@..` is a good

@@ -32,6 +32,8 @@ pub type BadPattern =
   | digit_beside_param
   // Decoded by itself, it has a slash or a zero byte, or isn't UTF-8.
   | bad_text_beside_param
+  // A space or an ASCII control character isn't escaped. A zero byte has its own reasons.
+  | raw_blank
 
 BadPattern is Shown {
   fn text(self) -> Text {
@@ -50,11 +52,15 @@ BadPattern is Shown {
       :digit_beside_param => "a digit directly beside a parameter would read as part of its value"
       :bad_text_beside_param =>
         "the text beside a parameter has a slash or a zero byte, or isn't UTF-8 by itself"
+      :raw_blank => "a space or a control character has to be escaped, or removed"
     }
   }
 }
 
 const marks = ascii_set(`{}[]?#`)
+
+// A stray one can't be seen, and as fixed text it would keep every request from its route.
+const blanks = ascii_set_where(c => c != 0 and c is not '!'..='~')
 
 // Returns the shape with no optional ending, and then a longer one for each ending.
 pub fn parse(pattern: Str) -> List<List<Step>> fails BadPattern {
@@ -63,6 +69,9 @@ pub fn parse(pattern: Str) -> List<List<Step>> fails BadPattern {
   claim if succeeds {
     are_nested(result) and every shape in result { is_well_formed(shape) }
   }
+
+  // This comes first, or one after the last ] would be reported as a bad ending.
+  if pattern.find_in(blanks) is not none { fail BadPattern.raw_blank }
 
   unclosed = pattern.trim_end_chars("]")
   (required, endings) = unclosed.cut('[')

@@ -132,7 +132,8 @@ test "a malformed pattern is refused" {
   expect parse(
     each(`/{a`, `/a}`, `/{a}}`, `/}{a}`, `/{a}{`, `/{a}?`, "/a?b", "/a#b")
   ) fails :stray_mark
-  expect parse(each(`/{}`, `/{:int}`, `/{a b}`)) fails :bad_name
+  expect parse(each(`/{}`, `/{:int}`, `/{a%20b}`)) fails :bad_name
+  expect parse(`/{a b}`) fails :raw_blank
   expect parse(`/{a}/{a:int}`) fails :repeated_name
   expect parse(each(`/{a:}`, `/{a:float}`)) fails :unknown_type
   expect parse(each(`/{a:2..1}`, `/{a:1..1}`, `/{a:x..y}`)) fails :bad_range
