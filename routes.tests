@@ -198,6 +198,39 @@ test "a refusal says what's wrong" {
   expect refusal_of(["GET a"]) == `"a" is malformed: it doesn't begin with a slash`
 }
 
+test "a repeated name is escaped in the message, and the refusal has it as it was given" {
+  (name, shown) = each(("a b\nc", "a%20b%0Ac"), ("é", "%C3%A9"), ("team.log", "team.log"))
+  var router = Router.new()
+  routes = ["/a", "/b"].map(written => Route { method: "GET", pattern: written, handler: 0, name })
+  expect router.add(routes) fails refusal
+    and refusal == :name_taken(name)
+    and refusal_message(refusal) == "two routes are called {shown}"
+}
+
+test "a refused method's control characters are escaped only in the message" {
+  var router = Router.new()
+  expect router.add([Route { method: "GET\r\n", pattern: "/", handler: 0 }]) fails refusal
+    and refusal == :bad_method("GET\r\n")
+    and refusal_message(refusal) == `"GET%0D%0A" can't be the name of a method`
+}
+
+test "a refused pattern's or prefix's control characters are escaped only in the message" {
+  (written, message) = each(
+    (
+      "/é\n\{",
+      `"/é%0A{" is malformed: a space or a control character has to be escaped, or removed`,
+    ),
+    ("/a\u{0}", `"/a%00" is malformed: it has a zero byte`),
+  )
+  var router = Router.new()
+  expect router.add([Route { method: "GET", pattern: written, handler: 0 }]) fails added
+    and added is :bad_pattern(bad)
+    and bad.pattern == written
+    and refusal_message(added) == message
+  expect router.mount(written, "", Router.new()) fails mounted
+    and refusal_message(mounted) == message
+}
+
 test "a malformed pattern's message is about its own problem" {
   cases = [
     (`/{a.json`, "has to be escaped"),
