@@ -5,6 +5,7 @@ must not panic
 
 import ./src/forms { Form, Forms, Route, Tie, answering_method, are_forms_of, choices_of }
 import ./src/grammar { is_joined, is_pattern, is_prefix, spells_shapes }
+import ./src/message { has_no_controls }
 import ./src/params {
   BadLink, Param, are_params_of, are_same, is_fault_of, is_shortest_path, read_params, write_params,
 }
@@ -59,6 +60,8 @@ pub data PatternProblem { pattern: Text, problem: BadPattern }
 pub type Refusal = bad_method(Text) | bad_pattern(PatternProblem) | name_taken(Text) | tie(Tie)
 
 export fn refusal_message(refusal: Refusal) -> Text {
+  claim has_no_controls(result)
+
   match refusal {
     :bad_method(method) => "\"{method}\" can't be the name of a method"
     :bad_pattern(bad) => "\"{bad.pattern}\" is malformed: {bad.problem}"
@@ -403,4 +406,8 @@ export fn Router.link(self, name: [u8], params: [Param]) -> Text fails BadLink {
   link
 }
 
-export fn link_message(problem: BadLink) -> Text { "{problem}" }
+export fn link_message(problem: BadLink) -> Text {
+  claim has_no_controls(result)
+
+  "{problem}"
+}

@@ -448,6 +448,17 @@ test link_message {
   :values_lost          => "the path wouldn't give the same values back"
 }
 
+test "no message has a control character, even for a refusal that the caller made up" {
+  byte = each(each(0..32), 127)
+  (raw, shown) = ("a{Char(u8(byte))}", "a%{byte.hex(2).upper_ascii()}")
+  route = Route { method: raw, pattern: raw, handler: 0 }
+  expect refusal_message(:tie(Tie { earlier: route, later: route, path: raw }))
+    == "{shown} {shown} ties with {shown}: both fit {shown}"
+  expect link_message(:missing_param(raw)) == "{shown} is missing"
+  expect link_message(:bad_value(raw)) == "the value of {shown} doesn't fit its type"
+  expect link_message(:shadowed(raw)) == "the path would go to {shown}"
+}
+
 fn Router.link_refusal(self, name: Str, params: [Param]) -> Text? {
   _ = @link(name, params) catch problem { return link_message(problem) }
   none
