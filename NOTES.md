@@ -20,6 +20,7 @@ None.
    the same match.
 9. A request's length and the number of routes that are tried never multiply in the time to answer
    it, or to build a link. Trying a route may cost as much as its own pattern is long, and no more.
+10. No message from the library has an ASCII control character, whatever I passed.
 
 ## Other rules
 - A route is more specific only if its paths are a strict subset of the other's. The leftmost fixed
@@ -48,7 +49,7 @@ None.
 - A range has at least two numbers.
 - A prefix has no trailing slash, rest or optional ending. `/` mounts a group at the root.
 - A trailing slash gives a rest an empty last segment. A `+` in a path is a plus.
-- The path that a tie shows, and a name in a refusal's message, are escaped as a link is.
+- The path that a tie shows is escaped as a link is.
 - A link's text with `.` or `..` as a whole piece is a bad value if its parameter has fixed text
   beside it, and a bad path if the parameter is a whole segment.
 - A link never tries a longer ending. With `/u/{who}[/]` and `/u/me`, the link for `me` is refused,

@@ -72,8 +72,10 @@ int main(void) {
 - Threads may share a router once its routes are added. Build links after that too, since a later
   route may take a path over.
 - A request's method and path, and a link's names and values, may be any bytes. So a query's keys
-  can go straight to `link`. A refusal holds an unknown parameter's name as you gave it, and its
-  message has the name escaped as a link escapes a value, so it's safe to log.
+  can go straight to `link`.
+- A refusal holds your exact bytes, but its message never has an ASCII control character, so log
+  that. It escapes a name as a link escapes a value. In a method, a pattern or a prefix, it escapes
+  only the control characters, as in `"GET%0D%0A" can't be the name of a method`.
 - **The process aborts** if a route, a prefix or a name that you give to `add` or `mount` isn't
   UTF-8, if a router is mounted in itself, or if memory runs out.
 - Limit the length of a request, since `find` doesn't. It can need 60 times the path's size.
@@ -177,6 +179,7 @@ They're about the Stet source, not the C interface, and take Stet's standard lib
 - **Refused links.** The reason is true. The route's name is unknown exactly when no route has it. A
   parameter that's blamed is really unknown, repeated or missing, or has a value that it wouldn't
   take. Any other reason says what would become of a request for the link.
+- **Messages.** Nothing from `refusal_message` or `link_message` has an ASCII control character.
 - **Long segments.** The work to test a decoded path against one route is limited by that route's
   pattern, however long the path is. That's a count of steps, and a whole call's time is only tested.
 - **Crashes.** Once a call is past the C interface, it can't abort unless memory runs out, and `find`
@@ -187,7 +190,7 @@ values come back, with the routes that the router has then. It's proved that no 
 check.
 
 **Only tested:**
-- Which characters a link escapes, and how its message escapes a name.
+- Which characters a link escapes, and how a message shows a name, a method, a pattern or a prefix.
 - Which problem is reported for a malformed pattern, the exact text of a mounted pattern, and the
   wording of messages.
 - The C interface, including that it takes any bytes for a request or a link, and sharing a router

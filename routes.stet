@@ -5,11 +5,11 @@ must not panic
 
 import ./src/forms { Form, Forms, Route, Tie, answering_method, are_forms_of, choices_of }
 import ./src/grammar { is_joined, is_pattern, is_prefix, spells_shapes }
-import ./src/message { has_no_controls }
+import ./src/message { escape_controls, has_no_controls }
 import ./src/params {
   BadLink, Param, are_params_of, are_same, is_fault_of, is_shortest_path, read_params, write_params,
 }
-import ./src/path { BadPath, Segment, spelling_of }
+import ./src/path { BadPath, Segment, kept_in_links, spelling_of }
 import ./src/pattern { BadPattern }
 import ./src/shape { Step, are_nested, is_well_formed, takes }
 import ./src/specificity { AnyPath }
@@ -62,13 +62,13 @@ pub type Refusal = bad_method(Text) | bad_pattern(PatternProblem) | name_taken(T
 export fn refusal_message(refusal: Refusal) -> Text {
   claim has_no_controls(result)
 
-  match refusal {
+  escape_controls(match refusal {
     :bad_method(method) => "\"{method}\" can't be the name of a method"
     :bad_pattern(bad) => "\"{bad.pattern}\" is malformed: {bad.problem}"
-    :name_taken(name) => "two routes are called {name}"
+    :name_taken(name) => "two routes are called {name.percent_encode(kept_in_links)}"
     :tie(tie) =>
       "{tie.later.method} {tie.later.pattern} ties with {tie.earlier.pattern}: both fit {tie.path}"
-  }
+  })
 }
 
 spec data AnyForms { forms: List<Form> }
@@ -409,5 +409,5 @@ export fn Router.link(self, name: [u8], params: [Param]) -> Text fails BadLink {
 export fn link_message(problem: BadLink) -> Text {
   claim has_no_controls(result)
 
-  "{problem}"
+  escape_controls("{problem}")
 }
