@@ -21,6 +21,7 @@ None.
 9. A request's length and the number of routes that are tried never multiply in the time to answer
    it, or to build a link. Trying a route may cost as much as its own pattern is long, and no more.
 10. No message from the library has an ASCII control character, whatever I passed.
+11. Finding a route and building a link never need random bytes, on any thread.
 
 ## Other rules
 - A route is more specific only if its paths are a strict subset of the other's. The leftmost fixed

@@ -77,7 +77,12 @@ int main(void) {
   that. It escapes a name as a link escapes a value. In a method, a pattern or a prefix, it escapes
   only the control characters, as in `"GET%0D%0A" can't be the name of a method`.
 - **The process aborts** if a route, a prefix or a name that you give to `add` or `mount` isn't
-  UTF-8, if a router is mounted in itself, or if memory runs out.
+  UTF-8, if a router is mounted in itself, if memory runs out, or if the system refuses it random
+  bytes, when it prints `routes: Entropy`.
+- **A sandbox has to allow `getentropy`,** which on Linux is the `getrandom` system call. Any `add` or
+  `mount` may need it, to seed a hash table. A router of a few routes may not, so a small trial
+  shows nothing. `find` and `link` never need it, on any thread, so you can forbid it once all of
+  your routes are added.
 - Limit the length of a request, since `find` doesn't. It can need 60 times the path's size.
 - **A handler still has to check a value** before it uses it as a file name. No value has `.` or `..`
   as a whole piece, but text and each segment of a rest can still hold:
@@ -182,8 +187,9 @@ They're about the Stet source, not the C interface, and take Stet's standard lib
 - **Messages.** Nothing from `refusal_message` or `link_message` has an ASCII control character.
 - **Long segments.** The work to test a decoded path against one route is limited by that route's
   pattern, however long the path is. That's a count of steps, and a whole call's time is only tested.
-- **Crashes.** Once a call is past the C interface, it can't abort unless memory runs out, and `find`
-  always ends. The other aborts listed above come from that interface, which is only tested.
+- **Crashes.** Once a call is past the C interface, it can't abort unless memory runs out or random
+  bytes are refused, and `find` always ends. The other aborts listed above come from that interface,
+  which is only tested.
 
 **Checked on every call:** `link` matches its own answer, and refuses it unless the same route and
 values come back, with the routes that the router has then. It's proved that no link gets past that
@@ -195,6 +201,7 @@ check.
   wording of messages.
 - The C interface, including that it takes any bytes for a request or a link, and sharing a router
   between threads. [test/hosts.sh](test/hosts.sh) runs the C callers under sanitizers.
+- That `find` and `link` need no random bytes, by [test_sandbox.c](hosts/c/test_sandbox.c).
 - How the time to add routes grows, and that a path's length and the number of routes don't multiply
   in the time for `find` or `link`, by [test/growth.sh](test/growth.sh).
 

@@ -14,6 +14,9 @@ compile() {
 compile test_routes
 dist/test_routes
 
+compile test_sandbox
+dist/test_sandbox
+
 # The README's example prints what its comments say.
 sed -n '/^```c$/,/^```$/p' README.md | sed '/^```/d' > dist/example.c
 compile example dist
