@@ -123,12 +123,8 @@ pub fn Tree.candidates(self, segments: [Segment]) -> List<Size> {
   var ids = @nodes[0].ids, level: List<Size> = [0], next = List<Size>()
   for depth, segment in segments {
     invariant every at in level { at < @nodes.size }
-    invariant every limit: Size {
-      if @has_ids_below(limit) {
-        every id in ids { id < limit }
-      }
-    }
 
+    // The level has each node that the path leads to at this depth.
     invariant every shape: [Step] {
       if shape.size == depth
           and begins_like(segments, shape)
@@ -137,6 +133,7 @@ pub fn Tree.candidates(self, segments: [Segment]) -> List<Size> {
       }
     }
 
+    // No shape that ends at this depth or before has been missed.
     invariant every shape: [Step], id: Size {
       if shape.size <= depth and @lists(shape, id) and begins_like(segments, shape) { ids.has(id) }
     }
@@ -148,15 +145,12 @@ pub fn Tree.candidates(self, segments: [Segment]) -> List<Size> {
           and end_of(@nodes, shape) is some(at) {
         next.has(at)
       }
-    } by {
-      prove begins_like(segments, shape[..depth])
     }
 
     if next.is_empty() {
       prove every shape: [Step] {
         if shape.size > depth and begins_like(segments, shape) { end_of(@nodes, shape) is none }
       } by {
-        prove begins_like(segments, shape[..depth + 1])
         prefixes_lead_somewhere(@nodes, shape, depth + 1)
       }
 

@@ -4,8 +4,6 @@ part of path
 
 proof fn slash_separates_dots(left: [u8], right: [u8]) {
   claim has_dot_piece(left + ['/'] + right) == (has_dot_piece(left) or has_dot_piece(right))
-
-  parts_join(left, '/', right)
 }
 
 // A value's inner pieces are pieces of its segment too, so in a good path they aren't dots.
@@ -20,17 +18,11 @@ pub proof fn only_ends_gain_dots(before: [u8], value: [u8], after: [u8]) {
     parts_one(tail, '/')
     prove has_dots_at_an_end(value) == (has_dot_piece(head) or has_dot_piece(tail))
     prove value == head + ['/'] + value[first + 1..]
-    slash_separates_dots(head, value[first + 1..])
     if first < last {
       inner = value[first + 1..last]
       prove value[first + 1..] == inner + ['/'] + tail
-      slash_separates_dots(inner, tail)
-      prove before + value + after == before + head + ['/'] + (inner + ['/'] + (tail + after))
       slash_separates_dots(before + head, inner + ['/'] + (tail + after))
-      slash_separates_dots(inner, tail + after)
     }
-  } else {
-    parts_one(value, '/')
   }
 }
 

@@ -95,11 +95,7 @@ proof fn uuid_meets(slot: Slot, other: Slot, segment: [u8]) {
   overlay = overlay_of(slot, other)
   value = other.middle_of(segment)
   changed = other.middle_of(overlay)
-  first = other.before().size
   prove changed.size == value.size
-  prove every at in 0..value.size {
-    changed[at] == overlay[first + at] and value[at] == segment[first + at]
-  }
 
   prove every at in 0..value.size {
     changed[at] == value[at] or changed[at] == '1' and value[at] != '-'
@@ -131,7 +127,6 @@ proof fn ranges_meet(slot: Slot, other: Slot, own: Range, outer: Range, number: 
   digits_can_change(slot, number, other, end)
   digits_in_number(head, size, tail, outer)
   if end != far_end(own, number) {
-    prove head + digits_of(end) + tail == signed_decimal(far_end(outer, theirs))
     numbered_fits(slot, end)
     number_meets(other, slot, outer, far_end(outer, theirs))
   }
@@ -152,10 +147,7 @@ proof fn overlay_has_ones(slot: Slot, other: Slot, number: Int, ones: Int) {
   claim overlay_of(other, slot) == numbered(slot, ones)
 
   segment = numbered(slot, number)
-  lead = lead_of(slot, number)
   overlay_is_alike(other, slot, segment)
-  prove segment == lead + digits_of(number) + slot.after()
-  prove numbered(slot, ones) == lead + digits_of(ones) + slot.after()
 }
 
 // If neither end of the range has as many digits as the number, it has every number that does.

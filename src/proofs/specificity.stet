@@ -28,16 +28,6 @@ spec fn sample(step: Step) -> List<u8> {
 
 spec fn sample_path(shape: [Step]) -> List<Segment> { shape.map(step => sample(step)) }
 
-proof fn sample_path_fits(shape: [Step]) {
-  require is_well_formed(shape)
-
-  spec segments = sample_path(shape)
-  claim is_request(segments) and takes(shape, segments)
-  claim if ends_in_rest(shape) {
-    is_request(segments + ["x"]) and takes(shape, segments + ["x"])
-  }
-}
-
 // A segment can be swapped for any other that its step takes, so the wider shape takes that too.
 proof fn included_segment(wide: [Step], narrow: [Step], at: Int, segment: [u8]) {
   require is_well_formed(narrow), includes(wide, narrow), 0 <= at < min(wide.size, narrow.size)
@@ -52,7 +42,6 @@ proof fn including_is_covering(wide: [Step], narrow: [Step]) {
   require is_well_formed(narrow), includes(wide, narrow)
   claim covers_step_by_step(wide, narrow)
 
-  sample_path_fits(narrow)
   path = AnyPath { segments: sample_path(narrow) }
   longer = AnyPath { segments: sample_path(narrow) + ["x"] }
   prove takes(wide, path.segments)
@@ -60,7 +49,6 @@ proof fn including_is_covering(wide: [Step], narrow: [Step]) {
   prove every at in 0..wide.size { step_includes(wide[at], narrow[at]) } by {
     if narrow[at] is :param(_, slot) {
       slots.samples_differ(slot)
-      included_segment(wide, narrow, at, slots.sample(slot, false))
       prove every segment: AnySegment {
         if is_ordinary(segment.bytes) and slot.admits(segment.bytes) {
           wide[at].admits(segment.bytes)

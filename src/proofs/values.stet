@@ -58,10 +58,6 @@ proof fn dots_beside(head: [u8], value: [u8], tail: [u8]) {
   if value.has('/') {
     first_piece_grows(head, value)
     last_piece_grows(head + value, tail)
-    pieces = value.parts('/')
-    last = pieces.size - 1
-    grown = (head + value + tail).parts('/')
-    prove grown[0] == head + pieces[0] and grown[last] == pieces[last] + tail
   }
 }
 
