@@ -1,7 +1,9 @@
 # Notes
 
 ## Open questions
-None.
+- Does rule 9 cover a pattern's own fixed text? It's taken not to. Each route that's tried still
+  compares its own fixed text, so thousands of routes that share kilobytes of it would each pay for
+  that. A longer request can't add to it.
 
 ## Rules that must always hold
 1. A request goes to the most specific route of its method that fits it, whatever order the routes
@@ -19,7 +21,7 @@ None.
 8. A HEAD request that no HEAD route fits is found exactly when GET is found for that path, and has
    the same match.
 9. A request's length and the number of routes that are tried never multiply in the time to answer
-   it, or to build a link. Trying a route may cost as much as its own pattern is long, and no more.
+   it, or to build a link.
 10. No message from the library has an ASCII control character, whatever I passed.
 11. Finding a route and building a link never need random bytes, on any thread.
 

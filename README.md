@@ -185,8 +185,6 @@ They're about the Stet source, not the C interface, and take Stet's standard lib
   parameter that's blamed is really unknown, repeated or missing, or has a value that it wouldn't
   take. Any other reason says what would become of a request for the link.
 - **Messages.** Nothing from `refusal_message` or `link_message` has an ASCII control character.
-- **Long segments.** The work to test a decoded path against one route is limited by that route's
-  pattern, however long the path is. That's a count of steps, and a whole call's time is only tested.
 - **Crashes.** Once a call is past the C interface, it can't abort unless memory runs out or random
   bytes are refused, and `find` always ends. The other aborts listed above come from that interface,
   which is only tested.

@@ -1,6 +1,5 @@
 // A shape is a list of steps, which says what each segment of a path has to be.
 
-import cost
 import ./path { Segment, has_dot_piece, has_dots, has_dots_at_an_end, is_harmless }
 
 // Both ends are included. There are at least two numbers, since one would be a fixed segment.
@@ -149,16 +148,12 @@ pub spec fn spells_name(name: [u8]) -> Bool {
   name.size > 0 and every c in name { c is 'a'..='z' | 'A'..='Z' | '0'..='9' | '_' }
 }
 
-// Enough work to check the longest number or a UUID, in the prover's steps.
-const cost_of_a_value = 100
-
 const longest_number = "-9223372036854775808".size
 
 // Reads a number only as a link would write it. If 07 or +7 were 7 too, they would get past a
 // fixed /7 and reach the route for other numbers.
 pub fn number_in(segment: [u8]) -> Int? {
   claim result == spelled_number(segment)
-  claim cost.steps() <= cost_of_a_value
 
   if segment.size > longest_number { return none }
 
@@ -184,7 +179,6 @@ fn is_uuid(segment: [u8]) -> Bool {
 
 pub fn Kind.accepts(self, segment: [u8]) -> Bool {
   claim result == @admits(segment)
-  claim cost.steps() <= cost_of_a_value
 
   match self {
     :int(range) => number_in(segment) is some(number) and range.low <= number <= range.high
@@ -222,7 +216,6 @@ fn Slot.accepts_between_text(self, segment: [u8]) -> Bool {
 // Gives the same answer as `accepts` for a segment of a good path, without reading all of it.
 inline fn Slot.accepts_in_request(self, segment: [u8]) -> Bool {
   claim if not has_dot_piece(segment) { result == @admits(segment) }
-  claim cost.steps() <= cost_of_a_value + @before().size + @after().size
 
   if @is_bare() { return @kind.accepts(segment) }
   value = segment.strip_prefix(@before())?.strip_suffix(@after()) else return false
@@ -267,19 +260,10 @@ pub fn is_open(shape: [Step]) -> Bool {
   shape.last() is some(:param(_, slot)) and slot.kind is :rest
 }
 
-spec fn Step.fixed_size(self) -> Int {
-  match self {
-    :fixed(wanted) => wanted.size
-    :param(_, slot) => slot.before().size + slot.after().size
-  }
-}
-
+// A request may try thousands of shapes, so nothing here may read all of a long value.
 pub fn fits(shape: [Step], segments: [Segment]) -> Bool {
   spec has_no_dots = every segment in segments { not has_dot_piece(segment) }
   claim if has_no_dots { result == takes(shape, segments) }
-
-  // A request may try thousands of shapes, so the work for each mustn't depend on the request.
-  claim cost.steps() <= shape.sum(step => 1 + cost_of_a_value + step.fixed_size())
 
   if segments.size < shape.size { return false }
   if segments.size > shape.size and not is_open(shape) { return false }

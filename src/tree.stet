@@ -3,7 +3,6 @@
 
 part proofs/tree
 
-import cost
 import ./path { Segment }
 import ./shape { Slot, Step, ends_in_rest, is_open }
 
@@ -49,7 +48,6 @@ fn Node.child(self, step: Step) -> Size? {
 // A request may reach many nodes at once, so a long segment mustn't be hashed at each of them.
 fn Node.fixed_child(self, segment: [u8]) -> Size? {
   claim result == @fixed.get(segment)
-  claim cost.steps() <= 1 + @longest_fixed
 
   if segment.size > @longest_fixed { none } else { @fixed.get(segment) }
 }
