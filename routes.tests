@@ -739,3 +739,67 @@ test "a link is matched back under its own route's method" {
   // This path is /, which fits no HEAD route.
   expect router.link("size", [rest("all", [""])]) fails :shadowed("/")
 }
+
+test "a match doesn't tell which fixed ending it had" {
+  router = router_of(["GET /feed[/all] feed"])
+  expect router.find("GET", each("/feed", "/feed/all"))
+    == :found(Match { handler: 0, name: "feed", pattern: "/feed[/all]", params: [] })
+  expect router.link("feed", []) == "/feed"
+}
+
+test "a third route doesn't settle a tie" {
+  var router = router_of(["GET /users/me/posts", `GET /users/me/{tab}`])
+  expect router.add(routes_of([`GET /users/{name}/posts`])) fails refusal
+    and refusal_message(refusal)
+      == `GET /users/{name}/posts ties with /users/me/{tab}: both fit /users/me/posts`
+}
+
+test "a later route may take a link's path over, and the link never tries a longer ending" {
+  var router = router_of([`GET /u/{who}[/] user`])
+  params = [text("who", "me")]
+  expect router.link("user", params) == "/u/me"
+
+  router.add(routes_of(["GET /u/me"]))
+  expect router.find("GET", "/u/me") is :found(taken) and taken.pattern == "/u/me"
+  expect router.link_refusal("user", params) == "the path would go to /u/me"
+  expect router.find("GET", "/u/me/") is :found(kept)
+    and kept.name == "user"
+    and kept.params == params
+}
+
+test "a route may lose every request to another's endings" {
+  router = router_of([`GET /{all:rest} all`, `GET [/{x}[/{more:rest}]]`])
+  expect router.handler("GET", each("/", "/a", "/a/", "/a/b")) == 1
+  expect router.params("/a/") == [text("x", "a"), rest("more", [""])]
+  expect router.link_refusal("all", [rest("all", ["a", "b"])])
+    == `the path would go to [/{x}[/{more:rest}]]`
+}
+
+test "under a broad HEAD route, a missing page has the wrong method" {
+  router = router_of([`HEAD /{all:rest}`, "GET /admin"])
+  expect router.handler("HEAD", "/admin") == 0 and router.handler("GET", "/admin") == 1
+  expect router.find("GET", "/nope") == :wrong_method(["HEAD"])
+  expect router.find("GET", "/") == :not_found
+}
+
+test "a mount copies the group as it is then, with any handlers that its routes share" {
+  var group = Router.new(), router = Router.new()
+  group.add([
+    Route { method: "GET", pattern: "/", handler: 5, name: "list" },
+    Route { method: "GET", pattern: `/{id:int}`, handler: 5, name: "show" },
+  ])
+  router.mount("/posts", "", group)
+  group.add(routes_of(["GET /new"]))
+
+  expect router.find("GET", "/posts")
+    == :found(Match { handler: 5, name: "list", pattern: "/posts", params: [] })
+  expect router.find("GET", "/posts/7") == :found(Match {
+    handler: 5,
+    name: "show",
+    pattern: `/posts/{id:int}`,
+    params: [int("id", 7)],
+  })
+
+  expect router.find("GET", "/posts/new") == :not_found
+  expect group.find("GET", "/new") is :found(found) and found.pattern == "/new"
+}
