@@ -1,62 +1,18 @@
-import ./src/params { Value }
-
-// Each line is a method, a pattern and perhaps a name. Its handler is its position.
-fn routes_of(lines: [Str]) -> List<Route> {
-  var routes = List<Route>()
-  for handler, line in lines {
-    words = line.words().list()
-    routes.push(Route { method: words[0], pattern: words[1], handler, name: words.get(2) else "" })
-  }
-
-  routes
-}
-
-fn router_of(lines: [Str]) -> Router {
-  var router = Router.new()
-  router.add(routes_of(lines))
-  router
-}
-
-// The test that calls this runs once for each order of adding the routes.
-fn router_in_each_order(lines: [Str]) -> Router {
-  var left = routes_of(lines), router = Router.new()
-  while not left.is_empty() { router.add([left.remove(each(0..left.size))]) }
-  router
-}
-
-fn Router.handler(self, method: Str, target: Str) -> Int? {
-  if @find(method, target) is :found(found) { found.handler } else { none }
-}
-
-fn Router.params(self, target: Str, method: Str = "GET") -> List<Param>? {
-  if @find(method, target) is :found(found) { found.params } else { none }
-}
-
-fn refusal_of(lines: [Str]) -> Text? {
-  _ = router_of(lines) catch refusal { return refusal_message(refusal) }
-  none
-}
-
-fn int(name: [u8], number: Int) -> Param { Param { name: copy name, value: :int(number) } }
-
-fn text(name: [u8], value: Str) -> Param {
-  Param { name: copy name, value: :text(copy value.bytes) }
-}
-
-fn rest(name: [u8], segments: [Str]) -> Param {
-  Param { name: copy name, value: Value.segments(segments.map(segment => copy segment.bytes)) }
+import ./tests/helpers {
+  handler_of, int, link_refusal, params_of, refusal_of, rest, router_in_each_order, router_of,
+  routes_of, text, uuid,
 }
 
 test "parameters come back decoded and typed" {
   router = router_of([`GET /users/{id:int}/tags/{tag}/{file:rest}`])
-  expect router.params("/users/-7/tags/a%2Fb%20c/d%2Fe/f/?page=2")
+  expect params_of(router, "/users/-7/tags/a%2Fb%20c/d%2Fe/f/?page=2")
     == [int("id", -7), text("tag", "a/b c"), rest("file", ["d/e", "f", ""])]
 }
 
 test "the most specific route wins, in every order" {
   router = router_in_each_order([`GET /a/7`, `GET /a/{n:1..12}`, `GET /a/{x}`, `GET /{all:rest}`])
   for (target, handler) in [("/a/7", 0), ("/a/8", 1), ("/a/13", 2), ("/a/07", 2), ("/a/7/", 3)] {
-    expect router.handler("GET", target) == handler
+    expect handler_of(router, "GET", target) == handler
   }
 }
 
@@ -78,26 +34,27 @@ test "a narrower route doesn't get the other spellings of what it serves" {
     ("/d/{uuid.upper_ascii()}", 3, [text("id", uuid.upper_ascii())]),
   ]
   for (target, handler, params) in cases {
-    expect router.handler("GET", target) == handler and router.params(target) == params
+    expect handler_of(router, "GET", target) == handler and params_of(router, target) == params
   }
 }
 
 test "a route that begins well but doesn't fit hides no other" {
   router = router_of(["GET /users/me/settings", `GET /users/{name}/posts`])
-  expect router.handler("GET", "/users/me/posts") == 1
+  expect handler_of(router, "GET", "/users/me/posts") == 1
 }
 
 test "an ending that's left out has no parameters" {
   router = router_of([`GET /archive/{year:int}[/{month:1..12}[/{day:1..31}]]`])
-  expect router.params("/archive/2027") == [int("year", 2027)]
-  expect router.params("/archive/2027/1/6") == [int("year", 2027), int("month", 1), int("day", 6)]
-  expect router.params("/archive/2027/13") is none
+  expect params_of(router, "/archive/2027") == [int("year", 2027)]
+  expect params_of(router, "/archive/2027/1/6")
+    == [int("year", 2027), int("month", 1), int("day", 6)]
+  expect params_of(router, "/archive/2027/13") is none
 }
 
 test "each form of a route competes by itself" {
   router = router_of([`GET /posts[/{page:int}]`, `GET /posts/{slug}`, `GET /{section}`])
-  expect router.handler("GET", each("/posts", "/posts/2")) == 0
-  expect router.handler("GET", "/posts/two") == 1
+  expect handler_of(router, "GET", each("/posts", "/posts/2")) == 0
+  expect handler_of(router, "GET", "/posts/two") == 1
   expect refusal_of([`GET /posts[/{page:int}]`, "GET /posts"])
     == `GET /posts ties with /posts[/{page:int}]: both fit /posts`
 }
@@ -106,8 +63,8 @@ test "a wrong method gets the methods of every route that fits" {
   router = router_of(["PUT /a/me", "GET /a/me", `GET /a/{x}`, `DELETE /a/{x}`, `POST /a/{n:int}`])
   expect router.find(each("POST", "head", "get", ""), "/a/me")
     == :wrong_method(["DELETE", "GET", "HEAD", "PUT"])
-  expect router.handler("HEAD", "/a/me") == 1
-  expect router.handler("DELETE", "/a/me") == 3
+  expect handler_of(router, "HEAD", "/a/me") == 1
+  expect handler_of(router, "DELETE", "/a/me") == 3
   expect router.find("GET", "/b") == :not_found
 }
 
@@ -125,12 +82,12 @@ test "dots behind an escaped slash are a bad path too" {
 
 test "other dots, escaped slashes, backslashes and line breaks are data" {
   router = router_of([`GET /u/{who} user`, `GET /files/{file:rest}`])
-  expect router.params("/files/v1..v2%2F...%2F.git") == [rest("file", ["v1..v2/.../.git"])]
-  expect router.params("/files/..%252Fx") == [rest("file", ["..%2Fx"])]
-  expect router.params("/files/%2Fa%2F%2Fb") == [rest("file", ["/a//b"])]
-  expect router.params("/files/..%5Cx") == [rest("file", ["..\\x"])]
-  expect router.params("/files/..%0A") == [rest("file", ["..\n"])]
-  expect router.params("/u/ann?next=..%2Fx") == [text("who", "ann")]
+  expect params_of(router, "/files/v1..v2%2F...%2F.git") == [rest("file", ["v1..v2/.../.git"])]
+  expect params_of(router, "/files/..%252Fx") == [rest("file", ["..%2Fx"])]
+  expect params_of(router, "/files/%2Fa%2F%2Fb") == [rest("file", ["/a//b"])]
+  expect params_of(router, "/files/..%5Cx") == [rest("file", ["..\\x"])]
+  expect params_of(router, "/files/..%0A") == [rest("file", ["..\n"])]
+  expect params_of(router, "/u/ann?next=..%2Fx") == [text("who", "ann")]
 }
 
 test "a link, a pattern and a prefix can't have dots behind an escaped slash" {
@@ -169,8 +126,8 @@ test "a request, a link, a pattern and a prefix are refused for just the same do
       expect other.add(routes_of(["GET /a[/{written}]"])) fails :bad_pattern(_)
       expect other.mount("/{written}", "", router) fails :bad_pattern(_)
     } else {
-      expect router.params("/{written}/a/{written}/b") == params
-      expect router.params(router.link("page", params)) == params
+      expect params_of(router, "/{written}/a/{written}/b") == params
+      expect params_of(router, router.link("page", params)) == params
       expect other.add(routes_of(["GET /a[/{written}]"])) succeeds
       expect other.mount("/{written}", "", router) succeeds
     }
@@ -181,7 +138,7 @@ test "fixed text hides no dots of a value, wherever they are in it" {
   (before, after) = each(("@", ""), ("", ".png"), ("@", ".png"))
   router = router_of(["GET /{before}\{x}{after}"])
   for (written, value) in dotted_segments(5) {
-    found = router.params("/{before}{written}{after}")
+    found = params_of(router, "/{before}{written}{after}")
     if "/{value}/".contains("/./") or "/{value}/".contains("/../") {
       expect found is none
     } else {
@@ -293,17 +250,18 @@ test "a pattern may have any such character escaped, and a request or a link's v
   var router = Router.new()
   router.mount("/a{escaped}", "", router_of(["GET /{escaped}\{x} page"]))
   link = "/a{escaped}/{escaped}b{escaped}"
-  expect router.params(each(link, "/a{raw}/{raw}b{raw}")) == [text("x", "b{raw}")]
+  expect params_of(router, each(link, "/a{raw}/{raw}b{raw}")) == [text("x", "b{raw}")]
   expect router.link("page", [text("x", "b{raw}")]) == link
 }
 
 test "an escaped space, a colon and a star are fixed text" {
   router = router_of(["GET /a%20b", `GET /my%20{x} mine`, "GET /users/:id", "GET /static/*"])
-  expect router.handler("GET", each("/a%20b", "/a b")) == 0
-  expect router.handler("GET", "/my%20cat") == 1
-  expect router.params("/my%20cat") == [text("x", "cat")]
+  expect handler_of(router, "GET", each("/a%20b", "/a b")) == 0
+  expect handler_of(router, "GET", "/my%20cat") == 1
+  expect params_of(router, "/my%20cat") == [text("x", "cat")]
   expect router.link("mine", [text("x", "a b")]) == "/my%20a%20b"
-  expect router.handler("GET", "/users/:id") == 2 and router.handler("GET", "/static/*") == 3
+  expect handler_of(router, "GET", "/users/:id") == 2
+    and handler_of(router, "GET", "/static/*") == 3
   expect router.find("GET", each("/users/7", "/static/a")) == :not_found
 }
 
@@ -327,7 +285,7 @@ test "a method is any HTTP token, and nothing else" {
   var router = Router.new()
   if is_allowed {
     router.add(routes)
-    expect router.handler(method, "/") == 7
+    expect handler_of(router, method, "/") == 7
   } else {
     expect router.add(routes) fails :bad_method(named) and named == method
   }
@@ -356,7 +314,7 @@ test "a link, a tie's path and a name in a message leave @ and : as they are" {
   router = router_of([`GET /t/{at} time`, `GET /%40%3A/{more:rest} marks`])
   expect router.link("time", [text("at", "12:30 @home")]) == "/t/12:30%20@home"
   expect router.link("marks", [rest("more", ["@", ":"])]) == "/@:/@/:"
-  expect router.link_refusal("time", [int("@a:b", 1)]) == "the route has no parameter called @a:b"
+  expect link_refusal(router, "time", [int("@a:b", 1)]) == "the route has no parameter called @a:b"
   expect link_message(:repeated_param("@a: b")) == "@a:%20b is given twice"
   expect refusal_of(["GET /%40%3A", "GET /@:"]) == "GET /@: ties with /%40%3A: both fit /@:"
 }
@@ -411,7 +369,7 @@ test "any bytes make a link that matches back, unless no request could carry the
   if value.utf8() is none | some("") or has_dots or value.has(0) {
     expect router.link("page", params) fails _
   } else {
-    expect router.params(router.link("page", params)) == params
+    expect params_of(router, router.link("page", params)) == params
   }
 }
 
@@ -419,7 +377,7 @@ test "every number makes a link that matches back" (drawn: Int) {
   router = router_of([`GET /{n:int} page`])
   for number in [drawn, 0, Int.min_value(), Int.max_value()] {
     expect router.link("page", [int("n", number)]) == "/{number}"
-    expect router.params("/{number}") == [int("n", number)]
+    expect params_of(router, "/{number}") == [int("n", number)]
   }
 }
 
@@ -459,11 +417,6 @@ test "no message has a control character, even for a refusal that the caller mad
   expect link_message(:shadowed(raw)) == "the path would go to {shown}"
 }
 
-fn Router.link_refusal(self, name: Str, params: [Param]) -> Text? {
-  _ = @link(name, params) catch problem { return link_message(problem) }
-  none
-}
-
 test "a parameter's name may begin with another's" {
   router = router_of([`GET /orgs/{org}/{org_id:int} org`])
   params = [text("org", "red"), int("org_id", 7)]
@@ -480,7 +433,7 @@ test "a link may end with a dot" {
 test "a parameter is repeated even if its values differ" {
   router = router_of([`GET /u/{who} user`, `GET /files/{file:rest}`])
   params = [text("who", "ann"), text("who", "bob")]
-  expect router.link_refusal("user", params) == "who is given twice"
+  expect link_refusal(router, "user", params) == "who is given twice"
 }
 
 test "an unknown parameter's name is escaped in the message" {
@@ -488,7 +441,7 @@ test "an unknown parameter's name is escaped in the message" {
   for (name, shown) in [("page_no", "page_no"), ("a\nb", "a%0Ab")] {
     params = [text("who", "ann"), text(name, "1")]
     expect router.link("user", params) fails :unknown_param(held) and held == name
-    expect router.link_refusal("user", params) == "the route has no parameter called {shown}"
+    expect link_refusal(router, "user", params) == "the route has no parameter called {shown}"
   }
 }
 
@@ -502,7 +455,7 @@ test "whatever an unknown name holds, the message has it as a link would" (drawn
       "%{Int(c).hex(2).upper_ascii()}"
     })
 
-    expect router.link_refusal("home", [int(name, 1)])
+    expect link_refusal(router, "home", [int(name, 1)])
       == "the route has no parameter called {shown.join("")}"
   }
 }
@@ -522,7 +475,7 @@ test "a group can be mounted twice, and inside another" {
     params: [text("team", "a/b"), int("id", 7)],
   })
 
-  expect site.handler("POST", each("/", "/news", "/teams/red/posts")) == 1
+  expect handler_of(site, "POST", each("/", "/news", "/teams/red/posts")) == 1
   expect site.find("GET", "/news/") == :not_found
   expect site.link("team.posts.list", [text("team", "red")]) == "/teams/red/posts"
   expect site.link("news.show", [int("id", 7)]) == "/news/7"
@@ -533,7 +486,7 @@ test "a group can be mounted twice, and inside another" {
 test "a mounted route competes like any other" {
   var site = router_of(["GET /api/me", `GET /{all:rest}`])
   site.mount("/api", "", router_of(["PUT /", "POST /", `GET [/{who}] user`]))
-  expect site.handler("GET", "/api/me") == 0 and site.handler("GET", "/api/ann") == 2
+  expect handler_of(site, "GET", "/api/me") == 0 and handler_of(site, "GET", "/api/ann") == 2
   expect site.link("user", [text("who", "me")]) fails :shadowed("/api/me")
   expect site.find("PATCH", "/api") == :wrong_method(["GET", "HEAD", "POST", "PUT"])
 }
@@ -555,8 +508,6 @@ test "a group is mounted whole or not at all" {
   expect site == before
 }
 
-const uuid = "123e4567-e89b-12d3-a456-426614174000"
-
 test "the most specific of the routes with fixed text beside a parameter wins, in every order" {
   router = router_in_each_order([
     `GET /r/{id:int}.csv csv`,
@@ -576,7 +527,7 @@ test "the most specific of the routes with fixed text beside a parameter wins, i
     ("/r/7.CSV", 4, [text("file", "7.CSV")]),
   ]
   for (target, handler, params) in cases {
-    expect router.handler("GET", target) == handler and router.params(target) == params
+    expect handler_of(router, "GET", target) == handler and params_of(router, target) == params
   }
 
   expect router.link("csv", [int("id", 7)]) == "/r/7.csv"
@@ -587,8 +538,8 @@ test "the most specific of the routes with fixed text beside a parameter wins, i
 
 test "longer fixed text wins only the paths that it leaves a value in" {
   router = router_of([`GET /d/{name}.gz gz`, `GET /d/{ref}.tar.gz`])
-  expect router.params("/d/v1.2.tar.gz") == [text("ref", "v1.2")]
-  expect router.params("/d/.tar.gz") == [text("name", ".tar")]
+  expect params_of(router, "/d/v1.2.tar.gz") == [text("ref", "v1.2")]
+  expect params_of(router, "/d/.tar.gz") == [text("name", ".tar")]
   expect router.link("gz", [text("name", "a.tar")]) fails :shadowed(`/d/{ref}.tar.gz`)
 }
 
@@ -610,14 +561,14 @@ test "routes with fixed text beside a parameter tie by the paths that they take"
 test "routes that share no path, or of which one is more specific, live together" {
   expect refusal_of([`GET /v{n:int}`, `GET /{page}.html`, `GET /{id:uuid}`, `GET /{n:int}`]) is none
   router = router_of([`GET /p-{n:1..9}`, `GET /p{n:int}`])
-  expect router.handler("GET", "/p-3") == 0 and router.params("/p-3") == [int("n", 3)]
-  expect router.handler("GET", "/p-12") == 1 and router.params("/p-12") == [int("n", -12)]
+  expect handler_of(router, "GET", "/p-3") == 0 and params_of(router, "/p-3") == [int("n", 3)]
+  expect handler_of(router, "GET", "/p-12") == 1 and params_of(router, "/p-12") == [int("n", -12)]
 }
 
 test "a request whose value would be dots doesn't fit the route" {
   var router = router_of([`GET /@{who} user`, `GET /a/{who}.png`])
-  expect router.params("/%40ann") == [text("who", "ann")]
-  expect router.params("/@...") == [text("who", "...")]
+  expect params_of(router, "/%40ann") == [text("who", "ann")]
+  expect params_of(router, "/@...") == [text("who", "...")]
   for target in ["/@", "/@..", "/@..%2Fsecret", "/a/...png", "/a/a%2F..png"] {
     expect router.find("GET", target) == :not_found and router.find("POST", target) == :not_found
   }
@@ -629,7 +580,7 @@ test "a request whose value would be dots doesn't fit the route" {
   expect router.link("user", [text("who", "..")]) fails :bad_value("who")
 
   router.add(routes_of([`GET /{owner}`]))
-  expect router.params("/@..") == [text("owner", "@..")]
+  expect params_of(router, "/@..") == [text("owner", "@..")]
   expect router.link("user", [text("who", "..")]) fails :bad_value("who")
 }
 
@@ -659,7 +610,7 @@ test "an optional ending may have fixed text beside a parameter" {
 
 test "a HEAD request that no HEAD route fits gets GET's match" {
   router = router_in_each_order([`GET /users/{who} user`, "GET /users/me"])
-  expect router.handler("HEAD", "/users/me") == 1
+  expect handler_of(router, "HEAD", "/users/me") == 1
   expect router.find("HEAD", "/users/a%2Fb?x=1") == :found(Match {
     handler: 0,
     name: "user",
@@ -679,24 +630,25 @@ test "a HEAD route takes only the HEAD requests that fit it" {
     ("HEAD", "/files/...zip", 0, "...zip"),
     ("GET", "/files/a.zip", 0, "a.zip"),
   ] {
-    expect router.handler(method, target) == handler
-    expect router.params(target, method) == [text("name", name)]
+    expect handler_of(router, method, target) == handler
+    expect params_of(router, target, method) == [text("name", name)]
   }
 }
 
 test "a HEAD route beats a more specific GET route" {
   router = router_in_each_order([`HEAD /d/{file:rest}`, "GET /d/readme"])
-  expect router.handler("HEAD", "/d/readme") == 0 and router.handler("GET", "/d/readme") == 1
+  expect handler_of(router, "HEAD", "/d/readme") == 0
+    and handler_of(router, "GET", "/d/readme") == 1
 }
 
 test "a HEAD route and a GET route don't tie" {
   router =
     router_in_each_order([`GET /u/{who}/posts`, `HEAD /u/me/{tab}`, "GET /ping", "HEAD /ping"])
-  expect router.handler("HEAD", "/u/me/posts") == 1
-  expect router.params("/u/me/posts", "HEAD") == [text("tab", "posts")]
-  expect router.handler("HEAD", "/u/ann/posts") == 0
-  expect router.params("/u/ann/posts", "HEAD") == [text("who", "ann")]
-  expect router.handler("HEAD", "/ping") == 3
+  expect handler_of(router, "HEAD", "/u/me/posts") == 1
+  expect params_of(router, "/u/me/posts", "HEAD") == [text("tab", "posts")]
+  expect handler_of(router, "HEAD", "/u/ann/posts") == 0
+  expect params_of(router, "/u/ann/posts", "HEAD") == [text("who", "ann")]
+  expect handler_of(router, "HEAD", "/ping") == 3
 }
 
 test "a mounted GET route answers HEAD, with or without its ending" {
@@ -761,7 +713,7 @@ test "a later route may take a link's path over, and the link never tries a long
 
   router.add(routes_of(["GET /u/me"]))
   expect router.find("GET", "/u/me") is :found(taken) and taken.pattern == "/u/me"
-  expect router.link_refusal("user", params) == "the path would go to /u/me"
+  expect link_refusal(router, "user", params) == "the path would go to /u/me"
   expect router.find("GET", "/u/me/") is :found(kept)
     and kept.name == "user"
     and kept.params == params
@@ -769,15 +721,15 @@ test "a later route may take a link's path over, and the link never tries a long
 
 test "a route may lose every request to another's endings" {
   router = router_of([`GET /{all:rest} all`, `GET [/{x}[/{more:rest}]]`])
-  expect router.handler("GET", each("/", "/a", "/a/", "/a/b")) == 1
-  expect router.params("/a/") == [text("x", "a"), rest("more", [""])]
-  expect router.link_refusal("all", [rest("all", ["a", "b"])])
+  expect handler_of(router, "GET", each("/", "/a", "/a/", "/a/b")) == 1
+  expect params_of(router, "/a/") == [text("x", "a"), rest("more", [""])]
+  expect link_refusal(router, "all", [rest("all", ["a", "b"])])
     == `the path would go to [/{x}[/{more:rest}]]`
 }
 
 test "under a broad HEAD route, a missing page has the wrong method" {
   router = router_of([`HEAD /{all:rest}`, "GET /admin"])
-  expect router.handler("HEAD", "/admin") == 0 and router.handler("GET", "/admin") == 1
+  expect handler_of(router, "HEAD", "/admin") == 0 and handler_of(router, "GET", "/admin") == 1
   expect router.find("GET", "/nope") == :wrong_method(["HEAD"])
   expect router.find("GET", "/") == :not_found
 }
