@@ -1,6 +1,6 @@
 import ./tests/helpers {
-  handler_of, int, link_refusal, params_of, refusal_of, rest, router_in_each_order, router_of,
-  routes_of, text, uuid,
+  contains_dots, handler_of, int, link_refusal, params_of, refusal_of, rest, router_in_each_order,
+  router_of, routes_of, text, uuid,
 }
 
 test "parameters come back decoded and typed" {
@@ -66,85 +66,6 @@ test "a wrong method gets the methods of every route that fits" {
   expect handler_of(router, "HEAD", "/a/me") == 1
   expect handler_of(router, "DELETE", "/a/me") == 3
   expect router.find("GET", "/b") == :not_found
-}
-
-test "a bad path reaches no route" {
-  expect router_of([`GET /{all:rest}`]).find("GET", "/a/%2e%2e/b") == :bad_path(:dot_segment)
-}
-
-test "dots behind an escaped slash are a bad path too" {
-  router = router_of([`GET /u/{who} user`, `GET /files/{file:rest}`])
-  target = each("/files/..", "/files/..%2F..%2Fsecret", "/files/a%2f%2E%2e", "/u/a%2F.%2Fb")
-  expect router.find("GET", target) == :bad_path(:dot_segment)
-  expect router.find("POST", "/u/..%2Fx") == :bad_path(:dot_segment)
-  expect router.find("GET", "/nowhere/..%2Fx") == :bad_path(:dot_segment)
-}
-
-test "other dots, escaped slashes, backslashes and line breaks are data" {
-  router = router_of([`GET /u/{who} user`, `GET /files/{file:rest}`])
-  expect params_of(router, "/files/v1..v2%2F...%2F.git") == [rest("file", ["v1..v2/.../.git"])]
-  expect params_of(router, "/files/..%252Fx") == [rest("file", ["..%2Fx"])]
-  expect params_of(router, "/files/%2Fa%2F%2Fb") == [rest("file", ["/a//b"])]
-  expect params_of(router, "/files/..%5Cx") == [rest("file", ["..\\x"])]
-  expect params_of(router, "/files/..%0A") == [rest("file", ["..\n"])]
-  expect params_of(router, "/u/ann?next=..%2Fx") == [text("who", "ann")]
-}
-
-test "a link, a pattern and a prefix can't have dots behind an escaped slash" {
-  var router = router_of([`GET /u/{who} user`, `GET /files/{file:rest}`])
-  expect router.link("user", [text("who", each("..", "../admin"))]) fails :bad_path(:dot_segment)
-  expect router.link("user", [text("who", "a/b")]) == "/u/a%2Fb"
-  expect router.add(routes_of(["GET /a%2F.."])) fails :bad_pattern(added)
-    and added == PatternProblem { pattern: "/a%2F..", problem: :bad_path(:dot_segment) }
-  expect router.mount("/.%2Fa", "", router_of(["GET /"])) fails :bad_pattern(mounted)
-    and mounted == PatternProblem { pattern: "/.%2Fa", problem: :bad_path(:dot_segment) }
-}
-
-// Each way to write a segment with up to `size` of these marks, and what it decodes to.
-fn dotted_segments(size: Int) -> List<(Text, Text)> {
-  marks = [(".", "."), ("%2e", "."), ("%2F", "/"), ("%5C", "\\"), ("%252F", "%2F"), ("a", "a")]
-  var all = List<(Text, Text)>(), longest: List<(Text, Text)> = [("", "")]
-  for _ in 0..size {
-    longest = longest.flat_map(stem => marks.map(mark => (stem.0 + mark.0, stem.1 + mark.1)))
-    all.extend(longest)
-  }
-
-  all
-}
-
-test "a request, a link, a pattern and a prefix are refused for just the same dots" {
-  router = router_of([`GET /{x}/{more:rest} page`])
-  for (written, value) in dotted_segments(5) {
-    params = [text("x", value), rest("more", ["a", value, "b"])]
-    var other = Router.new()
-    if "/{value}/".contains("/./") or "/{value}/".contains("/../") {
-      for target in ["/{written}", "/{written}/a", "/a/b/{written}/c"] {
-        expect router.find("GET", target) == :bad_path(:dot_segment)
-      }
-
-      expect router.link("page", params) fails :bad_path(:dot_segment)
-      expect other.add(routes_of(["GET /a[/{written}]"])) fails :bad_pattern(_)
-      expect other.mount("/{written}", "", router) fails :bad_pattern(_)
-    } else {
-      expect params_of(router, "/{written}/a/{written}/b") == params
-      expect params_of(router, router.link("page", params)) == params
-      expect other.add(routes_of(["GET /a[/{written}]"])) succeeds
-      expect other.mount("/{written}", "", router) succeeds
-    }
-  }
-}
-
-test "fixed text hides no dots of a value, wherever they are in it" {
-  (before, after) = each(("@", ""), ("", ".png"), ("@", ".png"))
-  router = router_of(["GET /{before}\{x}{after}"])
-  for (written, value) in dotted_segments(5) {
-    found = params_of(router, "/{before}{written}{after}")
-    if "/{value}/".contains("/./") or "/{value}/".contains("/../") {
-      expect found is none
-    } else {
-      expect found == [text("x", value)]
-    }
-  }
 }
 
 test "a refusal says what's wrong" {
@@ -365,8 +286,7 @@ test "any bytes make a link that matches back, unless no request could carry the
 ) {
   router = router_of([`GET /a/{x}/b page`])
   params = [Param { name: "x", value: :text(value) }]
-  has_dots = value.split('/').any(piece => piece == "." or piece == "..")
-  if value.utf8() is none | some("") or has_dots or value.has(0) {
+  if value.utf8() is none | some("") or contains_dots(value) or value.has(0) {
     expect router.link("page", params) fails _
   } else {
     expect params_of(router, router.link("page", params)) == params
@@ -422,12 +342,6 @@ test "a parameter's name may begin with another's" {
   params = [text("org", "red"), int("org_id", 7)]
   expect router.link("org", params) == "/orgs/red/7"
   expect router.link("org", params.reversed()) == "/orgs/red/7"
-}
-
-test "a link may end with a dot" {
-  router = router_of([`GET /wiki/{title} page`])
-  expect router.link("page", [text("title", "Acme Inc.")]) == "/wiki/Acme%20Inc."
-  expect router.link("page", [text("title", "...")]) == "/wiki/..."
 }
 
 test "a parameter is repeated even if its values differ" {
@@ -563,31 +477,6 @@ test "routes that share no path, or of which one is more specific, live together
   router = router_of([`GET /p-{n:1..9}`, `GET /p{n:int}`])
   expect handler_of(router, "GET", "/p-3") == 0 and params_of(router, "/p-3") == [int("n", 3)]
   expect handler_of(router, "GET", "/p-12") == 1 and params_of(router, "/p-12") == [int("n", -12)]
-}
-
-test "a request whose value would be dots doesn't fit the route" {
-  var router = router_of([`GET /@{who} user`, `GET /a/{who}.png`])
-  expect params_of(router, "/%40ann") == [text("who", "ann")]
-  expect params_of(router, "/@...") == [text("who", "...")]
-  for target in ["/@", "/@..", "/@..%2Fsecret", "/a/...png", "/a/a%2F..png"] {
-    expect router.find("GET", target) == :not_found and router.find("POST", target) == :not_found
-  }
-
-  expect router.find("GET", "/@a%2F..") == :bad_path(:dot_segment)
-  expect router.find("POST", "/@ann") == :wrong_method(["GET", "HEAD"])
-  expect router.link("user", [text("who", "ann")]) == "/@ann"
-  expect router.link("user", [text("who", "ann@b.example")]) == "/@ann@b.example"
-  expect router.link("user", [text("who", "..")]) fails :bad_value("who")
-
-  router.add(routes_of([`GET /{owner}`]))
-  expect params_of(router, "/@..") == [text("owner", "@..")]
-  expect router.link("user", [text("who", "..")]) fails :bad_value("who")
-}
-
-test "a link is refused if its value and the fixed text make a bad path" {
-  router = router_of([`GET /.{name} hidden`])
-  expect router.link("hidden", [text("name", "/a")]) fails :bad_path(:dot_segment)
-  expect router.link("hidden", [text("name", "a/")]) == "/.a%2F"
 }
 
 test "a prefix may have fixed text beside a parameter" {

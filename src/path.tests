@@ -1,3 +1,5 @@
+import ../tests/helpers { contains_dots }
+
 fn decoded(target: Str) -> List<Text> { decode(target).map(segment => segment.utf8_lossy()) }
 
 test "a path is split at its slashes" {
@@ -56,8 +58,7 @@ test "encoding keeps just letters, digits and - . _ ~ @ :" {
 
 test "encoded segments decode to themselves" (texts: List<Text>) {
   segments = texts
-    .filter(text => not (text.is_empty() or text.has(0)))
-    .filter(text => not ("/{text}/".contains("/./") or "/{text}/".contains("/../")))
+    .filter(text => not (text.is_empty() or text.has(0) or contains_dots(text)))
     .map(text => copy text.bytes)
   expect decode(encode(segments)) == segments
 }

@@ -57,3 +57,10 @@ pub fn text(name: [u8], value: Str) -> Param {
 pub fn rest(name: [u8], segments: [Str]) -> Param {
   Param { name: copy name, value: Value.segments(segments.map(segment => copy segment.bytes)) }
 }
+
+// Whether it has . or .. as a whole piece. This judges the router's own checks for dots, so it
+// mustn't call them.
+pub fn contains_dots(value: [u8]) -> Bool {
+  between_slashes = concat(["/", value, "/"])
+  between_slashes.contains("/./") or between_slashes.contains("/../")
+}

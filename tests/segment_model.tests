@@ -5,6 +5,7 @@
 import ../routes { Router }
 import ../src/forms { Route }
 import ../src/params { Param, Value }
+import ./helpers { contains_dots }
 
 const uuid = "aaaaaaaa-aaaa-aaaa-aaaa-aaaaaaaaaaaa"
 const befores: List<Text> = ["", "a", "a-", "-", ".", "..", "a.", "1.", "-2.", uuid[..34]]
@@ -33,8 +34,6 @@ type After = Int where 0 <= it < afters.size
 type Sketch { before: Before, middle: Middle, after: After }
 type Sketches = List<Sketch> where it.size <= 8
 
-fn has_dots(text: Str) -> Bool { "/{text}/".contains("/./") or "/{text}/".contains("/../") }
-
 fn list_segments() -> List<Text> {
   var all = Set<Text>()
   for before in befores {
@@ -43,7 +42,7 @@ fn list_segments() -> List<Text> {
     }
   }
 
-  all.keys().filter(segment => not has_dots(segment))
+  all.keys().filter(segment => not contains_dots(segment))
 }
 
 const segments = list_segments()
@@ -60,7 +59,7 @@ fn Sketch.read(self, segment: Str) -> List<Param>? {
   text = try segment.strip_prefix(befores[@before])?.strip_suffix(afters[@after])
   value: Value = match @middle {
     :fixed => return if text == @middle.written { [] } else { none }
-    :text if not text.is_empty() and not has_dots(text) => :text(copy text.bytes)
+    :text if not text.is_empty() and not contains_dots(text) => :text(copy text.bytes)
     :id if is_uuid(text) => :text(copy text.bytes)
     :text | :id => return none
     else => {
@@ -97,7 +96,7 @@ fn offer(edit router: Router, held: [Entry], entry: Entry) -> Bool {
     expect tie.earlier == earlier.route
     shown = tie.path[1..].replace("%2F", "/")
     expect earlier.sketch.read(shown) is not none and entry.sketch.read(shown) is not none
-    expect not has_dots(shown)
+    expect not contains_dots(shown)
     return false
   }
 
