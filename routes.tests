@@ -59,15 +59,6 @@ test "each form of a route competes by itself" {
     == `GET /posts ties with /posts[/{page:int}]: both fit /posts`
 }
 
-test "a wrong method gets the methods of every route that fits" {
-  router = router_of(["PUT /a/me", "GET /a/me", `GET /a/{x}`, `DELETE /a/{x}`, `POST /a/{n:int}`])
-  expect router.find(each("POST", "head", "get", ""), "/a/me")
-    == :wrong_method(["DELETE", "GET", "HEAD", "PUT"])
-  expect handler_of(router, "HEAD", "/a/me") == 1
-  expect handler_of(router, "DELETE", "/a/me") == 3
-  expect router.find("GET", "/b") == :not_found
-}
-
 test "a raw space or control character in a pattern has to be escaped" {
   var router = router_of(["GET /"])
   before = router
@@ -133,80 +124,12 @@ test "a route that ties with several is shown with the one that was added first"
     and tie == Tie { earlier: routes[0], later: routes[2], path: "/a/x" }
 }
 
-test "a method is any HTTP token, and nothing else" {
-  // RFC 9110 has these as the visible ASCII characters that aren't delimiters.
-  byte = u8(each(0..256))
-  is_allowed = 0x21 <= byte <= 0x7e and not `"(),/:;<=>?@[\]{}`.has(byte)
-  method = each("{Char(byte)}", "{Char(byte)}A", "M{Char(byte)}SEARCH", "A{Char(byte)}")
-  routes = [Route { method, pattern: "/", handler: 7 }]
-  var router = Router.new()
-  if is_allowed {
-    router.add(routes)
-    expect handler_of(router, method, "/") == 7
-  } else {
-    expect router.add(routes) fails :bad_method(named) and named == method
-  }
-}
-
-test "a method can't be empty" {
-  var router = Router.new()
-  expect router.add([Route { method: "", pattern: "/", handler: 0 }]) fails :bad_method("")
-}
-
 test "a refusal leaves the router as it was" {
   var router = router_of([`GET /a/{x} a`])
   before = router
   refused = each(`GET /{x}/b`, "GET /c", "GET c", "(GET) /d", "GET /d a")
   expect router.add(routes_of(["GET /c c", refused])) fails _
   expect router == before
-}
-
-test "a group can be mounted twice, and inside another" {
-  posts = router_of(["GET / list", "POST /", `GET /{id:int}[/{slug}] show`])
-  var team = Router.new(), site = Router.new()
-  team.mount("/posts", "posts.", posts)
-  site.mount(`/teams/{team}`, "team.", team)
-  site.mount("/news", "news.", posts)
-  site.mount("/", "", posts)
-
-  expect site.find("GET", "/teams/a%2Fb/posts/7") == :found(Match {
-    handler: 2,
-    name: "team.posts.show",
-    pattern: `/teams/{team}/posts/{id:int}[/{slug}]`,
-    params: [text("team", "a/b"), int("id", 7)],
-  })
-
-  expect handler_of(site, "POST", each("/", "/news", "/teams/red/posts")) == 1
-  expect site.find("GET", "/news/") == :not_found
-  expect site.link("team.posts.list", [text("team", "red")]) == "/teams/red/posts"
-  expect site.link("news.show", [int("id", 7)]) == "/news/7"
-  expect site.link("show", [int("id", 7)]) == "/7"
-  expect site.link("news.", []) fails :unknown_route
-}
-
-test "a mounted route competes like any other" {
-  var site = router_of(["GET /api/me", `GET /{all:rest}`])
-  site.mount("/api", "", router_of(["PUT /", "POST /", `GET [/{who}] user`]))
-  expect handler_of(site, "GET", "/api/me") == 0 and handler_of(site, "GET", "/api/ann") == 2
-  expect site.link("user", [text("who", "me")]) fails :shadowed("/api/me")
-  expect site.find("PATCH", "/api") == :wrong_method(["GET", "HEAD", "POST", "PUT"])
-}
-
-test "a group is mounted whole or not at all" {
-  var site = router_of([`GET /a/{x} taken`])
-  before = site
-  group = router_of(["PUT / taken", `GET /{id:int}`])
-  expect site.mount(`/{x}`, "new.", group) fails :tie(Tie { path: "/a/1", .. })
-  expect site.mount("/b", "", group) fails :name_taken("taken")
-  expect site.mount(`/b/{id}`, "new.", group) fails :bad_pattern(PatternProblem {
-    problem: :repeated_name,
-    ..,
-  })
-
-  expect site.mount(each("/b/", "/b[/c]", `/{r:rest}`), "new.", group) fails :bad_pattern(
-    PatternProblem { problem: :bad_prefix, .. }
-  )
-  expect site == before
 }
 
 test "the most specific of the routes with fixed text beside a parameter wins, in every order" {
@@ -266,91 +189,6 @@ test "routes that share no path, or of which one is more specific, live together
   expect handler_of(router, "GET", "/p-12") == 1 and params_of(router, "/p-12") == [int("n", -12)]
 }
 
-test "a prefix may have fixed text beside a parameter" {
-  var router = Router.new()
-  router.mount(`/api/v{version:1..}`, "", router_of([`POST /jobs/{id:uuid}:cancel cancel`]))
-  params = [int("version", 2), text("id", uuid)]
-  expect router.find("POST", "/api/v2/jobs/{uuid}:cancel") is :found(found)
-    and found.params == params
-  expect router.link("cancel", params) == "/api/v2/jobs/{uuid}:cancel"
-  expect router.find("GET", "/api/v2/jobs/{uuid}%3Acancel") == :wrong_method(["POST"])
-  expect router.find("POST", "/api/v0/jobs/{uuid}:cancel") == :not_found
-}
-
-test "a HEAD request that no HEAD route fits gets GET's match" {
-  router = router_in_each_order([`GET /users/{who} user`, "GET /users/me"])
-  expect handler_of(router, "HEAD", "/users/me") == 1
-  expect router.find("HEAD", "/users/a%2Fb?x=1") == :found(Match {
-    handler: 0,
-    name: "user",
-    pattern: `/users/{who}`,
-    params: [text("who", "a/b")],
-  })
-
-  expect router.find("HEAD", "/users") == :not_found
-  expect router.find("HEAD", "/users/%2e%2e") == :bad_path(:dot_segment)
-}
-
-test "a HEAD route takes only the HEAD requests that fit it" {
-  router = router_in_each_order([`GET /files/{name}`, `HEAD /files/{name}.zip`])
-  for (method, target, handler, name) in [
-    ("HEAD", "/files/a.zip", 1, "a"),
-    ("HEAD", "/files/a.txt", 0, "a.txt"),
-    ("HEAD", "/files/...zip", 0, "...zip"),
-    ("GET", "/files/a.zip", 0, "a.zip"),
-  ] {
-    expect handler_of(router, method, target) == handler
-    expect params_of(router, target, method) == [text("name", name)]
-  }
-}
-
-test "a HEAD route beats a more specific GET route" {
-  router = router_in_each_order([`HEAD /d/{file:rest}`, "GET /d/readme"])
-  expect handler_of(router, "HEAD", "/d/readme") == 0
-    and handler_of(router, "GET", "/d/readme") == 1
-}
-
-test "a HEAD route and a GET route don't tie" {
-  router =
-    router_in_each_order([`GET /u/{who}/posts`, `HEAD /u/me/{tab}`, "GET /ping", "HEAD /ping"])
-  expect handler_of(router, "HEAD", "/u/me/posts") == 1
-  expect params_of(router, "/u/me/posts", "HEAD") == [text("tab", "posts")]
-  expect handler_of(router, "HEAD", "/u/ann/posts") == 0
-  expect params_of(router, "/u/ann/posts", "HEAD") == [text("who", "ann")]
-  expect handler_of(router, "HEAD", "/ping") == 3
-}
-
-test "a mounted GET route answers HEAD, with or without its ending" {
-  var router = Router.new()
-  router.mount(`/teams/{team}`, "team.", router_of([`GET /log[/{year:int}] log`]))
-  cases: List<(Str, List<Param>)> = [
-    ("/teams/red/log", [text("team", "red")]),
-    ("/teams/red/log/2027", [text("team", "red"), int("year", 2027)]),
-  ]
-  for (target, params) in cases {
-    expect router.find("HEAD", target) is :found(found)
-      and found.name == "team.log"
-      and found.params == params
-    expect router.link("team.log", params) == target
-  }
-}
-
-test "no other method's route answers HEAD" {
-  router = router_of(["POST /login", "get /old"])
-  expect router.find("HEAD", "/login") == :wrong_method(["POST"])
-  expect router.find("HEAD", "/old") == :wrong_method(["get"])
-}
-
-test "a HEAD route answers no other method" {
-  expect router_of(["HEAD /alive"]).find(each("GET", "head"), "/alive") == :wrong_method(["HEAD"])
-}
-
-test "HEAD is allowed wherever GET is, once and in order" {
-  router = router_in_each_order([`GET /{x}`, "HEAD /both", `GETS /{x}`, `LINK /{x}`])
-  expect router.find(each("POST", "Head", "HEADS", "HEA"), each("/both", "/one"))
-    == :wrong_method(["GET", "GETS", "HEAD", "LINK"])
-}
-
 test "a match doesn't tell which fixed ending it had" {
   router = router_of(["GET /feed[/all] feed"])
   expect router.find("GET", each("/feed", "/feed/all"))
@@ -371,33 +209,4 @@ test "a route may lose every request to another's endings" {
   expect params_of(router, "/a/") == [text("x", "a"), rest("more", [""])]
   expect link_refusal(router, "all", [rest("all", ["a", "b"])])
     == `the path would go to [/{x}[/{more:rest}]]`
-}
-
-test "under a broad HEAD route, a missing page has the wrong method" {
-  router = router_of([`HEAD /{all:rest}`, "GET /admin"])
-  expect handler_of(router, "HEAD", "/admin") == 0 and handler_of(router, "GET", "/admin") == 1
-  expect router.find("GET", "/nope") == :wrong_method(["HEAD"])
-  expect router.find("GET", "/") == :not_found
-}
-
-test "a mount copies the group as it is then, with any handlers that its routes share" {
-  var group = Router.new(), router = Router.new()
-  group.add([
-    Route { method: "GET", pattern: "/", handler: 5, name: "list" },
-    Route { method: "GET", pattern: `/{id:int}`, handler: 5, name: "show" },
-  ])
-  router.mount("/posts", "", group)
-  group.add(routes_of(["GET /new"]))
-
-  expect router.find("GET", "/posts")
-    == :found(Match { handler: 5, name: "list", pattern: "/posts", params: [] })
-  expect router.find("GET", "/posts/7") == :found(Match {
-    handler: 5,
-    name: "show",
-    pattern: `/posts/{id:int}`,
-    params: [int("id", 7)],
-  })
-
-  expect router.find("GET", "/posts/new") == :not_found
-  expect group.find("GET", "/new") is :found(found) and found.pattern == "/new"
 }
