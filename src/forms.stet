@@ -1,7 +1,7 @@
 // Holds routes of which no two tie, and picks the most specific one for a request.
 
 import ./grammar { pieces_of, spells_steps, written_steps }
-import ./path { Segment, is_request, reads_as }
+import ./path { Dotless, Segment, is_request, reads_as }
 import ./shape { Step, fits, is_well_formed, takes }
 import ./specificity {
   AnyPath, are_tied, both_take, covers, includes, is_more_specific, shared_path, ties,
@@ -279,8 +279,9 @@ fn Forms.fitting(self, segments: [Segment]) -> List<Size> {
     if takes(@all[id].shape, segments) { result.has(id) }
   }
 
+  request = Dotless(segments)
   var ids = @tree.candidates(segments)
-  ids.retain(id => fits(@all[id].shape, segments))
+  ids.retain(id => fits(@all[id].shape, request))
   ids
 }
 

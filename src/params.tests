@@ -7,7 +7,7 @@ fn shape_of(before: [u8], kind: Kind, after: [u8]) -> List<Step> {
 fn value_in(shape: [Step], segment: [u8]) -> Value? {
   // As in a request, a bad path never gets as far as a shape.
   segments = path.decode(path.encode([copy segment])) catch :dot_segment { return none }
-  if fits(shape, segments) { read_params(shape, segments)[0].value } else { none }
+  if fits(shape, path.Dotless(segments)) { read_params(shape, segments)[0].value } else { none }
 }
 
 fn segments_for(shape: [Step], value: Value) -> List<Segment> {

@@ -130,6 +130,17 @@ pub fn has_dots(segment: [u8]) -> Bool {
   segment.split('/').any(piece => piece == "." or piece == "..")
 }
 
+// Segments that are known to have no piece of dots, as a request's are once they're decoded.
+pub type Dotless { pub readonly segments: [Segment] }
+  claim every segment in @segments { not has_dot_piece(segment) }
+
+pub fn Dotless.new(segments: [Segment]) -> Dotless {
+  from segments
+  proved require every segment in segments { not has_dot_piece(segment) }
+
+  Dotless { segments }
+}
+
 // Whether its first or its last piece is . or .., which takes only a few bytes to tell.
 pub fn has_dots_at_an_end(text: [u8]) -> Bool {
   text is ['.'] | ['.', '.'] | ['.', '/', ..] | ['.', '.', '/', ..]

@@ -2,7 +2,7 @@ import ./shape { fits }
 
 fn matches(pattern: Str, target: Str) -> Bool {
   segments = path.decode(target)
-  parse(pattern).any(shape => fits(shape, segments))
+  parse(pattern).any(shape => fits(shape, path.Dotless(segments)))
 }
 
 test "fixed segments match exactly, once both sides are decoded" {
@@ -50,7 +50,7 @@ test "each byte of a uuid is checked" {
     for byte in 0..256 {
       var segment = copy "123e4567-e89b-12d3-a456-426614174000".bytes
       segment[at] = u8(byte)
-      expect fits(shape, [segment]) == allowed.bytes.has(u8(byte))
+      expect fits(shape, path.Dotless([segment])) == allowed.bytes.has(u8(byte))
     }
   }
 }

@@ -1,6 +1,6 @@
 // A shape is a list of steps, which says what each segment of a path has to be.
 
-import ./path { Segment, has_dot_piece, has_dots, has_dots_at_an_end, is_harmless }
+import ./path { Dotless, Segment, has_dot_piece, has_dots, has_dots_at_an_end, is_harmless }
 
 // Both ends are included. There are at least two numbers, since one would be a fixed segment.
 pub data Range { low: Int, high: Int } where low < high
@@ -201,26 +201,32 @@ pub fn Slot.has_same_text(self, other: Slot) -> Bool {
   if @is_bare() { other.is_bare() } else { @frame == other.frame }
 }
 
+// How a value that has fixed text beside it is checked for a piece of dots. There are two checks,
+// which give the same answer wherever both are allowed.
+pub type DotCheck =
+  // This suits any segment, such as one that's made from a link's value. It reads all of the value.
+  | every_piece
+  // A request may be tried on thousands of routes, which mustn't each read all of a long value. Its
+  // segments were checked as they were decoded, so only a piece that's left by cutting the fixed
+  // text off can be dots, as in /@..%2Fa for /@{who}.
+  | end_pieces
+
+pub spec fn DotCheck.suits(self, segment: [u8]) -> Bool {
+  self is :every_piece or not has_dot_piece(segment)
+}
+
 // It's inline so that a bare parameter pays for no more than its type.
-pub inline fn Slot.accepts(self, segment: [u8]) -> Bool {
+pub inline fn Slot.accepts(self, segment: [u8], dots: DotCheck = :every_piece) -> Bool {
+  proved require dots.suits(segment)
   claim result == @admits(segment)
-
-  if @is_bare() { @kind.accepts(segment) } else { @accepts_between_text(segment) }
-}
-
-fn Slot.accepts_between_text(self, segment: [u8]) -> Bool {
-  value = segment.strip_prefix(@before())?.strip_suffix(@after()) else return false
-  @kind.accepts(value) and not has_dots(value)
-}
-
-// Gives the same answer as `accepts` for a segment of a good path, without reading all of it.
-inline fn Slot.accepts_in_request(self, segment: [u8]) -> Bool {
-  claim if not has_dot_piece(segment) { result == @admits(segment) }
 
   if @is_bare() { return @kind.accepts(segment) }
   value = segment.strip_prefix(@before())?.strip_suffix(@after()) else return false
-  proof if not has_dot_piece(segment) { path.only_ends_gain_dots(@before(), value, @after()) }
-  @kind.accepts(value) and not has_dots_at_an_end(value)
+  proof if dots is :end_pieces { path.only_ends_gain_dots(@before(), value, @after()) }
+  @kind.accepts(value) and match dots {
+    :every_piece => not has_dots(value)
+    :end_pieces => not has_dots_at_an_end(value)
+  }
 }
 
 pub fn Slot.value_in(self, segment: [u8]) -> [u8] {
@@ -238,12 +244,13 @@ pub fn Slot.segment_for(self, take value: List<u8>) -> Segment {
   if @is_bare() { value } else { concat([@before(), value, @after()]) }
 }
 
-pub fn Step.accepts(self, segment: [u8]) -> Bool {
+pub inline fn Step.accepts(self, segment: [u8], dots: DotCheck = :every_piece) -> Bool {
+  proved require dots.suits(segment)
   claim result == @admits(segment)
 
   match self {
     :fixed(wanted) => segment == wanted
-    :param(_, slot) => slot.accepts(segment)
+    :param(_, slot) => slot.accepts(segment, dots)
   }
 }
 
@@ -260,20 +267,14 @@ pub fn is_open(shape: [Step]) -> Bool {
   shape.last() is some(:param(_, slot)) and slot.kind is :rest
 }
 
-// A request may try thousands of shapes, so nothing here may read all of a long value.
-pub fn fits(shape: [Step], segments: [Segment]) -> Bool {
-  spec has_no_dots = every segment in segments { not has_dot_piece(segment) }
-  claim if has_no_dots { result == takes(shape, segments) }
+pub fn fits(shape: [Step], request: Dotless) -> Bool {
+  claim result == takes(shape, request.segments)
 
+  segments = request.segments
   if segments.size < shape.size { return false }
   if segments.size > shape.size and not is_open(shape) { return false }
   for at, step in shape {
-    is_taken = match step {
-      :fixed(wanted) => segments[at] == wanted
-      :param(_, slot) => slot.accepts_in_request(segments[at])
-    }
-
-    if not is_taken { return false }
+    if not step.accepts(segments[at], :end_pieces) { return false }
   }
 
   true
