@@ -40,12 +40,13 @@ pub fn Tree.new() -> Tree {
 
 fn Node.child(self, step: Step) -> Size? {
   match step {
-    :fixed(segment) => @fixed.get(segment)
+    :fixed(segment) => @fixed_child(segment)
     :param(_, _) => @param
   }
 }
 
-// A request may reach many nodes at once, so a long segment mustn't be hashed at each of them.
+// Every lookup of a fixed segment comes here. A request may reach many nodes at once, so a long
+// segment mustn't be hashed at each of them.
 fn Node.fixed_child(self, segment: [u8]) -> Size? {
   claim result == @fixed.get(segment)
 
