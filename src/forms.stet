@@ -185,29 +185,9 @@ pub fn Forms.add(edit self, added: [Form]) fails Tie {
   claim if succeeds { @all == old @all + added } else { identical(self, old self) }
   claim if fails tie { tie.is_first_in(@all + added) }
 
-  // The forms that are held come before the new ones, so that a tie is with the first route that
-  // it could be.
-  spec whole = @all + added
-  if @first_to_clash(added) is some(id) {
-    prove have_no_later_ties(whole, id)
-    refuse_tie(@all[id], added)
-  }
-
-  // The new forms get an index of their own, since a refusal has to leave the tree as it was.
-  var batch = Tree.new()
-  for id, form in added {
-    invariant is_index(batch, added[..id])
-
-    batch.insert(form.shape, id)
-  }
-
-  for at, earlier in added {
-    invariant have_no_later_ties(whole, @all.size + at)
-
-    if batch.neighbors(earlier.shape).any(id => id > at and earlier.clashes(added[id])) {
-      refuse_tie(earlier, added[at + 1..])
-    }
-  }
+  // The forms that are held were added first, so a tie with one of them is the one to show.
+  if @first_tie_with(added) is some(tie) { fail tie }
+  if first_tie_among(added) is some(tie) { fail tie }
 
   for form in added {
     @tree.insert(form.shape, @all.size)
@@ -215,32 +195,85 @@ pub fn Forms.add(edit self, added: [Form]) fails Tie {
   }
 }
 
-// Returns the position of the first form that clashes with one of those to be added.
-fn Forms.first_to_clash(self, added: [Form]) -> Size? {
-  claim if result is some(id) {
-    id < @all.size and any later in added { clash(@all[id], later) }
+// Returns the tie of the first form that's held and clashes with a new one. It searches from each
+// new form, since going through those that are held would make a large router slow to add to.
+fn Forms.first_tie_with(self, added: [Form]) -> Tie? {
+  claim (result is none) == have_no_later_ties(@all + added, @all.size)
+  claim if result is some(tie) { tie.is_first_in(@all + added) }
+
+  var first: (Size, Size)? = none
+  for at, later in added {
+    invariant if first is some((id, other)) {
+      id < @all.size and other < at and clash(@all[id], added[other])
+    }
+
+    invariant every id in 0..(first?.0 else @all.size), seen in 0..at {
+      not clash(@all[id], added[seen])
+    }
+
+    if later.first_rival(@all, @tree, 0, first?.0 else @all.size) is some(id) { first = (id, at) }
   }
 
-  claim every id in 0..(result else @all.size), later in added { not clash(@all[id], later) }
+  (id, at) = try first
+  prove have_no_later_ties(@all + added, id)
+  tie_of(@all[id], added[at])
+}
+
+// Returns the tie of the first of the forms that clashes with a later one.
+fn first_tie_among(forms: [Form]) -> Tie? {
+  claim (result is none) == has_no_ties(forms)
+  claim if result is some(tie) { tie.is_first_in(forms) }
+
+  // They get an index of their own, since a refusal has to leave the router's as it was.
+  var tree = Tree.new()
+  for id, form in forms {
+    invariant is_index(tree, forms[..id])
+
+    tree.insert(form.shape, id)
+  }
+
+  for at, earlier in forms {
+    invariant have_no_later_ties(forms, at)
+
+    if earlier.first_rival(forms, tree, at + 1, forms.size) is some(id) {
+      return tie_of(earlier, forms[id])
+    }
+  }
+
+  none
+}
+
+// Returns the first position in start..end of a form that clashes with this one.
+fn Form.first_rival(self, forms: [Form], tree: Tree, start: Size, end: Size) -> Size? {
+  proved require is_index(tree, forms), end <= forms.size
+  claim if result is some(id) {
+    start <= id < end and clash(self, forms[id]) and clash(forms[id], self)
+  }
+
+  claim every id in start..(result else end) {
+    not clash(self, forms[id]) and not clash(forms[id], self)
+  }
+
+  ids = tree.neighbors(@shape)
+  prove every id in 0..forms.size {
+    if clash(self, forms[id]) or clash(forms[id], self) { ids.has(id) }
+  } by {
+    tied_shapes_are_neighbors(forms[id].shape, @shape)
+  }
 
   var first: Size? = none
-  for later in added {
-    spec before = first else @all.size
-    ids = @tree.neighbors(later.shape)
-    prove every id in 0..@all.size {
-      if clash(@all[id], later) { ids.has(id) }
-    } by {
-      tied_shapes_are_neighbors(@all[id].shape, later.shape)
+  for seen, id in ids {
+    invariant if first is some(found) {
+      start <= found < end and clash(self, forms[found]) and clash(forms[found], self)
     }
 
-    for seen, id in ids {
-      invariant (first else @all.size) <= before
-      invariant every done in ids[..seen] {
-        if clash(@all[done], later) { (first else @all.size) <= done }
+    invariant every done in ids[..seen] {
+      if start <= done < (first else end) {
+        not clash(self, forms[done]) and not clash(forms[done], self)
       }
-
-      if later.clashes(@all[id]) { first = min(id, first else id) }
     }
+
+    if start <= id < (first else end) and @clashes(forms[id]) { first = id }
   }
 
   first
@@ -257,18 +290,12 @@ fn Form.clashes(self, other: Form) -> Bool {
   @route.method == other.route.method and ties(@shape, other.shape)
 }
 
-fn refuse_tie(earlier: Form, added: [Form]) fails Tie {
-  claim fails == any later in added { clash(earlier, later) }
-  claim if fails tie {
-    any later in added { tie.shows(earlier, later) }
-  }
+fn tie_of(earlier: Form, later: Form) -> Tie {
+  proved require clash(earlier, later)
+  claim result.shows(earlier, later)
 
-  for later in added {
-    if earlier.clashes(later) {
-      both = shared_path(earlier.shape, later.shape)
-      fail Tie { earlier: earlier.route, later: later.route, path: path.encode(both) }
-    }
-  }
+  both = shared_path(earlier.shape, later.shape)
+  Tie { earlier: earlier.route, later: later.route, path: path.encode(both) }
 }
 
 // Returns the positions of the forms that the path fits, under any method.
