@@ -3,14 +3,15 @@
 // A panic would end the daemon that calls this.
 must not panic
 
-import ./src/forms { Form, Forms, Route, Tie, answering_method, are_forms_of, choices_of }
+import ./src/forms { Form, Forms, Route, answering_method, are_forms_of, choices_of }
 import ./src/grammar { is_joined, is_pattern, is_prefix, spells_shapes }
-import ./src/message { escape_controls, has_no_controls }
+import ./src/message { has_no_controls }
 import ./src/params {
   BadLink, Param, are_params_of, are_same, is_fault_of, is_shortest_path, read_params, write_params,
 }
-import ./src/path { BadPath, Segment, kept_in_links, spelling_of }
-import ./src/pattern { BadPattern }
+import ./src/path { BadPath, Segment, spelling_of }
+import ./src/pattern
+import ./src/refusal { PatternProblem, Refusal }
 import ./src/shape { Step, are_nested, is_well_formed, takes }
 import ./src/specificity { AnyPath }
 
@@ -52,23 +53,6 @@ export fn Router.new() -> Router {
   claim result.routes.is_empty()
 
   Router { routes: [], forms: Forms.new(), named: Map() }
-}
-
-pub data PatternProblem { pattern: Text, problem: BadPattern }
-
-// Why routes weren't added.
-pub type Refusal = bad_method(Text) | bad_pattern(PatternProblem) | name_taken(Text) | tie(Tie)
-
-export fn refusal_message(refusal: Refusal) -> Text {
-  claim has_no_controls(result)
-
-  escape_controls(match refusal {
-    :bad_method(method) => "\"{method}\" can't be the name of a method"
-    :bad_pattern(bad) => "\"{bad.pattern}\" is malformed: {bad.problem}"
-    :name_taken(name) => "two routes are called {name.percent_encode(kept_in_links)}"
-    :tie(tie) =>
-      "{tie.later.method} {tie.later.pattern} ties with {tie.earlier.pattern}: both fit {tie.path}"
-  })
 }
 
 spec data AnyForms { forms: List<Form> }
@@ -406,8 +390,16 @@ export fn Router.link(self, name: [u8], params: [Param]) -> Text fails BadLink {
   link
 }
 
+// Says why routes weren't added, in one line for a log.
+export fn refusal_message(refusal: Refusal) -> Text {
+  claim has_no_controls(result)
+
+  message.for_refusal(refusal)
+}
+
+// Says why a link was refused, in one line for a log.
 export fn link_message(problem: BadLink) -> Text {
   claim has_no_controls(result)
 
-  escape_controls("{problem}")
+  message.for_link(problem)
 }

@@ -1,6 +1,6 @@
 // Reads a route's parameters from a path's segments, and writes segments from them.
 
-import ./path { BadPath, Segment, has_dot_piece, is_harmless, is_request, kept_in_links }
+import ./path { BadPath, Segment, has_dot_piece, is_harmless, is_request }
 import ./shape {
   Slot, Step, are_nested, has_param, is_well_formed, number_in, takes, value_could_be_a_segment,
 }
@@ -94,23 +94,6 @@ pub type BadLink =
   | shadowed(Text)
   // The path wouldn't give the values back. A rest of one empty segment at the root is just /.
   | values_lost
-
-BadLink is Shown {
-  fn text(self) -> Text {
-    match self {
-      :unknown_route => "no route has that name"
-      // These two names may come from a request, and the message may go to a log.
-      :unknown_param(name) =>
-        "the route has no parameter called {name.percent_encode(kept_in_links)}"
-      :repeated_param(name) => "{name.percent_encode(kept_in_links)} is given twice"
-      :missing_param(name) => "{name} is missing"
-      :bad_value(name) => "the value of {name} doesn't fit its type"
-      :bad_path(problem) => "the path would be refused: {problem.reason}"
-      :shadowed(pattern) => "the path would go to {pattern}"
-      :values_lost => "the path wouldn't give the same values back"
-    }
-  }
-}
 
 spec fn names_all(shape: [Step], params: [Param]) -> Bool {
   every param in params {

@@ -6,20 +6,19 @@ part proofs/path
 pub type Segment = List<u8>
 
 // Why a path is refused before any route is tried.
-pub table BadPath  | reason: Str {
+pub type BadPath =
   // An empty path, a `*` or a whole URL.
-  no_leading_slash | "it doesn't begin with a slash"
-  bad_escape       | "a % isn't followed by two hex digits"
+  | no_leading_slash
+  | bad_escape
   // Proxies merge doubled slashes, and a browser reads a link such as //a as naming a host.
-  doubled_slash    | "it has an empty segment before its end"
+  | doubled_slash
   // Browsers and proxies resolve these, even when they're escaped, and so would see another path.
   // Behind an escaped slash, they would lead a handler out of its folder.
-  dot_segment      | "it has . or .. as a segment, or beside an escaped slash"
+  | dot_segment
   // C would take it for the end of the value.
-  zero_byte        | "it has a zero byte"
+  | zero_byte
   // A lax decoder further on could read an overlong form as a slash or a dot.
-  not_utf8         | "it isn't UTF-8"
-}
+  | not_utf8
 
 const query_or_fragment = ascii_set("?#")
 

@@ -35,28 +35,6 @@ pub type BadPattern =
   // A space or an ASCII control character isn't escaped. A zero byte has its own reasons.
   | raw_blank
 
-BadPattern is Shown {
-  fn text(self) -> Text {
-    match self {
-      :bad_path(problem) => problem.reason
-      :stray_mark => "a \{ } [ ] ? or # has to be escaped, except for a parameter's own braces"
-      :bad_name => "a parameter needs a name of letters, digits and underscores"
-      :repeated_name => "two parameters have the same name"
-      :unknown_type => "a parameter's type has to be text, int, uuid, rest or a range such as 1..12"
-      :bad_range => "a range goes from a lower 64-bit number to a higher one"
-      :rest_not_last => "nothing can come after a rest parameter"
-      :bad_ending => "an optional ending begins with [/, and its ] is at the end of the pattern"
-      :bad_prefix => "a prefix can't have a trailing slash, a rest or an optional ending"
-      :two_params => "a segment can't have two parameters"
-      :text_beside_rest => "a rest parameter can't have fixed text beside it"
-      :digit_beside_param => "a digit directly beside a parameter would read as part of its value"
-      :bad_text_beside_param =>
-        "the text beside a parameter has a slash or a zero byte, or isn't UTF-8 by itself"
-      :raw_blank => "a space or a control character has to be escaped, or removed"
-    }
-  }
-}
-
 const marks = ascii_set(`{}[]?#`)
 
 // A stray one can't be seen, and as fixed text it would keep every request from its route.

@@ -1,6 +1,7 @@
 // No value has . or .. as a whole piece, whether it comes from a request or goes into a link.
 
-import ../routes { PatternProblem, Router }
+import ../routes { Router }
+import ../src/refusal { PatternProblem }
 import ./helpers { contains_dots, params_of, rest, router_of, routes_of, text }
 
 // Each way to write a segment with up to `size` of these marks, and what it decodes to.

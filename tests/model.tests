@@ -1,9 +1,10 @@
 // Compares the router with a model that knows a pattern only as the set of paths that fit it. Each
 // world is small enough to list every path, and the model calls none of the router's code.
 
-import ../routes { Refusal, Router }
+import ../routes { Router }
 import ../src/forms { Route }
 import ../src/params { Param, Value }
+import ../src/refusal { Refusal }
 
 const uuid = "00000000-0000-0000-0000-000000000000"
 

@@ -1,7 +1,8 @@
 // A mount copies a group's routes under a prefix.
 
-import ../routes { Match, PatternProblem, Router }
+import ../routes { Match, Router }
 import ../src/forms { Route, Tie }
+import ../src/refusal { PatternProblem }
 import ./helpers { handler_of, int, router_of, routes_of, text, uuid }
 
 test "a group can be mounted twice, and inside another" {
