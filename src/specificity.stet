@@ -4,10 +4,8 @@
 part proofs/specificity
 
 import ./path { Segment, is_harmless, is_request }
-import ./shape {
-  Kind, Range, Slot, Step, ends_in_rest, is_open, is_well_formed, spelled_number, takes,
-}
-import ./slots { AnySegment, is_ordinary }
+import ./shape { Step, ends_in_rest, is_open, is_well_formed, takes }
+import ./slot_specificity { AnySegment, is_ordinary }
 
 // A path of any length, for a claim to range over.
 pub spec data AnyPath { segments: List<Segment> }
@@ -66,7 +64,7 @@ fn step_covers(wide: Step, narrow: Step) -> Bool {
   match (wide, narrow) {
     (_, :fixed(segment)) => wide.accepts(segment)
     (:fixed(_), :param(_, _)) => false
-    (:param(_, outer), :param(_, inner)) => slots.covers(outer, inner)
+    (:param(_, outer), :param(_, inner)) => slot_specificity.covers(outer, inner)
   }
 }
 
@@ -89,7 +87,7 @@ fn steps_overlap(a: Step, b: Step) -> Bool {
   match (a, b) {
     (:fixed(segment), _) => b.accepts(segment)
     (_, :fixed(segment)) => a.accepts(segment)
-    (:param(_, first), :param(_, second)) => slots.overlap(first, second)
+    (:param(_, first), :param(_, second)) => slot_specificity.overlap(first, second)
   }
 }
 
@@ -138,7 +136,7 @@ fn shared_segment(a: Step, b: Step) -> Segment {
   match (a, b) {
     (:fixed(segment), _) | (_, :fixed(segment)) => segment
     (:param(_, first), :param(_, second)) =>
-      slots.shared_segment(first, second) else panic("the steps overlap")
+      slot_specificity.shared_segment(first, second) else panic("the steps overlap")
   }
 }
 
@@ -148,6 +146,6 @@ fn example(step: Step) -> Segment {
 
   match step {
     :fixed(segment) => segment
-    :param(_, slot) => slots.example(slot)
+    :param(_, slot) => slot_specificity.example(slot)
   }
 }

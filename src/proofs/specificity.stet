@@ -14,7 +14,7 @@ spec fn step_includes(wide: Step, narrow: Step) -> Bool {
   match (wide, narrow) {
     (_, :fixed(segment)) => wide.admits(segment)
     (:fixed(_), :param(_, _)) => false
-    (:param(_, outer), :param(_, inner)) => slots.includes(outer, inner)
+    (:param(_, outer), :param(_, inner)) => slot_specificity.includes(outer, inner)
   }
 }
 
@@ -22,7 +22,7 @@ spec fn step_includes(wide: Step, narrow: Step) -> Bool {
 spec fn sample(step: Step) -> List<u8> {
   match step {
     :fixed(segment) => segment
-    :param(_, slot) => slots.sample(slot, true)
+    :param(_, slot) => slot_specificity.sample(slot, true)
   }
 }
 
@@ -48,7 +48,7 @@ proof fn including_is_covering(wide: [Step], narrow: [Step]) {
   prove if ends_in_rest(narrow) { takes(wide, longer.segments) }
   prove every at in 0..wide.size { step_includes(wide[at], narrow[at]) } by {
     if narrow[at] is :param(_, slot) {
-      slots.samples_differ(slot)
+      slot_specificity.samples_differ(slot)
       prove every segment: AnySegment {
         if is_ordinary(segment.bytes) and slot.admits(segment.bytes) {
           wide[at].admits(segment.bytes)
@@ -57,7 +57,7 @@ proof fn including_is_covering(wide: [Step], narrow: [Step]) {
         included_segment(wide, narrow, at, segment.bytes)
       }
 
-      if wide[at] is :param(_, outer) { unfold slots.includes(outer, slot) }
+      if wide[at] is :param(_, outer) { unfold slot_specificity.includes(outer, slot) }
     }
   }
 }
@@ -77,7 +77,7 @@ spec fn steps_share(a: Step, b: Step) -> Bool {
   match (a, b) {
     (:fixed(segment), _) => b.admits(segment)
     (_, :fixed(segment)) => a.admits(segment)
-    (:param(_, first), :param(_, second)) => slots.share_a_segment(first, second)
+    (:param(_, first), :param(_, second)) => slot_specificity.share_a_segment(first, second)
   }
 }
 
@@ -102,7 +102,7 @@ proof fn segment_suits_both(a: [Step], b: [Step], at: Int) {
   claim any segment: AnySegment { suits_both(a, b, at, segment.bytes) }
 
   if at < min(a.size, b.size) and (a[at], b[at]) is (:param(_, first), :param(_, second)) {
-    slots.shared_can_be_ordinary(first, second)
+    slot_specificity.shared_can_be_ordinary(first, second)
   } else {
     step = if at >= b.size or at < a.size and a[at] is :fixed(_) { a[at] } else { b[at] }
     segment = AnySegment { bytes: sample(step) }

@@ -1,6 +1,6 @@
 // Terms and lemmas for the proof that a slot covers another just if it takes that one's samples.
 
-part of slots
+part of slot_specificity
 
 spec fn sample_values(kind: Kind) -> List<List<u8>> {
   match kind {

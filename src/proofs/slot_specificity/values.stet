@@ -1,6 +1,6 @@
 // Terms and lemmas about one slot's value, as another slot sees it.
 
-part of slots
+part of slot_specificity
 
 spec fn around(slot: Slot, value: [u8]) -> List<u8> { slot.before() + value + slot.after() }
 

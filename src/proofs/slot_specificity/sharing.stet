@@ -1,6 +1,6 @@
 // Terms and lemmas for the proof that two slots that share a segment share one that's proposed.
 
-part of slots
+part of slot_specificity
 
 spec fn both_admit(a: Slot, b: Slot, segment: [u8]) -> Bool {
   a.admits(segment) and b.admits(segment)

@@ -1,7 +1,7 @@
 // Terms and lemmas about where a number's digits can be in another slot. No digit is directly
 // beside a value, so they're all in its text before, all in its value or all in its text after.
 
-part of slots
+part of slot_specificity
 
 spec fn numbered(slot: Slot, number: Int) -> List<u8> { around(slot, signed_decimal(number)) }
 

@@ -1,7 +1,10 @@
 // Compares two parameters by the segments that they take. Fixed text on one may fall inside the
 // other's value, as in p-{n:1..9} and p{n:int}, so a few telling segments are tried on both.
 
-part proofs/values, proofs/numbers, proofs/covering, proofs/sharing
+part proofs/slot_specificity/values
+part proofs/slot_specificity/numbers
+part proofs/slot_specificity/covering
+part proofs/slot_specificity/sharing
 
 import ./path { Segment, has_dot_piece, has_dots, is_harmless }
 import ./shape { Kind, Range, Slot, can_share_a_segment, spelled_number }
