@@ -154,7 +154,8 @@ GET /users/{name}/posts ties with /users/me/{tab}: both fit /users/me/posts
 
 ## What's proved
 Here each choice of a route's endings counts as a route. The claims are in terms of what a pattern
-says ([grammar.stet](src/grammar.stet)) and which requests fit it ([shape.stet](src/shape.stet)).
+says ([grammar.stet](src/grammar.stet)) and which requests fit it ([shape.stet](src/shape.stet) and
+[slots.stet](src/slots.stet)).
 They're about the Stet source, not the C interface, and take Stet's standard library on trust.
 - **Adding.** A router holds just the routes that it was given, each read as its pattern says.
   `mount` puts the prefix's segments before each of the group's routes and the name prefix before

@@ -1,6 +1,7 @@
 // Says what a pattern means, for the claims. It's never run, and calls none of the parser's code.
 
-import ./shape { Kind, Step, is_well_formed, spelled_number }
+import ./shape { Step, is_well_formed }
+import ./slots { Kind, spelled_number }
 
 // The required part of a pattern and then each optional ending, without their brackets.
 pub spec fn pieces_of(pattern: [u8]) -> List<List<u8>> { pattern.trim_end_chars("]").parts('[') }

@@ -1,9 +1,8 @@
 // Reads a route's parameters from a path's segments, and writes segments from them.
 
 import ./path { BadPath, Segment, has_dot_piece, is_harmless, is_request }
-import ./shape {
-  Slot, Step, are_nested, has_param, is_well_formed, number_in, takes, value_could_be_a_segment,
-}
+import ./shape { Step, are_nested, has_param, is_well_formed, takes }
+import ./slots { Slot, number_in, value_could_be_a_segment }
 
 // Text is decoded, and has no zero byte in it or after it.
 pub type Value =

@@ -1,4 +1,5 @@
-import ./shape { Kind, Range, fits }
+import ./shape { fits }
+import ./slots { Kind, Range }
 
 fn shape_of(before: [u8], kind: Kind, after: [u8]) -> List<Step> {
   [:param("x", Slot(copy before, kind, copy after))]

@@ -8,10 +8,8 @@ import ./grammar {
   spells_steps, written_steps,
 }
 import ./path { BadPath, is_harmless }
-import ./shape {
-  Kind, Range, Slot, Step, are_nested, can_share_a_segment, can_surround, ends_in_rest, has_param,
-  is_open, is_well_formed, number_in, spells_name,
-}
+import ./shape { Step, are_nested, ends_in_rest, has_param, is_open, is_well_formed, spells_name }
+import ./slots { Kind, Range, Slot, can_share_a_segment, can_surround, number_in }
 
 // Why a pattern is refused.
 pub type BadPattern =

@@ -7,7 +7,7 @@ part proofs/slot_specificity/covering
 part proofs/slot_specificity/sharing
 
 import ./path { Segment, has_dot_piece, has_dots, is_harmless }
-import ./shape { Kind, Range, Slot, can_share_a_segment, spelled_number }
+import ./slots { Kind, Range, Slot, can_share_a_segment, spelled_number }
 
 const uuid_of_zeros: [u8] = "00000000-0000-0000-0000-000000000000"
 const uuid_of_ones: [u8] = "11111111-1111-1111-1111-111111111111"

@@ -4,7 +4,8 @@
 part proofs/tree
 
 import ./path { Segment }
-import ./shape { Slot, Step, ends_in_rest, is_open }
+import ./shape { Step, ends_in_rest, is_open }
+import ./slots { Slot }
 
 // The root is the first node, and a child is a position in `nodes`.
 pub type Tree { nodes: List<Node> }
