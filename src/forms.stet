@@ -1,6 +1,6 @@
 // Holds routes of which no two tie, and picks the most specific one for a request.
 
-import ./grammar { pieces_of, spells_steps, written_steps }
+import ./grammar { sections_of, spells_steps, written_steps }
 import ./path { Dotless, Segment, is_request, reads_as }
 import ./shape { Step, fits, is_well_formed, takes }
 import ./specificity {
@@ -33,7 +33,7 @@ pub fn Form.new(take route: Route, take shape: List<Step>) -> Form {
 pub spec data Choice { route: Route, written: List<List<u8>> }
 
 pub spec fn Route.choices(self) -> List<Choice> {
-  range_list(0, pieces_of(@pattern).size)
+  range_list(0, sections_of(@pattern).size)
     .map(endings => Choice { route: self, written: written_steps(@pattern, endings) })
 }
 

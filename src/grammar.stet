@@ -3,18 +3,18 @@
 import ./shape { Step, is_well_formed }
 import ./slots { Kind, spelled_number }
 
-// The required part of a pattern and then each optional ending, without their brackets.
-pub spec fn pieces_of(pattern: [u8]) -> List<List<u8>> { pattern.trim_end_chars("]").parts('[') }
+// A pattern's sections are what's required and then each optional ending, without their brackets.
+pub spec fn sections_of(pattern: [u8]) -> List<List<u8>> { pattern.trim_end_chars("]").parts('[') }
 
-// What's written after each slash of a piece.
-pub spec fn parts_of(piece: [u8]) -> List<List<u8>> { piece.parts('/')[1..] }
+// What's written after each slash of a section.
+pub spec fn written_steps_in(section: [u8]) -> List<List<u8>> { section.parts('/')[1..] }
 
 // The pattern's segments as they're written, if only so many of its endings are chosen.
 pub spec fn written_steps(pattern: [u8], endings: Int) -> List<List<u8>> {
   if pattern == "/" {
     []
   } else {
-    pieces_of(pattern).first_items(endings + 1).flat_map(piece => parts_of(piece))
+    sections_of(pattern).first_items(endings + 1).flat_map(section => written_steps_in(section))
   }
 }
 
@@ -24,7 +24,7 @@ pub spec data AnyShape { steps: List<Step> }
 pub spec fn is_pattern(pattern: [u8]) -> Bool {
   not has_raw_blank(pattern)
     and is_laid_out(pattern)
-    and can_follow([], written_steps(pattern, pieces_of(pattern).size - 1))
+    and can_follow([], written_steps(pattern, sections_of(pattern).size - 1))
 }
 
 // Whether it has a space or an ASCII control character that should have been escaped. A zero byte
@@ -33,13 +33,14 @@ spec fn has_raw_blank(pattern: [u8]) -> Bool {
   any c in pattern { c is 1..=32 | 127 }
 }
 
-// Whether each ending is closed, and each piece begins with a slash. Before an ending, the root is
-// written as nothing.
+// Whether each ending is closed, and each section begins with a slash. Before an ending, the root
+// is written as nothing.
 pub spec fn is_laid_out(pattern: [u8]) -> Bool {
-  pieces = pieces_of(pattern)
-  pattern.size - pattern.trim_end_chars("]").size == pieces.size - 1 and every at, piece in pieces {
-    piece.starts_with("/") or piece.size == 0 and at == 0 and pieces.size > 1
-  }
+  sections = sections_of(pattern)
+  pattern.size - pattern.trim_end_chars("]").size == sections.size - 1
+    and every at, section in sections {
+      section.starts_with("/") or section.size == 0 and at == 0 and sections.size > 1
+    }
 }
 
 // Whether the written segments spell steps that can come after the shape.
@@ -53,7 +54,7 @@ pub spec fn can_follow(shape: [Step], written: [List<u8>]) -> Bool {
 // Whether it's a pattern with no optional ending, after which another segment could come.
 pub spec fn is_prefix(prefix: [u8]) -> Bool {
   is_pattern(prefix)
-    and pieces_of(prefix).size == 1
+    and sections_of(prefix).size == 1
     and can_follow([], written_steps(prefix, 0) + ["x"])
 }
 
@@ -61,15 +62,15 @@ pub spec fn is_prefix(prefix: [u8]) -> Bool {
 pub spec fn is_joined(joined: [u8], prefix: [u8], pattern: [u8]) -> Bool {
   opaque
   is_laid_out(joined)
-    and pieces_of(joined).size == pieces_of(pattern).size
-    and every endings in 0..pieces_of(pattern).size {
+    and sections_of(joined).size == sections_of(pattern).size
+    and every endings in 0..sections_of(pattern).size {
       written_steps(joined, endings) == written_steps(prefix, 0) + written_steps(pattern, endings)
     }
 }
 
 // Whether there's a shape for each place where the pattern may end, from the shortest.
 pub spec fn spells_shapes(pattern: [u8], shapes: [List<Step>]) -> Bool {
-  shapes.size == pieces_of(pattern).size
+  shapes.size == sections_of(pattern).size
     and every endings, shape in shapes { spells_steps(written_steps(pattern, endings), shape) }
 }
 

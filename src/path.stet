@@ -23,14 +23,14 @@ pub type BadPath =
 const query_or_fragment = ascii_set("?#")
 
 // What's written between the real slashes of a request's path. The root has nothing there.
-spec fn parts_of(target: [u8]) -> List<List<u8>> {
+spec fn written_segments(target: [u8]) -> List<List<u8>> {
   end = target.find_where(c => c is '?' | '#') else target.size
   if end <= 1 { [] } else { target[1..end].parts('/') }
 }
 
-spec fn are_decoded(segments: [Segment], parts: [List<u8>]) -> Bool {
-  segments.size == parts.size
-    and every at in 0..parts.size { parts[at].percent_decoded(false) == some(segments[at]) }
+spec fn are_decoded(segments: [Segment], written: [List<u8>]) -> Bool {
+  segments.size == written.size
+    and every at in 0..written.size { written[at].percent_decoded(false) == some(segments[at]) }
 }
 
 // Whether it has . or .. as a whole piece, between its slashes or its ends.
@@ -52,21 +52,23 @@ pub spec fn is_request(segments: [Segment]) -> Bool {
 
 // Whether the target is a good path with these segments. Each is decoded once, after the split.
 pub spec fn reads_as(target: [u8], segments: [Segment]) -> Bool {
-  target.starts_with("/") and are_decoded(segments, parts_of(target)) and is_request(segments)
+  target.starts_with("/")
+    and are_decoded(segments, written_segments(target))
+    and is_request(segments)
 }
 
 // Whether the problem is a true reason to refuse the target, which may have several.
 pub spec fn has_problem(target: [u8], problem: BadPath) -> Bool {
-  parts = parts_of(target)
+  written = written_segments(target)
   match problem {
     :no_leading_slash => not target.starts_with("/")
-    :doubled_slash => any at in 0..parts.size - 1 { parts[at].size == 0 }
-    else => any part in parts { part_has_problem(part, problem) }
+    :doubled_slash => any at in 0..written.size - 1 { written[at].size == 0 }
+    else => any segment in written { segment_has_problem(segment, problem) }
   }
 }
 
-spec fn part_has_problem(part: [u8], problem: BadPath) -> Bool {
-  segment = part.percent_decoded(false) else return problem == :bad_escape
+spec fn segment_has_problem(written: [u8], problem: BadPath) -> Bool {
+  segment = written.percent_decoded(false) else return problem == :bad_escape
   match problem {
     :dot_segment => has_dot_piece(segment)
     :zero_byte => segment.has(0)
@@ -94,16 +96,16 @@ pub fn decode(target: [u8]) -> List<Segment> fails BadPath {
   var segments = List<Segment>()
   if written.is_empty() { return segments }
 
-  prove parts_of(target) == written.parts('/')
+  prove written_segments(target) == written.parts('/')
 
   // The split comes before the decoding, so that an escaped slash stays inside its segment.
-  for part in written.split('/') {
+  for segment in written.split('/') {
     invariant _rest.remaining() == written.parts('/')[segments.size..]
     invariant are_decoded(segments, written.parts('/')[..segments.size])
     invariant every at in 0..segments.size - 1 { segments[at].size > 0 }
 
     if segments.last() is some(previous) and previous.is_empty() { fail BadPath.doubled_slash }
-    segments.push(decode_segment(part))
+    segments.push(decode_segment(segment))
   }
 
   segments
@@ -114,7 +116,7 @@ pub fn decode_segment(written: [u8]) -> Segment fails BadPath {
     written.percent_decoded(false) == some(result) and is_harmless(result)
   }
 
-  claim if fails problem { part_has_problem(written, problem) }
+  claim if fails problem { segment_has_problem(written, problem) }
 
   segment = written.percent_decode() else fail BadPath.bad_escape
   if has_dots(segment) { fail BadPath.dot_segment }

@@ -3,9 +3,9 @@
 part proofs/pattern
 
 import ./grammar {
-  AnyShape, can_follow, is_joined, is_laid_out, is_pattern, is_prefix, parts_of, pieces_of,
+  AnyShape, can_follow, is_joined, is_laid_out, is_pattern, is_prefix, sections_of,
   spelling_has_one_meaning, spells_kind, spells_param, spells_range, spells_shapes, spells_step,
-  spells_steps, written_steps,
+  spells_steps, written_steps, written_steps_in,
 }
 import ./path { BadPath, is_harmless }
 import ./shape { Step, are_nested, ends_in_rest, has_param, is_open, is_well_formed, spells_name }
@@ -51,19 +51,19 @@ pub fn parse(pattern: Str) -> List<List<Step>> fails BadPattern {
 
   unclosed = pattern.trim_end_chars("]")
   (required, endings) = unclosed.cut('[')
-  spec pieces = pieces_of(pattern)
-  prove pieces == unclosed.parts('[')
-  prove pieces[0] == required
-  proof brackets_separate_pieces(unclosed)
+  spec sections = sections_of(pattern)
+  prove sections == unclosed.parts('[')
+  prove sections[0] == required
+  proof brackets_separate_sections(unclosed)
   if unclosed.count("[") != pattern.size - unclosed.size { fail BadPattern.bad_ending }
 
   // The root has no steps. It's written as / when it's alone, and as nothing before an ending.
   var shape = List<Step>()
   is_root = required == if endings is none { "/" } else { "" }
-  proof if pattern != "/" { piece_can_follow(pattern, 0, shape) }
+  proof if pattern != "/" { section_can_follow(pattern, 0, shape) }
   if not is_root { add_steps(edit shape, required) }
 
-  prove pieces.first_items(1) == [required]
+  prove sections.first_items(1) == [required]
   prove spells_steps(written_steps(pattern, 0), shape)
 
   proof spelled_can_follow(written_steps(pattern, 0), shape)
@@ -71,21 +71,21 @@ pub fn parse(pattern: Str) -> List<List<Step>> fails BadPattern {
   for ending in (endings else return shapes).split('[') {
     invariant is_well_formed(shape) and every done in shapes { is_well_formed(done) }
     invariant are_nested(shapes) and every done in shapes { done.is_prefix_of(shape) }
-    invariant 0 < shapes.size <= pieces.size and _rest.remaining() == pieces[shapes.size..]
+    invariant 0 < shapes.size <= sections.size and _rest.remaining() == sections[shapes.size..]
     invariant spells_steps(written_steps(pattern, shapes.size - 1), shape)
-    invariant every at in 1..shapes.size { pieces[at].starts_with("/") }
+    invariant every at in 1..shapes.size { sections[at].starts_with("/") }
     invariant every at, done in shapes { spells_steps(written_steps(pattern, at), done) }
 
-    proof piece_can_follow(pattern, shapes.size, shape)
-    prove pieces.first_items(shapes.size + 1) == pieces.first_items(shapes.size) + [ending]
+    proof section_can_follow(pattern, shapes.size, shape)
+    prove sections.first_items(shapes.size + 1) == sections.first_items(shapes.size) + [ending]
     prove written_steps(pattern, shapes.size)
-      == written_steps(pattern, shapes.size - 1) + parts_of(ending)
+      == written_steps(pattern, shapes.size - 1) + written_steps_in(ending)
     if not ending.starts_with("/") { fail BadPattern.bad_ending }
     add_steps(edit shape, ending)
     shapes.push(shape)
   }
 
-  proof spelled_can_follow(written_steps(pattern, pieces.size - 1), shape)
+  proof spelled_can_follow(written_steps(pattern, sections.size - 1), shape)
   shapes
 }
 
@@ -113,39 +113,43 @@ fn has_trailing_slash(shape: [Step]) -> Bool { shape.last() is some(:fixed([])) 
 fn add_steps(edit shape: List<Step>, written: Str) fails BadPattern {
   proved require is_well_formed(shape)
   claim if succeeds { is_well_formed(shape) and written.starts_with("/") }
-  claim if written.starts_with("/") and can_follow(old shape, parts_of(written)) { succeeds }
-  claim if succeeds {
-    (old shape).is_prefix_of(shape) and spells_steps(parts_of(written), shape[(old shape).size..])
+  claim if written.starts_with("/") and can_follow(old shape, written_steps_in(written)) {
+    succeeds
   }
 
-  parts = written.strip_prefix("/") else fail BadPattern.bad_path(:no_leading_slash)
+  claim if succeeds {
+    (old shape).is_prefix_of(shape)
+      and spells_steps(written_steps_in(written), shape[(old shape).size..])
+  }
 
-  prove parts_of(written) == parts.parts('/')
+  segments = written.strip_prefix("/") else fail BadPattern.bad_path(:no_leading_slash)
+
+  prove written_steps_in(written) == segments.parts('/')
 
   // A trailing slash after the root's own slash would make //.
-  if shape.is_empty() and parts.is_empty() { fail BadPattern.bad_path(:doubled_slash) }
+  if shape.is_empty() and segments.is_empty() { fail BadPattern.bad_path(:doubled_slash) }
 
-  for part in parts.split('/') {
+  for segment in segments.split('/') {
     spec done = shape.size - (old shape).size
 
-    // The new steps spell the parts that are done.
+    // The new steps spell the segments that are done.
     invariant (old shape).is_prefix_of(shape)
-      and done <= parts_of(written).size
-      and spells_steps(parts_of(written)[..done], shape[(old shape).size..])
+      and done <= written_steps_in(written).size
+      and spells_steps(written_steps_in(written)[..done], shape[(old shape).size..])
 
-    invariant _rest.remaining() == parts_of(written)[done..]
-    invariant if can_follow(old shape, parts_of(written)) {
-      can_follow(shape, parts_of(written)[done..])
+    invariant _rest.remaining() == written_steps_in(written)[done..]
+    invariant if can_follow(old shape, written_steps_in(written)) {
+      can_follow(shape, written_steps_in(written)[done..])
     }
 
     // An empty first segment always has another after it, which is refused.
     invariant is_well_formed(shape) or shape is [:fixed([])] and _rest.remaining().size > 0
 
-    proof first_can_follow(shape, parts_of(written)[done..])
+    proof first_can_follow(shape, written_steps_in(written)[done..])
     if is_open(shape) { fail BadPattern.rest_not_last }
     if has_trailing_slash(shape) { fail BadPattern.bad_path(:doubled_slash) }
-    step = parse_step(part)
-    proof others_can_follow(shape, parts_of(written)[done..], step)
+    step = parse_step(segment)
+    proof others_can_follow(shape, written_steps_in(written)[done..], step)
     if step is :param(name, _) and has_param(shape, name) { fail BadPattern.repeated_name }
     shape.push(step)
   }

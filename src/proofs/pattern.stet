@@ -10,11 +10,11 @@ spec fn is_allowed(step: Step) -> Bool {
   }
 }
 
-proof fn brackets_separate_pieces(text: [u8]) {
+proof fn brackets_separate_sections(text: [u8]) {
   decreases text.size
   claim text.count_occurrences("[") == text.parts('[').size - 1
 
-  if text.find('[') is some(at) { brackets_separate_pieces(text[at + 1..]) }
+  if text.find('[') is some(at) { brackets_separate_sections(text[at + 1..]) }
 }
 
 proof fn spelled_can_follow(written: [List<u8>], shape: [Step]) {
@@ -83,17 +83,17 @@ proof fn middle_can_follow(
   }
 }
 
-proof fn piece_can_follow(pattern: [u8], at: Int, shape: [Step]) {
-  spec pieces = pieces_of(pattern)
+proof fn section_can_follow(pattern: [u8], at: Int, shape: [Step]) {
+  spec sections = sections_of(pattern)
 
-  require pattern != "/", 0 <= at < pieces.size
-  require spells_steps(pieces[..at].flat_map(piece => parts_of(piece)), shape)
+  require pattern != "/", 0 <= at < sections.size
+  require spells_steps(sections[..at].flat_map(section => written_steps_in(section)), shape)
 
-  claim if is_pattern(pattern) { can_follow(shape, parts_of(pieces[at])) }
+  claim if is_pattern(pattern) { can_follow(shape, written_steps_in(sections[at])) }
 
-  before = pieces[..at].flat_map(piece => parts_of(piece))
-  after = pieces[at + 1..].flat_map(piece => parts_of(piece))
-  middle_can_follow(before, parts_of(pieces[at]), after, shape)
+  before = sections[..at].flat_map(section => written_steps_in(section))
+  after = sections[at + 1..].flat_map(section => written_steps_in(section))
+  middle_can_follow(before, written_steps_in(sections[at]), after, shape)
 }
 
 proof fn when_a_segment_can_follow(written: [List<u8>], shape: [Step]) {
@@ -108,31 +108,32 @@ proof fn when_a_segment_can_follow(written: [List<u8>], shape: [Step]) {
   }
 }
 
-proof fn pieces_join(prefix: [u8], pattern: [u8]) {
-  require is_laid_out(prefix), pieces_of(prefix).size == 1, is_laid_out(pattern)
+proof fn sections_join(prefix: [u8], pattern: [u8]) {
+  require is_laid_out(prefix), sections_of(prefix).size == 1, is_laid_out(pattern)
 
-  spec pieces = pieces_of(pattern)
-  claim pieces_of(prefix) == [prefix]
+  spec sections = sections_of(pattern)
+  claim sections_of(prefix) == [prefix]
   claim (prefix + pattern).trim_end_chars("]") == prefix + pattern.trim_end_chars("]")
-  claim pieces_of(prefix + pattern) == [prefix + pieces[0]] + pieces[1..]
+  claim sections_of(prefix + pattern) == [prefix + sections[0]] + sections[1..]
 }
 
 proof fn texts_join(prefix: [u8], pattern: [u8]) {
-  require is_laid_out(prefix), pieces_of(prefix).size == 1, is_laid_out(pattern)
+  require is_laid_out(prefix), sections_of(prefix).size == 1, is_laid_out(pattern)
   require prefix != "/", pattern != "/"
   claim is_joined(prefix + pattern, prefix, pattern)
 
-  pieces_join(prefix, pattern)
-  pieces = pieces_of(pattern)
-  first = pieces[0]
-  prove parts_of(prefix + first) == parts_of(prefix) + parts_of(first)
+  sections_join(prefix, pattern)
+  sections = sections_of(pattern)
+  first = sections[0]
+  prove written_steps_in(prefix + first) == written_steps_in(prefix) + written_steps_in(first)
 
-  prove written_steps(prefix, 0) == parts_of(prefix)
-  prove every endings in 0..pieces.size {
-    written_steps(prefix + pattern, endings) == parts_of(prefix) + written_steps(pattern, endings)
+  prove written_steps(prefix, 0) == written_steps_in(prefix)
+  prove every endings in 0..sections.size {
+    written_steps(prefix + pattern, endings)
+      == written_steps_in(prefix) + written_steps(pattern, endings)
   } by {
-    prove pieces.first_items(endings + 1) == [first] + pieces[1..endings + 1]
-    prove pieces_of(prefix + pattern).first_items(endings + 1)
-      == [prefix + first] + pieces[1..endings + 1]
+    prove sections.first_items(endings + 1) == [first] + sections[1..endings + 1]
+    prove sections_of(prefix + pattern).first_items(endings + 1)
+      == [prefix + first] + sections[1..endings + 1]
   }
 }
