@@ -8,43 +8,43 @@ import ../src/refusal { Refusal }
 
 const uuid = "00000000-0000-0000-0000-000000000000"
 
-// Segments as a link writes them. There's one for each way to fit some pieces and not others.
+// Segments as a link writes them. There's one for each way to fit some elements and not others.
 // The examples that a tie shows have to be among them too.
 const wide_words: List<Text> = ["a", "b%2Fc", "x", "-1", "1", "2", "3", "4", "9", uuid, "v1", "vx"]
 const deep_words: List<Text> = ["a", "x", "1", "2"]
 
-// The wide world has every piece. The deep one has fewer, and so can have longer patterns. `depth`
-// is the most pieces before a pattern's tail.
+// The wide world has every element. The deep one has fewer, and so can have longer patterns.
+// `depth` is the most elements before a pattern's tail.
 table World | depth: Int {
   wide      | 2
   deep      | 4
 }
 
 // What a pattern is made of.
-table Piece | before: Str | written: Str | takes: Str {
-  a         | ""          | "a"          | "a"
-  slashed   | ""          | "b%2fc"      | "b%2Fc"
-  two       | ""          | "2"          | "2"
-  low       | ""          | "1..3"       | "1 2 3"
-  high      | ""          | "3..4"       | "3 4"
-  int       | ""          | "int"        | "-1 1 2 3 4 9"
-  id        | ""          | "uuid"       | uuid
-  text      | ""          | "text"       | "a b%2Fc x -1 1 2 3 4 9 00000000-0000-0000-0000-000000000000 v1 vx"
-  v_int     | "v"         | "int"        | "v1"
-  v_text    | "v"         | "text"       | "v1 vx"
+table Element | before: Str | written: Str | takes: Str {
+  a           | ""          | "a"          | "a"
+  slashed     | ""          | "b%2fc"      | "b%2Fc"
+  two         | ""          | "2"          | "2"
+  low         | ""          | "1..3"       | "1 2 3"
+  high        | ""          | "3..4"       | "3 4"
+  int         | ""          | "int"        | "-1 1 2 3 4 9"
+  id          | ""          | "uuid"       | uuid
+  text        | ""          | "text"       | "a b%2Fc x -1 1 2 3 4 9 00000000-0000-0000-0000-000000000000 v1 vx"
+  v_int       | "v"         | "int"        | "v1"
+  v_text      | "v"         | "text"       | "v1 vx"
 }
 
-fn Piece.is_fixed(self) -> Bool { self is :a | :slashed | :two }
+fn Element.is_fixed(self) -> Bool { self is :a | :slashed | :two }
 
-// The deep world has a stand-in for each piece that its words can't tell apart from the others.
-table World.piece_for(self, piece: Piece) -> Piece {
+// The deep world has a stand-in for each element that its words can't tell apart from the others.
+table World.element_for(self, element: Element) -> Element {
   :deep | :slashed => :a
   :deep | :high    => :two
   :deep | :low     => :int
   :deep | :id      => :text
   :deep | :v_int   => :int
   :deep | :v_text  => :text
-  _     | _        => piece
+  _     | _        => element
 }
 
 // They're in ASCII order, as the methods that would have worked are.
@@ -55,50 +55,64 @@ table Method | written: Str {
 }
 
 type Tail = nothing | slash | rest
-type Pieces = List<Piece> where it.size <= 2
+type Elements = List<Element> where it.size <= 2
 
 // Only the deep world has room for `more`. `optional` is how many of the last segments are each an
 // optional ending.
-type Sketch { method: Method, pieces: Pieces, more: Pieces, tail: Tail, optional: Optional }
+type Sketch { method: Method, elements: Elements, more: Elements, tail: Tail, optional: Optional }
 type Optional = Int where 0 <= it <= 2
 type Sketches = List<Sketch> where it.size <= 8
 
-// A piece in its place. A fixed one has no use for its name.
-type Part { piece: Piece, name: Text }
+// An element in its place. A fixed one has no use for its name.
+type Place { element: Element, name: Text }
 
 // A route as the model holds it. The first `required` segments aren't optional.
-type Plan { method: Method, handler: Int, name: Text, parts: List<Part>, tail: Tail, required: Int }
-
-fn World.parts_of(self, pieces: [Piece], label: Str) -> List<Part> {
-  List.filled_by(pieces.size, at => Part { piece: @piece_for(pieces[at]), name: "{label}_{at}" })
+type Plan {
+  method: Method,
+  handler: Int,
+  name: Text,
+  places: List<Place>,
+  tail: Tail,
+  required: Int,
 }
 
-fn Part.written(self) -> Text {
-  if @piece.is_fixed() { @piece.written } else { "{@piece.before}\{{@name}:{@piece.written}}" }
+fn World.places_for(self, elements: [Element], label: Str) -> List<Place> {
+  List.filled_by(elements.size, at => Place {
+    element: @element_for(elements[at]),
+    name: "{label}_{at}",
+  })
+}
+
+fn Place.written(self) -> Text {
+  if @element.is_fixed() {
+    @element.written
+  } else {
+    "{@element.before}\{{@name}:{@element.written}}"
+  }
 }
 
 fn Sketch.plan(self, world: World, handler: Int, name: Str) -> Plan {
-  parts = world.parts_of((@pieces + @more).first_items(world.depth), "p")
-  tail: Tail = if @tail == :slash and parts.is_empty() { :nothing } else { @tail }
-  plan = Plan { method: @method, handler, name, parts, tail, required: 0 }
+  places = world.places_for((@elements + @more).first_items(world.depth), "p")
+  tail: Tail = if @tail == :slash and places.is_empty() { :nothing } else { @tail }
+  plan = Plan { method: @method, handler, name, places, tail, required: 0 }
   Plan { ..plan, required: max(plan.size() - @optional, 0) }
 }
 
 fn Plan.size(self) -> Int {
-  @parts.size + if @tail == :nothing { 0 } else { 1 }
+  @places.size + if @tail == :nothing { 0 } else { 1 }
 }
 
-fn Plan.mounted(self, prefix: [Part], name_prefix: Str) -> Plan {
+fn Plan.mounted(self, prefix: [Place], name_prefix: Str) -> Plan {
   Plan {
     ..self,
     name: if @name.is_empty() { "" } else { name_prefix + @name },
-    parts: prefix + @parts,
+    places: prefix + @places,
     required: prefix.size + @required,
   }
 }
 
 fn Plan.route(self) -> Route {
-  var segments = @parts.map(part => part.written()), pattern = ""
+  var segments = @places.map(place => place.written()), pattern = ""
   if @tail == :slash { segments.push("") }
   if @tail == :rest { segments.push(`{more:rest}`) }
   for at, segment in segments {
@@ -115,23 +129,23 @@ fn decoded(word: Str) -> List<u8> { word.replace("%2F", "/").into_bytes() }
 // The parameters that the pattern's first `size` segments would give, if the path fits them.
 fn Plan.read(self, size: Int, path: Str) -> List<Param>? {
   segments: List<Str> = if path == "/" { [] } else { path[1..].split('/').list() }
-  has_rest = size > @parts.size and @tail == :rest
+  has_rest = size > @places.size and @tail == :rest
   if segments.size < size or segments.size > size and not has_rest { return none }
-  if size > @parts.size and @tail == :slash and segments[size - 1] != "" { return none }
+  if size > @places.size and @tail == :slash and segments[size - 1] != "" { return none }
 
   var params = List<Param>()
-  for at, part in @parts.first_items(size) {
-    piece = part.piece
-    if not piece.takes.words().has(segments[at]) { return none }
-    if piece.is_fixed() { continue }
-    word = segments[at][piece.before.size..]
-    value: Value = if piece is :id | :text | :v_text {
+  for at, place in @places.first_items(size) {
+    element = place.element
+    if not element.takes.words().has(segments[at]) { return none }
+    if element.is_fixed() { continue }
+    word = segments[at][element.before.size..]
+    value: Value = if element is :id | :text | :v_text {
       :text(decoded(word))
     } else {
       :int(try word.to_int())
     }
 
-    params.push(Param { name: part.name.bytes, value })
+    params.push(Param { name: place.name.bytes, value })
   }
 
   if has_rest {
@@ -141,7 +155,7 @@ fn Plan.read(self, size: Int, path: Str) -> List<Param>? {
   params
 }
 
-// Only a rest or a trailing slash looks past the last piece, so a few endings are enough there.
+// Only a rest or a trailing slash looks past the last element, so a few endings are enough there.
 fn list_paths(words: [Text], depth: Int) -> List<Text> {
   var paths: List<Text> = ["/"], stems: List<Text> = [""]
   for _ in 0..depth {
@@ -253,9 +267,9 @@ fn Site.add(edit self, plans: [Plan]) {
   @settle(plans, none)
 }
 
-fn Site.mount(edit self, prefix: [Part], name_prefix: Str, group: Site) {
+fn Site.mount(edit self, prefix: [Place], name_prefix: Str, group: Site) {
   plans = group.plans.map(plan => plan.mounted(prefix, name_prefix))
-  written = "/" + prefix.map(part => part.written()).join("/")
+  written = "/" + prefix.map(place => place.written()).join("/")
   @router.mount(written, name_prefix, group.router) catch refusal { return @settle(plans, refusal) }
   @settle(plans, none)
 }
@@ -333,12 +347,12 @@ test "routes that are added in the opposite order give the same answers" (sketch
   site_of(sketches).check_opposite_order()
 }
 
-// Each step changes one of two routers. A mount copies the other one into it, so groups nest.
-type Step { side: Side, change: Change }
+// Each action changes one of two routers. A mount copies the other one into it, so groups nest.
+type Action { side: Side, change: Change }
 type Side = left | right
-type Change = add(Batch) | mount(Pieces, Naming)
+type Change = add(Batch) | mount(Elements, Naming)
 type Batch = List<(Sketch, Naming)> where it.size <= 3
-type Steps = List<Step> where it.size <= 8
+type Actions = List<Action> where it.size <= 8
 
 // How a route or a group is named.
 type Naming = unique | shared | blank
@@ -351,11 +365,11 @@ fn Naming.pick(self, unique: Str) -> Text {
   }
 }
 
-fn sites_after(world: World, steps: [Step]) -> List<Site> {
+fn sites_after(world: World, actions: [Action]) -> List<Site> {
   var sites: List<Site> = [Site { world }, Site { world }], handler = 0
-  for at, step in steps {
-    side = Int(step.side)
-    match step.change {
+  for at, action in actions {
+    side = Int(action.side)
+    match action.change {
       :add(batch) => {
         var plans = List<Plan>()
         for (sketch, naming) in batch {
@@ -365,11 +379,11 @@ fn sites_after(world: World, steps: [Step]) -> List<Site> {
 
         sites[side].add(plans)
       }
-      :mount(pieces, naming) => {
+      :mount(elements, naming) => {
         // The prefix is cut short if a route would no longer be inside the world.
         group = sites[1 - side]
-        room = world.depth - (group.plans.map(plan => plan.parts.size).max() else 0)
-        prefix = world.parts_of(pieces.first_items(room), "m{at}")
+        room = world.depth - (group.plans.map(plan => plan.places.size).max() else 0)
+        prefix = world.places_for(elements.first_items(room), "m{at}")
         sites[side].mount(prefix, naming.pick("m{at}."), group)
       }
     }
@@ -378,18 +392,18 @@ fn sites_after(world: World, steps: [Step]) -> List<Site> {
   sites
 }
 
-fn check_steps(world: World, steps: [Step]) {
-  for site in sites_after(world, steps) {
+fn check_actions(world: World, actions: [Action]) {
+  for site in sites_after(world, actions) {
     site.check_requests()
     site.check_links()
     site.check_opposite_order()
   }
 }
 
-test "routes that are added in batches and mounted get the model's answers" (steps: Steps) {
-  check_steps(:wide, steps)
+test "routes that are added in batches and mounted get the model's answers" (actions: Actions) {
+  check_actions(:wide, actions)
 }
 
-test "longer routes and prefixes get the model's answers" (steps: Steps) {
-  check_steps(:deep, steps)
+test "longer routes and prefixes get the model's answers" (actions: Actions) {
+  check_actions(:deep, actions)
 }
