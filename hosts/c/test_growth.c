@@ -1,17 +1,14 @@
 // Checks that a route costs about as much to add to a large router as to a small one. It compares
 // two times on the same machine, so it doesn't depend on that machine's speed.
-#undef NDEBUG
-#include <assert.h>
-#include <stdio.h>
 #include <time.h>
-#include "literals.h"
+#include "testing.h"
 
 // If each route were compared with all the others, the large router would be up to 100 times as
 // slow. A few times is allowed for the processor's caches.
 enum { SMALL = 300, LARGE = 100 * SMALL, MOST_TIMES_SLOWER = 5 };
 
-// A table takes its patterns from a layout's two in turn, with a new number each time.
-static const char *const layouts[][2] = {
+// A table takes its patterns from a pair of these in turn, with a new number each time.
+static const char *const formats[][2] = {
   {"/old/page%d", "/new/page%d"},
   {"/site%d/posts/{id:int}", "/site%d/files/{file:rest}"},
   {"/{lang}/docs/page%d", "/{lang}/{version:int}/page%d"},
@@ -19,40 +16,25 @@ static const char *const layouts[][2] = {
   {"/api/v{n:1..}/page%d", "/site%d/{id:int}.csv"},
 };
 
+static void in_turn(char *pattern, int number, const void *pair) {
+  sprintf(pattern, ((const char *const *)pair)[number % 2], number);
+}
+
 typedef enum { SINGLY, AT_ONCE, MOUNTED, REFUSED, WAY_COUNT } Way;
 static const char *const way_names[] = {"added singly", "added at once", "mounted", "refused"};
 
-static char patterns[LARGE][40], names[LARGE][16];
-static routes_Route table[LARGE + 1];
-
-static void fill_table(const char *const layout[2], size_t count) {
-  for (size_t i = 0; i < count; i++) {
-    size_t pattern_size = snprintf(patterns[i], sizeof *patterns, layout[i % 2], (int)i);
-    size_t name_size = snprintf(names[i], sizeof *names, "r%d", (int)i);
-    table[i] = (routes_Route){.method = LITERAL("GET"), .pattern = {patterns[i], pattern_size, 0},
-                              .handler = i, .name = {names[i], name_size, 0}};
-  }
-
-  // One more, which ties with the last.
-  table[count] = (routes_Route){.method = LITERAL("GET"), .pattern = table[count - 1].pattern};
-}
-
-static void add(routes_Router *router, size_t first, size_t count) {
-  routes_RouteSlice routes = {table + first, count};
-  assert(routes_Router_add(router, routes).kind == routes_NothingOrRefusal_ok);
-}
-
-static void build_router(Way way, size_t count) {
+// The table has one more route after the first `count`, which ties with the last of them.
+static void build_router(Way way, const routes_Route *table, size_t count) {
   routes_Router router, group;
   routes_Router_new(&router);
   routes_Router_new(&group);
   if (way == SINGLY) {
-    for (size_t i = 0; i < count; i++) add(&router, i, 1);
+    add_singly(&router, table, count);
   } else if (way == AT_ONCE) {
-    add(&router, 0, count);
+    add_routes(&router, (routes_RouteSlice){table, count});
   } else if (way == MOUNTED) {
-    add(&router, 0, count / 2);
-    add(&group, count / 2, count / 2);
+    add_routes(&router, (routes_RouteSlice){table, count / 2});
+    add_routes(&group, (routes_RouteSlice){table + count / 2, count / 2});
     assert(routes_Router_mount(&router, STR("/"), STR(""), &group).kind ==
            routes_NothingOrRefusal_ok);
   } else {
@@ -68,20 +50,23 @@ static void build_router(Way way, size_t count) {
 }
 
 // The processor time for LARGE routes in all, in routers that each have `count` of them.
-static double time_routers(const char *const layout[2], Way way, size_t count) {
-  fill_table(layout, count);
+static double time_routers(const char *const pair[2], Way way, size_t count) {
+  routes_Route *table = numbered_routes(count + 1, in_turn, pair);
+  table[count].pattern = table[count - 1].pattern;
   clock_t start = clock();
-  for (size_t done = 0; done < LARGE; done += count) build_router(way, count);
-  return clock() - start;
+  for (size_t done = 0; done < LARGE; done += count) build_router(way, table, count);
+  double spent = clock() - start;
+  free(table);
+  return spent;
 }
 
 int main(void) {
   int failures = 0;
-  for (size_t i = 0; i < COUNT(layouts); i++) {
+  for (size_t i = 0; i < COUNT(formats); i++) {
     for (Way way = 0; way < WAY_COUNT; way++) {
-      double small = time_routers(layouts[i], way, SMALL);
-      double times_slower = time_routers(layouts[i], way, LARGE) / small;
-      printf("%s, %s: %.1f times as slow\n", layouts[i][0], way_names[way], times_slower);
+      double small = time_routers(formats[i], way, SMALL);
+      double times_slower = time_routers(formats[i], way, LARGE) / small;
+      printf("%s, %s: %.1f times as slow\n", formats[i][0], way_names[way], times_slower);
       failures += times_slower > MOST_TIMES_SLOWER;
     }
   }

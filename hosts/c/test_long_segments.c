@@ -1,37 +1,29 @@
 // Checks that a long segment isn't paid for again for each route that's tried. It compares two
 // times on the same machine, so it doesn't depend on that machine's speed.
-#undef NDEBUG
-#include <assert.h>
-#include <stdio.h>
-#include <stdlib.h>
 #include <time.h>
-#include "literals.h"
+#include "testing.h"
 
-enum { MOST_TIMES_SLOWER = 3, TRIES = 5, PATTERN_ROOM = 80 };
+enum { MOST_TIMES_SLOWER = 3, TRIES = 5 };
 
 static int failures;
 
-// Writes the pattern of a table's route.
-typedef void Table(char *pattern, int at);
-
-static void ranges(char *pattern, int at) {
-  sprintf(pattern, "/n/{n:%d..%d}", 10 * at, 10 * at + 9);
+// Every route begins with the same segment, so a request's first one is offered to each of them.
+static void ranges(char *pattern, int number, const void *first_segment) {
+  sprintf(pattern, "/%s/{n:%d..%d}", (const char *)first_segment, 10 * number, 10 * number + 9);
 }
 
-static void endings(char *pattern, int at) { sprintf(pattern, "/@{w}/{f}.e%d", at + 1); }
+static void extensions(char *pattern, int number, const void *unused) {
+  (void)unused;
+  sprintf(pattern, "/@{w}/{f}.e%d", number + 1);
+}
 
-// A route's handler is its position, and the first is called "first".
-static void build(routes_Router *router, Table *table, int count) {
-  routes_Router_new(router);
-  for (int at = 0; at < count; at++) {
-    char pattern[PATTERN_ROOM];
-    table(pattern, at);
-    routes_Route route = ROUTE("GET", "", at, "first");
-    route.pattern = (routes_Text){pattern, strlen(pattern), 0};
-    if (at > 0) route.name.size = 0;
-    assert(routes_Router_add(router, (routes_RouteSlice){&route, 1}).kind ==
-           routes_NothingOrRefusal_ok);
+// A path that begins with eight of /a goes down 256 branches of the index at once.
+static void branches(char *pattern, int number, const void *unused) {
+  (void)unused;
+  for (int bit = 0; bit < 8; bit++) {
+    pattern += sprintf(pattern, number >> bit & 1 ? "/a" : "/{p%d}", bit);
   }
+  sprintf(pattern, "/page%d/{n:int}", number);
 }
 
 // Returns `count` copies of `filler` between the two ends. The caller frees it.
@@ -92,7 +84,7 @@ static const char *const methods[] = {"GET", "HEAD", "PUT"};
 
 static void test_digits_cost_what_letters_do(void) {
   routes_Router router;
-  build(&router, ranges, 5000);
+  new_numbered_router(&router, 5000, ranges, "n");
   routes_Outcome got = routes_Router_find(&router, BYTES("GET"), BYTES("/n/49999"));
   assert(got.kind == routes_Outcome_found && got.found.handler == 4999);
   routes_drop_Outcome(&got);
@@ -115,8 +107,8 @@ static void test_digits_cost_what_letters_do(void) {
 
 static void test_slashes_cost_what_they_do_with_one_route(void) {
   routes_Router many, one;
-  build(&many, endings, 2000);
-  build(&one, endings, 1);
+  new_numbered_router(&many, 2000, extensions, NULL);
+  new_numbered_router(&one, 1, extensions, NULL);
   char *path = repeated("/@", "%2F", 300000, "/a.e1"), *slashes = repeated("", "/", 300000, "");
 
   routes_Outcome got = routes_Router_find(&many, BYTES("GET"), BYTES(path));
@@ -127,12 +119,12 @@ static void test_slashes_cost_what_they_do_with_one_route(void) {
   compare("GET", path, time_find(&many, "GET", path), time_find(&one, "GET", path));
 
   routes_Param params[] = {TEXT_PARAM("w", slashes), TEXT_PARAM("f", "a")};
-  routes_TextOrBadLink link = routes_Router_link(&many, BYTES("first"), PARAMS(params));
+  routes_TextOrBadLink link = routes_Router_link(&many, BYTES("r0"), PARAMS(params));
   assert(link.kind == routes_TextOrBadLink_ok && link.ok.size == strlen(path));
   assert(!memcmp(link.ok.data, path, link.ok.size));
   routes_drop_Text(&link.ok);
-  compare("link", path, time_link(&many, "first", PARAMS(params)),
-          time_link(&one, "first", PARAMS(params)));
+  compare("link", path, time_link(&many, "r0", PARAMS(params)),
+          time_link(&one, "r0", PARAMS(params)));
 
   got = routes_Router_find(&many, BYTES("GET"), BYTES("/@..%2Fa/a.e1"));
   assert(got.kind == routes_Outcome_not_found);
@@ -143,28 +135,13 @@ static void test_slashes_cost_what_they_do_with_one_route(void) {
   routes_drop_Router(&many);
 }
 
-static const char *slot;
-
-// Every route begins with the same slot, so a request's first segment is offered to each of them.
-static void slots(char *pattern, int at) {
-  sprintf(pattern, "/%s/{n:%d..%d}", slot, 10 * at, 10 * at + 9);
-}
-
-// A path that begins with eight of /a goes down 256 branches of the index at once.
-static void branches(char *pattern, int at) {
-  for (int bit = 0; bit < 8; bit++) {
-    pattern += sprintf(pattern, at >> bit & 1 ? "/a" : "/{p%d}", bit);
-  }
-  sprintf(pattern, "/page%d/{n:int}", at);
-}
-
 static const routes_Route catch_all[] = {ROUTE("GET", "/{all:rest}", -1, "all")};
 
 // The time for the link to any path, which is then matched against the router's other routes.
 static double time_link_to(const routes_Router *router, const char *path) {
   routes_Router reader;
   routes_Router_new(&reader);
-  assert(routes_Router_add(&reader, ROUTES(catch_all)).kind == routes_NothingOrRefusal_ok);
+  add_routes(&reader, ROUTES(catch_all));
   routes_Outcome got = routes_Router_find(&reader, BYTES("GET"), BYTES(path));
   assert(got.kind == routes_Outcome_found);
   routes_ParamSlice params = {got.found.params.data, got.found.params.size};
@@ -176,13 +153,14 @@ static double time_link_to(const routes_Router *router, const char *path) {
 
 // Whatever a long path is made of, its time with many routes is about that with one route, plus
 // that of a short path with many.
-static void test_length_and_routes_add_up(Table *table, const char *before, const char *after) {
+static void test_length_and_routes_add_up(Layout *layout, const void *details, const char *before,
+                                          const char *after) {
   static const char *const fillers[] = {"a", "1", "0", "-", ".", "%2F", "...%2F", "%C3%A9", "1/1"};
   routes_Router many, one;
-  build(&many, table, 2560);
-  build(&one, table, 1);
-  assert(routes_Router_add(&many, ROUTES(catch_all)).kind == routes_NothingOrRefusal_ok);
-  assert(routes_Router_add(&one, ROUTES(catch_all)).kind == routes_NothingOrRefusal_ok);
+  new_numbered_router(&many, 2560, layout, details);
+  new_numbered_router(&one, 1, layout, details);
+  add_routes(&many, ROUTES(catch_all));
+  add_routes(&one, ROUTES(catch_all));
 
   for (size_t i = 0; i < COUNT(fillers); i++) {
     char *path = repeated(before, fillers[i], 100000 / strlen(fillers[i]), after);
@@ -214,11 +192,10 @@ static void test_each_kind_of_table(void) {
     {"v{w:uuid}.x", "/v", ".x/5"},
   };
   for (size_t i = 0; i < COUNT(kinds); i++) {
-    slot = kinds[i].slot;
-    test_length_and_routes_add_up(slots, kinds[i].before, kinds[i].after);
+    test_length_and_routes_add_up(ranges, kinds[i].slot, kinds[i].before, kinds[i].after);
   }
 
-  test_length_and_routes_add_up(branches, "/a/a/a/a/a/a/a/a/", "/5");
+  test_length_and_routes_add_up(branches, NULL, "/a/a/a/a/a/a/a/a/", "/5");
 }
 
 int main(void) {

@@ -1,12 +1,7 @@
 // Calls each export from C. It's built with sanitizers, so a leak fails it too.
-#undef NDEBUG
-#include <assert.h>
 #include <ctype.h>
 #include <pthread.h>
-#include <stdio.h>
-#include "literals.h"
-
-#define EQUALS(s, expected) ((s).size == strlen(expected) && !memcmp((s).data, expected, (s).size))
+#include "testing.h"
 
 enum { ME = 10, USER, POST, DELETE_POST, FILES, PICTURE };
 
@@ -259,7 +254,7 @@ static void test_threads_share_a_router(routes_Router *router) {
 int main(void) {
   routes_Router router;
   routes_Router_new(&router);
-  assert(routes_Router_add(&router, ROUTES(site)).kind == routes_NothingOrRefusal_ok);
+  add_routes(&router, ROUTES(site));
 
   test_tie(&router);
   test_values(&router, "GET");

@@ -1,23 +1,18 @@
 // Checks which calls need random bytes. The library asks for them once in a process, so each test
 // has a process of its own.
-#undef NDEBUG
-#include <assert.h>
 #include <errno.h>
 #include <pthread.h>
 #include <signal.h>
-#include <stdio.h>
 #include <sys/resource.h>
 #include <sys/wait.h>
 #include <unistd.h>
-#include "literals.h"
+#include "testing.h"
 
-#define EQUALS(s, expected) ((s).size == strlen(expected) && !memcmp((s).data, expected, (s).size))
+enum { MOST_PAGES = 100 };
 
-enum { MOST_PAGES = 100, ROOM = 32 };
+typedef struct { routes_Router router; int pages; } Site;
 
 static bool is_refused;
-static routes_Router router;
-static int pages;
 
 // The library is linked with this in place of the system's.
 int getentropy(void *bytes, size_t size) {
@@ -30,28 +25,22 @@ int getentropy(void *bytes, size_t size) {
   return 0;
 }
 
-static void add_pages(void) {
-  routes_Router_new(&router);
-  for (int page = 1; page <= pages; page++) {
-    char pattern[ROOM], name[ROOM];
-    routes_Route route = ROUTE("GET", "", page, "");
-    route.pattern = (routes_Text){pattern, sprintf(pattern, "/page%d/{x}", page), 0};
-    route.name = (routes_Text){name, sprintf(name, "p%d", page), 0};
-    assert(routes_Router_add(&router, (routes_RouteSlice){&route, 1}).kind ==
-           routes_NothingOrRefusal_ok);
-  }
+static void page_pattern(char *pattern, int page, const void *unused) {
+  (void)unused;
+  sprintf(pattern, "/page%d/{x}", page);
 }
 
-static void visit(int page) {
+static void visit(const Site *site, int page) {
+  const routes_Router *router = &site->router;
   char path[ROOM], name[ROOM];
   sprintf(path, "/page%d/a", page);
-  sprintf(name, "p%d", page);
+  sprintf(name, "r%d", page);
   routes_Param params[] = {TEXT_PARAM("x", "a")};
-  routes_Outcome get = routes_Router_find(&router, BYTES("GET"), BYTES(path));
-  routes_Outcome head = routes_Router_find(&router, BYTES("HEAD"), BYTES(path));
-  routes_Outcome put = routes_Router_find(&router, BYTES("PUT"), BYTES(path));
-  routes_TextOrBadLink link = routes_Router_link(&router, BYTES(name), PARAMS(params));
-  if (page > pages) {
+  routes_Outcome get = routes_Router_find(router, BYTES("GET"), BYTES(path));
+  routes_Outcome head = routes_Router_find(router, BYTES("HEAD"), BYTES(path));
+  routes_Outcome put = routes_Router_find(router, BYTES("PUT"), BYTES(path));
+  routes_TextOrBadLink link = routes_Router_link(router, BYTES(name), PARAMS(params));
+  if (page >= site->pages) {
     assert(get.kind == routes_Outcome_not_found && head.kind == get.kind && put.kind == get.kind);
     assert(link.kind == routes_TextOrBadLink_failed);
     assert(link.failed.kind == routes_BadLink_unknown_route);
@@ -70,33 +59,35 @@ static void visit(int page) {
 }
 
 // It also visits one page that isn't there.
-static void *visit_all(void *unused) {
-  for (int page = 1; page <= pages + 1; page++) visit(page);
-  return unused;
+static void *visit_all(void *site) {
+  for (int page = 0; page <= ((Site *)site)->pages; page++) visit(site, page);
+  return NULL;
 }
 
-static void serve_in_a_sandbox(void) {
-  add_pages();
+static void serve_in_a_sandbox(int pages) {
+  Site site = {.pages = pages};
+  new_numbered_router(&site.router, pages, page_pattern, NULL);
   is_refused = true;
-  visit_all(NULL);
+  visit_all(&site);
   pthread_t thread;
-  assert(pthread_create(&thread, NULL, visit_all, NULL) == 0 && pthread_join(thread, NULL) == 0);
-  routes_drop_Router(&router);
+  assert(pthread_create(&thread, NULL, visit_all, &site) == 0 && pthread_join(thread, NULL) == 0);
+  routes_drop_Router(&site.router);
 }
 
-static void add_in_a_sandbox(void) {
+static void add_in_a_sandbox(int pages) {
   // This abort is expected, so it leaves no message and no core file.
   close(STDERR_FILENO);
   setrlimit(RLIMIT_CORE, &(struct rlimit){0, 0});
   is_refused = true;
-  add_pages();
+  routes_Router router;
+  new_numbered_router(&router, pages, page_pattern, NULL);
 }
 
-static int status_of(void test(void)) {
+static int status_of(void test(int pages), int pages) {
   pid_t child = fork();
   assert(child >= 0);
   if (child == 0) {
-    test();
+    test(pages);
     _exit(0);
   }
 
@@ -107,10 +98,11 @@ static int status_of(void test(void)) {
 
 int main(void) {
   // A small router matters too, since its process has never had any random bytes.
-  for (pages = 0; pages <= MOST_PAGES; pages++) assert(status_of(serve_in_a_sandbox) == 0);
+  for (int pages = 0; pages <= MOST_PAGES; pages++) {
+    assert(status_of(serve_in_a_sandbox, pages) == 0);
+  }
 
   // This shows that the refusal reaches the library.
-  pages = MOST_PAGES;
-  int status = status_of(add_in_a_sandbox);
+  int status = status_of(add_in_a_sandbox, MOST_PAGES);
   assert(WIFSIGNALED(status) && WTERMSIG(status) == SIGABRT);
 }
