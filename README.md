@@ -202,7 +202,7 @@ check.
   between threads. [test/hosts.sh](test/hosts.sh) runs the C callers under sanitizers.
 - That `find` and `link` need no random bytes, by [test_sandbox.c](hosts/c/test_sandbox.c).
 - How the time to add routes grows, and that a path's length and the number of routes don't multiply
-  in the time for `find` or `link`, by [test/growth.sh](test/growth.sh).
+  in the time for `find` or `link`, by [test/timing.sh](test/timing.sh).
 
 [A model](tests/model.tests) that lists every path in two small worlds checks matches, ties and
 links on generated GET, HEAD and PUT routes, which are added singly, added in batches and mounted.

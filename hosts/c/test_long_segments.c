@@ -42,36 +42,52 @@ static double milliseconds(void) {
   return now.tv_sec * 1e3 + now.tv_nsec / 1e6;
 }
 
-// Each time is the least of a few tries, since a busy machine only ever adds to it.
-static double time_find(const routes_Router *router, const char *method, const char *path) {
-  routes_Bytes target = BYTES(path);
+// A find has a method and a target, and a link has a name and parameters.
+typedef struct {
+  const routes_Router *router;
+  routes_Bytes method, target, name;
+  routes_ParamSlice params;
+} Call;
+
+// The least of a few tries, since a busy machine only ever adds to a time.
+static double least_time(double time_once(const Call *), Call call) {
   double least = 0;
   for (int i = 0; i < TRIES; i++) {
-    double start = milliseconds();
-    routes_Outcome got = routes_Router_find(router, BYTES(method), target);
-    double spent = milliseconds() - start;
+    double spent = time_once(&call);
     if (i == 0 || spent < least) least = spent;
-    assert(got.kind != routes_Outcome_bad_path);
-    routes_drop_Outcome(&got);
   }
   return least;
 }
 
-static double time_link(const routes_Router *router, const char *name, routes_ParamSlice params) {
-  double least = 0;
-  for (int i = 0; i < TRIES; i++) {
-    double start = milliseconds();
-    routes_TextOrBadLink link = routes_Router_link(router, BYTES(name), params);
-    double spent = milliseconds() - start;
-    if (i == 0 || spent < least) least = spent;
-    if (link.kind == routes_TextOrBadLink_ok) {
-      routes_drop_Text(&link.ok);
-    } else {
-      assert(link.failed.kind == routes_BadLink_shadowed);
-      routes_drop_BadLink(&link.failed);
-    }
+static double find_once(const Call *call) {
+  double start = milliseconds();
+  routes_Outcome got = routes_Router_find(call->router, call->method, call->target);
+  double spent = milliseconds() - start;
+  assert(got.kind != routes_Outcome_bad_path);
+  routes_drop_Outcome(&got);
+  return spent;
+}
+
+static double link_once(const Call *call) {
+  double start = milliseconds();
+  routes_TextOrBadLink link = routes_Router_link(call->router, call->name, call->params);
+  double spent = milliseconds() - start;
+  if (link.kind == routes_TextOrBadLink_ok) {
+    routes_drop_Text(&link.ok);
+  } else {
+    assert(link.failed.kind == routes_BadLink_shadowed);
+    routes_drop_BadLink(&link.failed);
   }
-  return least;
+  return spent;
+}
+
+static double time_find(const routes_Router *router, const char *method, const char *path) {
+  return least_time(find_once,
+                    (Call){.router = router, .method = BYTES(method), .target = BYTES(path)});
+}
+
+static double time_link(const routes_Router *router, const char *name, routes_ParamSlice params) {
+  return least_time(link_once, (Call){.router = router, .name = BYTES(name), .params = params});
 }
 
 static void compare(const char *call, const char *path, double spent, double fair) {

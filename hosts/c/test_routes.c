@@ -61,6 +61,15 @@ static void test_tie(routes_Router *router) {
   routes_drop_Refusal(&added.failed);
 }
 
+// Checks the refusal's message, and frees the refusal.
+static void expect_message(routes_TextOrBadLink *link, const char *expected) {
+  assert(link->kind == routes_TextOrBadLink_failed);
+  routes_Text message = routes_link_message(&link->failed);
+  assert(EQUALS(message, expected));
+  routes_drop_Text(&message);
+  routes_drop_BadLink(&link->failed);
+}
+
 static void test_links(const routes_Router *router) {
   routes_Param post[] = {INT_PARAM("id", 7), TEXT_PARAM("who", "a/b")};
   routes_TextOrBadLink link = routes_Router_link(router, BYTES("post"), PARAMS(post));
@@ -78,23 +87,11 @@ static void test_links(const routes_Router *router) {
   routes_Param me[] = {TEXT_PARAM("who", "me")};
   link = routes_Router_link(router, BYTES("user"), PARAMS(me));
   assert(link.kind == routes_TextOrBadLink_failed && link.failed.kind == routes_BadLink_shadowed);
-  routes_Text message = routes_link_message(&link.failed);
-  assert(EQUALS(message, "the path would go to /users/me"));
-  routes_drop_Text(&message);
-  routes_drop_BadLink(&link.failed);
+  expect_message(&link, "the path would go to /users/me");
 
   routes_Param garbled[] = {TEXT_PARAM("who", "\xff")};
   link = routes_Router_link(router, BYTES("user"), PARAMS(garbled));
   assert(link.kind == routes_TextOrBadLink_failed && link.failed.kind == routes_BadLink_bad_path);
-}
-
-// Checks the refusal's message, and frees the refusal.
-static void expect_message(routes_TextOrBadLink *link, const char *expected) {
-  assert(link->kind == routes_TextOrBadLink_failed);
-  routes_Text message = routes_link_message(&link->failed);
-  assert(EQUALS(message, expected));
-  routes_drop_Text(&message);
-  routes_drop_BadLink(&link->failed);
 }
 
 static void test_an_odd_name_is_refused_as_unknown(const routes_Router *router) {
