@@ -30,13 +30,8 @@
   `[/{x}[/{more:rest}]]`.
 - A route's method has to be an HTTP token, and is compared exactly. There's no route for "any
   method".
-- Names are unique in a router, and handler numbers needn't be.
-- A parameter's name has ASCII letters, digits and underscores, and is unique in its pattern,
-  including any prefix.
 - A raw space or control character, other than a zero byte, is reported before anything else that's
   wrong with a pattern or a prefix, even where escaping it wouldn't help, as in `/{a b}`.
-- A range has at least two numbers.
-- A prefix has no trailing slash, rest or optional ending. `/` mounts a group at the root.
 - A `+` in a path is a plus.
 - The path that a tie shows is escaped as a link is.
 - A link's text with `.` or `..` as a whole piece is a bad value if its parameter has fixed text

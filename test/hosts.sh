@@ -17,11 +17,16 @@ dist/test_routes
 compile test_sandbox
 dist/test_sandbox
 
-# The README's example prints what its comments say.
-sed -n '/^```c$/,/^```$/p' README.md | sed '/^```/d' > dist/example.c
+# Prints the README's block that's fenced with this word.
+readme_block() {
+  sed -n '/^```'"$1"'$/,/^```$/p' README.md | sed '/^```/d'
+}
+
+# The README's example prints what's shown below it.
+readme_block c > dist/example.c
 compile example dist
 dist/example > dist/example.txt
-printf '%s\n' a/b /users/ann%20lee | diff - dist/example.txt
+readme_block output | diff - dist/example.txt
 
 # This takes a few seconds, and would take minutes if each route were compared with all the others.
 compile bench
