@@ -1,4 +1,5 @@
 // Matches request paths to typed route patterns, and builds links from the same patterns.
+// AGENTS.md explains the words that the code uses, such as form, shape, step and slot.
 
 // A panic would end the daemon that calls this.
 must not panic
