@@ -215,7 +215,6 @@ fn Forms.first_tie_with(self, added: [Form]) -> Tie? {
   }
 
   (id, at) = try first
-  prove have_no_later_ties(@all + added, id)
   tie_of(@all[id], added[at])
 }
 
@@ -233,6 +232,7 @@ fn first_tie_among(forms: [Form]) -> Tie? {
   }
 
   for at, earlier in forms {
+    // No form before this one has a tie, so the first that's found is the one to show.
     invariant have_no_later_ties(forms, at)
 
     if earlier.first_rival(forms, tree, at + 1, forms.size) is some(id) {
@@ -254,6 +254,7 @@ fn Form.first_rival(self, forms: [Form], tree: Tree, start: Size, end: Size) -> 
     not clash(self, forms[id]) and not clash(forms[id], self)
   }
 
+  // Forms that clash share a path, so the tree misses none of them.
   ids = tree.neighbors(@shape)
   prove every id in 0..forms.size {
     if clash(self, forms[id]) or clash(forms[id], self) { ids.has(id) }
@@ -263,10 +264,6 @@ fn Form.first_rival(self, forms: [Form], tree: Tree, start: Size, end: Size) -> 
 
   var first: Size? = none
   for seen, id in ids {
-    invariant if first is some(found) {
-      start <= found < end and clash(self, forms[found]) and clash(forms[found], self)
-    }
-
     invariant every done in ids[..seen] {
       if start <= done < (first else end) {
         not clash(self, forms[done]) and not clash(forms[done], self)

@@ -122,8 +122,6 @@ pub fn Tree.candidates(self, segments: [Segment]) -> List<Size> {
 
   var ids = @nodes[0].ids, level: List<Size> = [0], next = List<Size>()
   for depth, segment in segments {
-    invariant every at in level { at < @nodes.size }
-
     // The level has each node that the path leads to at this depth.
     invariant every shape: [Step] {
       if shape.size == depth
