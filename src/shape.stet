@@ -47,12 +47,13 @@ pub spec fn spells_name(name: [u8]) -> Bool {
   name.size > 0 and every c in name { c is 'a'..='z' | 'A'..='Z' | '0'..='9' | '_' }
 }
 
+// It's inline because a request pays for it at each step of each route that's tried.
 pub inline fn Step.accepts(self, segment: [u8], dots: DotCheck = :every_piece) -> Bool {
   proved require dots.suits(segment)
   claim result == @admits(segment)
 
   match self {
-    :fixed(wanted) => segment == wanted
+    :fixed(wanted) => wanted == segment
     :param(_, slot) => slot.accepts(segment, dots)
   }
 }
